@@ -1,0 +1,166 @@
+// The format of an image. Numbers are little-endian.
+//
+//   4 bytes   "CPT1"
+//   4 bytes   the code limit. Codes from here on have the default record
+//   4 bytes   how many records the last stage has
+//   4 bytes   how many fields a record has, which is one for each property
+//   1 byte    how many directories there are
+//   5 bytes   for each field: its base (4, signed) and its width (1)
+//   7 bytes   for each directory: its size (4), shift (1), width (1) and alignment (1)
+//   the rest  the default record, each directory's entries, and then the records. They're packed
+//             with no gaps, lowest bit first, and padded with zeros to a whole byte
+//
+// A table's stages are its directories and then its records, and a lookup reads one entry of each.
+// It starts at entry `code >> shift` of the first stage, where the records' shift is 0. A
+// directory's entry, shifted left by its alignment, is where a block starts in the next stage. The
+// bits of the code between the two stages' shifts choose an entry in that block.
+
+// A header may come from anywhere, so every index and sum in this file has to be proved safe.
+must not panic
+
+import ./ranges { max_code }
+
+const magic = "CPT1"
+const fixed_header_size = 17
+const field_header_size = 5
+pub const directory_header_size = 7
+
+pub const max_code_bits = 21
+
+pub type Shift = Int where 0 <= it <= max_code_bits
+pub type StageSize = Int where 0 <= it <= 1 << max_code_bits
+pub type CodeLimit = Int where 0 <= it <= max_code + 1
+pub type FieldWidth = Int where 0 <= it <= 32
+pub type RecordWidth = Int where 0 <= it < 1 << 37
+
+// A property's value is its base plus the unsigned number in its bits, modulo 2^32.
+pub data Field { base: i32, width: FieldWidth }
+
+// It has `size` entries of `width` bits, and each stands for 2^shift codes.
+pub data Directory { size: StageSize, shift: Shift, width: Shift, alignment: Shift }
+
+pub data Header {
+  code_limit: CodeLimit,
+  record_count: StageSize,
+  fields: List<Field>,
+  directories: List<Directory>,
+} where fields.size < 1 << 32 and directories.size < 1 << 8
+
+pub type BadImage = not_an_image | wrong_size | bad_header | bad_entry
+
+BadImage is Shown {
+  fn text(self) -> Text {
+    match self {
+      :not_an_image => "this isn't the image of a character table"
+      :wrong_size => "the table's image is cut short, or has extra bytes"
+      :bad_header => "the table's header describes an impossible layout"
+      :bad_entry => "one of the table's directories points outside the next stage"
+    }
+  }
+}
+
+pub fn header_size(field_count: u32, directory_count: u8) -> Size {
+  fixed_header_size
+    + field_header_size * Int(field_count)
+    + directory_header_size * Int(directory_count)
+}
+
+pub fn Header.size(self) -> Size { header_size(u32(@fields.size), u8(@directories.size)) }
+
+pub fn record_width(fields: [Field]) -> RecordWidth {
+  require fields.size < 1 << 32
+
+  var width = 0
+  for at, field in fields {
+    invariant 0 <= width <= 32 * at
+
+    width += field.width
+  }
+
+  width
+}
+
+// Returns the size in bytes of the whole image, including this header.
+pub fn Header.image_size(self) -> Int {
+  var bits = (1 + @record_count) * record_width(@fields)
+  for at, directory in @directories {
+    invariant 0 <= bits <= (1 << 59) + at * (1 << 26)
+
+    bits += directory.size * directory.width
+  }
+
+  @size() + bits.ceil_div(8)
+}
+
+pub fn Header.encode(self) -> List<u8> {
+  var bytes = copy magic.bytes
+  bytes.put_le32(u32(@code_limit))
+  bytes.put_le32(u32(@record_count))
+  bytes.put_le32(u32(@fields.size))
+  bytes.push(u8(@directories.size))
+  for field in @fields {
+    bytes.put_le32(u32.wrap(field.base))
+    bytes.push(u8(field.width))
+  }
+
+  for directory in @directories {
+    bytes.put_le32(u32(directory.size))
+    bytes.extend([u8(directory.shift), u8(directory.width), u8(directory.alignment)])
+  }
+
+  bytes
+}
+
+// Reads the header of a whole image.
+pub fn Header.decode(image: [u8]) -> Header fails BadImage {
+  claim if succeeds { result.image_size() == image.size }
+
+  if not image.starts_with(magic) { fail :not_an_image }
+  if image.size < fixed_header_size { fail :wrong_size }
+  field_count = image.load_le32(12)
+  directory_count = image[16]
+  if image.size < header_size(field_count, directory_count) { fail :wrong_size }
+
+  header = Header {
+    code_limit: CodeLimit.of(image.load_le32(4)) else fail :bad_header,
+    record_count: StageSize.of(image.load_le32(8)) else fail :bad_header,
+    fields: List.filled_by(field_count, at => {
+      decode_field(image[fixed_header_size + field_header_size * at..])
+        else fail BadImage.bad_header
+    }),
+    directories: List.filled_by(directory_count, at => {
+      decode_directory(image[header_size(field_count, u8(at))..]) else fail BadImage.bad_header
+    }),
+  }
+
+  if not header.has_possible_stages() { fail :bad_header }
+  if header.image_size() != image.size { fail :wrong_size }
+  header
+}
+
+fn decode_field(bytes: [u8]) -> Field? {
+  require bytes.size >= field_header_size
+
+  Field { base: i32.wrap(bytes.load_le32(0)), width: try FieldWidth.of(bytes[4]) }
+}
+
+fn decode_directory(bytes: [u8]) -> Directory? {
+  require bytes.size >= directory_header_size
+
+  Directory {
+    size: try StageSize.of(bytes.load_le32(0)),
+    shift: try Shift.of(bytes[4]),
+    width: try Shift.of(bytes[5]),
+    alignment: try Shift.of(bytes[6]),
+  }
+}
+
+// Whether the first stage just covers the codes, and each directory is finer than the one before.
+fn Header.has_possible_stages(self) -> Bool {
+  first = @directories.first() else return @record_count == @code_limit
+  for at in 1..@directories.size {
+    if @directories[at].shift >= @directories[at - 1].shift { return false }
+  }
+
+  first.size == @code_limit.ceil_div(1 << first.shift)
+}
