@@ -2,7 +2,9 @@
 
 pub module
 
+import ./core/format
 import ./core/ranges
+import ./core/reader
 
 pub const max_code = ranges.max_code
 
@@ -11,3 +13,7 @@ pub type Property = ranges.Property
 pub type NamedRange = ranges.NamedRange
 pub type BadRange = ranges.BadRange
 pub type Contradiction = ranges.Contradiction
+
+pub type Table = reader.Table
+pub type Record = reader.Record
+pub type BadImage = format.BadImage

@@ -1,0 +1,66 @@
+import ./format { Directory, Field }
+
+// The directory is [0, 1], and the records are [0, 1, 0, 2, 3] with a default of 1.
+fn image(directory: u8, alignment: Shift = 0) -> List<u8> {
+  header = Header {
+    code_limit: 8,
+    record_count: 5,
+    fields: [Field { base: -1, width: 2 }],
+    directories: [Directory { size: 2, shift: 2, width: 1, alignment }],
+  }
+
+  header.encode() + [0b01_00_00_01 | (directory << 2), 0b00_11_10_00]
+}
+
+test "two blocks that overlap, worked by hand" {
+  table = Table.load(image(0b10))
+  expect List.filled_by(8, code => table.get(code, 0)) == [-1, 0, -1, 1, 0, -1, 1, 2]
+  expect table.reads() == 2 and table.block_sizes() == [4] and table.property_count() == 1
+}
+
+test "a number past the limit, or that isn't a code, has the default" {
+  expect Table.load(image(0b10)).get(each(8, -1, 0x10FFFF, Int.min_value(), Int.max_value()), 0)
+    == 0
+}
+
+test "a block that would end outside its stage is refused" {
+  expect Table.load(image(0b00, alignment: 1)) succeeds
+  expect Table.load(image(each(0b01, 0b10), alignment: 1)) fails :bad_entry
+}
+
+test "fields cross bytes, and may have no bits or all 32" {
+  header = Header {
+    code_limit: 1,
+    record_count: 1,
+    fields: [
+      Field { base: 0, width: 4 },
+      Field { base: 9, width: 0 },
+      Field { base: i32.min_value(), width: 32 },
+    ],
+    directories: [],
+  }
+
+  table = Table.load(header.encode() + [0x01, 0, 0, 0, 0x20, 0xFF, 0xFF, 0xFF, 0xFF])
+  record = table.record(0)
+  expect [record.get(0), record.get(1), record.get(2)] == [2, 9, i32.max_value()]
+  expect [table.get(1, 0), table.get(1, 1), table.get(1, 2)] == [1, 9, i32.min_value()]
+}
+
+test "whatever one byte is changed to, the image is refused or every lookup works" {
+  var damaged = image(0b10), loaded = 0
+  for at in 0..damaged.size {
+    original = damaged[at]
+    for byte in 0..256 {
+      damaged[at] = u8(byte)
+      table = Table.load(damaged) catch _ { continue }
+      loaded += 1
+      for code in 0..16 {
+        for property in 0..table.property_count() { _ = table.get(code, property) }
+      }
+    }
+
+    damaged[at] = original
+  }
+
+  expect loaded > 1000
+}
