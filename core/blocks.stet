@@ -1,0 +1,64 @@
+// Finds the distinct blocks of codes, for every block size at once.
+//
+// A block of level n covers 2^n codes. At level 0 it's a record, and above that it's a pair of
+// blocks from the level below. Equal blocks have the same id, and each level's ids count up from 0
+// in order of first use.
+
+import ./records { Records, Run, add_run }
+
+// `halves[n - 1][id]` has the ids of the two halves of a block of level n.
+pub type Blocks { record_count: Int, halves: List<List<(u32, u32)>> }
+
+pub fn Blocks.new(records: Records) -> Blocks {
+  var runs = records.runs, halves = List<List<(u32, u32)>>()
+  for _ in 0..records.code_bits {
+    var ids = Map<(u32, u32), u32>()
+    runs = pair_up(runs, edit ids)
+    halves.push(ids.keys())
+  }
+
+  Blocks { record_count: records.count, halves }
+}
+
+// Returns the runs of the next level up, and gives an id to each new pair.
+fn pair_up(runs: [Run<u32>], edit ids: Map<(u32, u32), u32>) -> List<Run<u32>> {
+  var paired = List<Run<u32>>(), at = 0
+  for index, run in runs {
+    if run.end - at >= 2 {
+      at = run.end - run.end % 2
+      add_run(edit paired, at / 2, ids.get_or_insert((run.item, run.item), u32(ids.size)))
+    }
+
+    // One position is left over, so it pairs with the first of the next run.
+    if at < run.end {
+      at += 2
+      pair = (run.item, runs[index + 1].item)
+      add_run(edit paired, at / 2, ids.get_or_insert(pair, u32(ids.size)))
+    }
+  }
+
+  paired
+}
+
+// The level that has one block, which covers all the codes.
+pub fn Blocks.top_level(self) -> Int { @halves.size }
+
+// Returns the id of each distinct block of a level.
+pub fn Blocks.ids(self, level: Int) -> List<u32> {
+  count = if level == 0 { @record_count } else { @halves[level - 1].size }
+  List.filled_by(count, id => u32(id))
+}
+
+// Replaces each block of one level with the blocks of a lower level that it's made of.
+pub fn Blocks.expand(self, take ids: List<u32>, from: Int, to: Int) -> List<u32> {
+  require 0 <= to <= from <= @top_level()
+
+  for level in reverse to..from {
+    halves = @halves[level]
+    var finer = List.filled(2 * ids.size, u32(0))
+    for at, id in ids { (finer[2 * at], finer[2 * at + 1]) = halves[id] }
+    ids = finer
+  }
+
+  ids
+}
