@@ -1,0 +1,55 @@
+import random
+import ./plain
+
+test "blocks are chained by their longest overlaps" {
+  expect pack([3, 4, 5, 6, 1, 2, 3, 4, 6, 7, 7, 7, 2, 3, 4, 5], 4)
+    == Packing { starts: [2, 0, 5, 1], size: 9 }
+}
+
+test "blocks that could form a ring are left as a chain" {
+  expect pack([1, 2, 2, 3, 3, 1], 2) == Packing { starts: [0, 1, 2], size: 4 }
+  expect pack([7, 7, 7, 7], 4) == Packing { starts: [0], size: 4 }
+}
+
+test "blocks of one item, and no blocks at all" {
+  expect pack([5, 6, 7], 1) == Packing { starts: [0, 1, 2], size: 3 }
+  expect pack([], 4) == Packing { starts: [], size: 0 }
+}
+
+// The Thue-Morse sequence and its opposite have the same polynomial hash, whatever the multiplier.
+test "blocks aren't joined just because their hashes match" {
+  sequence = List.filled_by(1024, at => u32(u32(at).count_ones() % 2))
+  opposite = sequence.map(item => 1 - item)
+  expect hash_of(sequence) == hash_of(opposite)
+
+  items = List.filled(1, u32(8)) + sequence + opposite + [9]
+  packing = pack(items, 1025)
+  expect packing.size > 1026
+  expect_blocks_intact(items, 1025, packing)
+}
+
+fn expect_blocks_intact(items: [u32], block_size: Int, packing: Packing) {
+  var array = List.filled(packing.size, u32(0))
+  for block, start in packing.starts {
+    array[start..start + block_size].copy_from(items.chunk(block, block_size))
+  }
+
+  for block, start in packing.starts {
+    expect array[start..start + block_size] == items.chunk(block, block_size)
+  }
+}
+
+type BlockSize = Int where 1 <= it <= 8
+type Count = Int where 0 <= it <= 60
+type Kinds = Int where 1 <= it <= 4
+
+test "it matches the plain greedy method" (seed: u64, size: BlockSize, count: Count, kinds: Kinds) {
+  var rng = random.new(seed)
+  blocks = List.filled_by(count, _ => List.filled_by(size, _ => rng.below(kinds)))
+  items = blocks.flatten().map(item => u32(item))
+  packing = pack(items, size)
+  expect_blocks_intact(items, size, packing)
+
+  (array, starts) = plain.overlapped(blocks)
+  expect packing.size == array.size and packing.starts.map(start => Int(start)) == starts
+}
