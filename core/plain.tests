@@ -30,3 +30,41 @@ pub fn overlapped(blocks: [List<Int>], alignment: Int = 0) -> (List<Int>, List<I
 
   (array, starts)
 }
+
+// What a layout costs. `bits` counts the entries of all its stages.
+pub data Cost { reads: Int, bits: Int }
+
+// Really cuts, shares and overlaps an array in every way that takes at most max_reads, and returns
+// the cost of each. The array's size is a power of two, and only its first `used` entries are ever
+// looked up.
+pub fn all_costs(
+  array: [Int],
+  used: Int,
+  width: Int,
+  max_reads: Int,
+  min_block: Int = 1,
+) -> List<Cost> {
+  var costs: List<Cost> = [Cost { reads: 1, bits: used * width }]
+  if max_reads == 1 { return costs }
+  for block_bits in 0..=12 {
+    block_size = 1 << block_bits
+    if block_size < min_block or block_size >= array.size { continue }
+
+    var distinct = List<List<Int>>()
+    for block in array.chunks(block_size) { distinct.push_unique(copy block) }
+    for alignment in 0..=block_bits {
+      (packed, starts) = overlapped(distinct, alignment)
+      directory = array.chunks(block_size).map(block => {
+        starts[distinct.find_where(kept => kept == block) else panic("it was added")] >> alignment
+      })
+
+      var entry_width = 0
+      while directory.any(entry => entry >= 1 << entry_width) { entry_width += 1 }
+      for above in all_costs(directory, used.ceil_div(block_size), entry_width, max_reads - 1, 2) {
+        costs.push(Cost { reads: above.reads + 1, bits: above.bits + packed.size * width })
+      }
+    }
+  }
+
+  costs
+}
