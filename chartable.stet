@@ -2,9 +2,13 @@
 
 pub module
 
+import ./core/blocks { Blocks }
 import ./core/format
+import ./core/layout
 import ./core/ranges
 import ./core/reader
+import ./core/records
+import ./core/writer
 
 pub const max_code = ranges.max_code
 
@@ -17,3 +21,25 @@ pub type Contradiction = ranges.Contradiction
 pub type Table = reader.Table
 pub type Record = reader.Record
 pub type BadImage = format.BadImage
+
+pub data TooFewReads { max_reads: Int }
+
+TooFewReads is Shown {
+  fn text(self) -> Text {
+    "a lookup takes at least 1 read, but the limit is {@max_reads}"
+  }
+}
+
+// Returns the smallest image that it can find in which a lookup takes at most max_reads array
+// reads. `Table.load` reads it, and numbers the properties from 0 in the order that they have here.
+pub fn build(properties: [Property], max_reads: Int) -> List<u8>
+    fails TooFewReads | BadRange | Contradiction {
+  if max_reads < 1 { fail TooFewReads { max_reads } }
+
+  merged = records.merge(properties)
+  fields = writer.fit_fields(merged)
+  blocks = Blocks.new(merged)
+  cuts = layout.all_cuts(blocks)
+  chosen = layout.choose(cuts, merged.code_limit, format.record_width(fields), max_reads)
+  writer.write_image(merged, fields, blocks, chosen.cuts.reversed().map(index => cuts[index]))
+}

@@ -3,6 +3,9 @@
 // A block of level n covers 2^n codes. At level 0 it's a record, and above that it's a pair of
 // blocks from the level below. Equal blocks have the same id, and each level's ids count up from 0
 // in order of first use.
+//
+// No lookup goes past the code limit, so a last block that has no partner is paired with itself.
+// Padding with defaults instead would add blocks that a table might not otherwise need.
 
 import ./records { Records, Run, add_run }
 
@@ -11,7 +14,7 @@ pub type Blocks { record_count: Int, halves: List<List<(u32, u32)>> }
 
 pub fn Blocks.new(records: Records) -> Blocks {
   var runs = records.runs, halves = List<List<(u32, u32)>>()
-  for _ in 0..records.code_bits {
+  while 1 << halves.size < records.code_limit {
     var ids = Map<(u32, u32), u32>()
     runs = pair_up(runs, edit ids)
     halves.push(ids.keys())
@@ -32,7 +35,7 @@ fn pair_up(runs: [Run<u32>], edit ids: Map<(u32, u32), u32>) -> List<Run<u32>> {
     // One position is left over, so it pairs with the first of the next run.
     if at < run.end {
       at += 2
-      pair = (run.item, runs[index + 1].item)
+      pair = (run.item, runs.get(index + 1)?.item else run.item)
       add_run(edit paired, at / 2, ids.get_or_insert(pair, u32(ids.size)))
     }
   }

@@ -1,23 +1,27 @@
+import ./plain
 import ./samples { Sketches, property }
 
 test "equal blocks share an id, worked by hand" {
-  // The codes' values are 0 5 0 5 5 5 5 0.
+  // The codes' values are 0 5 0 5 5 5 5, and the last is paired with itself.
   blocks = Blocks.new(records.merge([property(0, [(1, 1, 5), (3, 6, 5)])]))
   expect blocks.top_level() == 3
-  expect blocks.expand([0], 3, 1) == [0, 0, 1, 2]
-  expect blocks.expand(blocks.ids(1), 1, 0) == [0, 1, 1, 1, 1, 0]
+  expect blocks.expand([0], 3, 1) == [0, 0, 1, 1]
+  expect blocks.expand(blocks.ids(1), 1, 0) == [0, 1, 1, 1]
 }
 
 test "each level has just the distinct blocks, in order of first use" (sketches: Sketches) {
   merged = records.merge(sketches.map(sketch => sketch.property()))
-  var codes = List<u32>()
-  for run in merged.runs { codes.grow_to(run.end, run.item) }
+  if merged.code_limit == 0 { return }
+  var used = List<u32>()
+  for run in merged.runs { used.grow_to(run.end, run.item) }
 
+  codes = plain.padded(used)
   blocks = Blocks.new(merged)
-  for level in 0..=merged.code_bits {
+  expect codes.size == 1 << blocks.top_level()
+  for level in 0..=blocks.top_level() {
     var distinct = List<List<u32>>()
     for block in codes.chunks(1 << level) { distinct.push_unique(copy block) }
     expect blocks.expand(blocks.ids(level), level, 0) == distinct.flatten()
-    expect blocks.expand(blocks.expand([0], merged.code_bits, level), level, 0) == codes
+    expect blocks.expand(blocks.expand([0], blocks.top_level(), level), level, 0) == codes
   }
 }

@@ -38,7 +38,7 @@ test "the choice is the smallest of all layouts" (sketch: Sketch, width: u8, max
   var codes = List<Int>()
   for run in merged.runs { codes.grow_to(run.end, run.item) }
 
-  sizes = plain.all_costs(codes, merged.code_limit, width, max_reads).map(cost => {
+  sizes = plain.all_costs(plain.padded(codes), merged.code_limit, width, max_reads).map(cost => {
     ((width + cost.bits).ceil_div(8) + 7 * (cost.reads - 1), cost.reads)
   })
 

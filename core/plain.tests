@@ -31,6 +31,17 @@ pub fn overlapped(blocks: [List<Int>], alignment: Int = 0) -> (List<Int>, List<I
   (array, starts)
 }
 
+// Fills an array out to a power of two, by repeating each last block that has no partner.
+pub fn padded<T: Plain>(used: [T]) -> List<T> {
+  var array = copy used, block_size = 1
+  while block_size < array.size {
+    if array.size / block_size % 2 == 1 { array.append(copy array.last_items(block_size)) }
+    block_size *= 2
+  }
+
+  array
+}
+
 // What a layout costs. `bits` counts the entries of all its stages.
 pub data Cost { reads: Int, bits: Int }
 

@@ -26,9 +26,8 @@ pub data Records {
   values: List<i32>,
   count: Int,
 
-  // The ids for the first 2^code_bits codes, which is the fewest that reach code_limit.
+  // The id for each code below code_limit.
   runs: List<Run<u32>>,
-  code_bits: Int,
 }
 
 pub fn Records.get(self, id: Int) -> [i32] { @values.chunk(id, @defaults.size) }
@@ -41,12 +40,11 @@ pub fn merge(properties: [Property]) -> Records {
     if column.last() is some(last) { code_limit = max(code_limit, last.end) }
   }
 
-  code_bits = u64(max(code_limit - 1, 0)).bit_width()
   var ids = Map<List<i32>, u32>(), values = List<i32>(), runs = List<Run<u32>>()
   var cursors = List.filled(columns.size, 0), record = copy defaults
   var code = 0
-  while code < 1 << code_bits {
-    var end = 1 << code_bits
+  while code < code_limit {
+    var end = code_limit
     for property, column in columns {
       if column.get(cursors[property]) is some(passed) and passed.end == code {
         cursors[property] += 1
@@ -67,7 +65,7 @@ pub fn merge(properties: [Property]) -> Records {
     code = end
   }
 
-  Records { defaults, code_limit, values, count: ids.size, runs, code_bits }
+  Records { defaults, code_limit, values, count: ids.size, runs }
 }
 
 // Returns a property's values from code 0 to the last code that doesn't have the default.

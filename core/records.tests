@@ -2,10 +2,10 @@ import ./samples { Sketches, given, property }
 
 test "two properties, worked by hand" {
   records = merge([property(0, [(1, 2, 7), (5, 5, 7)]), property(-1, [(2, 3, 9), (4, 99, -1)])])
-  expect records.code_limit == 6 and records.code_bits == 3
+  expect records.code_limit == 6
   expect records.values == [0, -1, 7, -1, 7, 9, 0, 9]
   expect records.runs.map(run => (run.end, run.item))
-    == [(1, 0), (2, 1), (3, 2), (4, 3), (5, 0), (6, 1), (8, 0)]
+    == [(1, 0), (2, 1), (3, 2), (4, 3), (5, 0), (6, 1)]
 }
 
 test "with nothing but defaults, no code needs storing" {
@@ -22,7 +22,7 @@ test "each code's record has the values that it was given" (sketches: Sketches) 
     if code == records.code_limit - 1 { expect expected != records.defaults }
 
     run = records.runs.first_where(run => code < run.end)
-    expect (run is not none) == (code < 1 << records.code_bits)
+    expect (run is not none) == (code < records.code_limit)
     if run is some(found) { expect records.get(found.item) == expected }
   }
 

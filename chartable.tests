@@ -1,0 +1,83 @@
+import random
+import ./core/samples { Sketches, given, property }
+
+type MaxReads = Int where 1 <= it <= 6
+
+test "an image, worked by hand" {
+  // The records are the default and then codes 0 to 2, in two bits each, counting up from -1.
+  expect build([property(0, [(1, 1, 2), (2, 2, -1)])], 3) == concat([
+    "CPT1",
+    [3, 0, 0, 0, 3, 0, 0, 0, 1, 0, 0, 0, 0],
+    [255, 255, 255, 255, 2],
+    [0b00_11_01_01],
+  ])
+}
+
+test "every code gives back what it was given" (sketches: Sketches, max_reads: MaxReads) {
+  properties = sketches.map(sketch => sketch.property())
+  table = Table.load(build(properties, max_reads))
+  expect table.reads() <= max_reads and table.property_count() == properties.size
+  for code in -1..600 {
+    for index, each_property in properties {
+      expect table.get(code, index) == given(each_property, code)
+    }
+  }
+}
+
+test "the order and splitting of ranges don't change the image" (sketches: Sketches, seed: u64) {
+  var rng = random.new(seed)
+  properties = sketches.map(sketch => sketch.property())
+  reworded = properties.map(original => {
+    var pieces = List<Range>()
+    for code in 0..400 {
+      value = given(original, code)
+      if value != original.default or rng.below(2) == 0 {
+        pieces.push(Range { first: code, last: code, value })
+      }
+    }
+
+    rng.shuffle(edit pieces)
+    Property { ..original, ranges: pieces }
+  })
+
+  expect build(reworded, 3) == build(properties, 3)
+}
+
+test "the first and last codes, and the most extreme values" {
+  set_time_limit(120s)
+  (low, high) = (i32.min_value(), i32.max_value())
+  max_reads = each(1, 2, 3, 4, Int.max_value())
+  table = Table.load(build([property(5, [(0, 0, low), (max_code, max_code, high)])], max_reads))
+  expect table.reads() <= max_reads
+  expect [-1, 0, 1, 0xFFFF, max_code - 1, max_code, max_code + 1].map(code => table.get(code, 0))
+    == [5, low, 5, 5, 5, high, 5]
+}
+
+test "one range may cover every code" {
+  image = build([property(0, [(0, max_code, 1)])], 3)
+  table = Table.load(image)
+  expect [0, 0x8000, max_code, max_code + 1].map(code => table.get(code, 0)) == [1, 1, 1, 0]
+  expect image.size < 64
+}
+
+test "a table may have no properties, or no ranges" {
+  expect Table.load(build([], 2)).property_count() == 0
+  expect Table.load(build([property(-7, [])], 2)).get(each(0, 65, max_code), 0) == -7
+}
+
+test "only ranges of the same property can contradict each other" {
+  expect build([property(0, [(0, 9, 1)]), property(0, [(5, 14, 2)])], 2) succeeds
+
+  clashing = Property { ..property(0, [(0, 9, 1), (5, 14, 2)]), name: "width" }
+  expect build([property(0, []), clashing], 2) fails Contradiction {
+    property: "width",
+    code: 5,
+    earlier: NamedRange { index: 0, .. },
+    later: NamedRange { index: 1, .. },
+  }
+}
+
+test "a bad range, or a limit of no reads, is refused" {
+  expect build([property(0, [(0, max_code + 1, 0)])], 2) fails BadRange { .. }
+  expect build([], each(0, -1)) fails TooFewReads { .. }
+}

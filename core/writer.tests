@@ -1,0 +1,52 @@
+import random
+import ./format { header_size, record_width }
+import ./layout { all_cuts, choose }
+import ./reader { Table }
+import ./samples { Sketches, given, property }
+
+test "a field spans its values and the default" {
+  expect fit_fields(records.merge([
+    property(0, [(0, 3, 5), (4, 7, 7)]),
+    property(9, []),
+    property(i32.max_value(), [(1, 1, i32.min_value())]),
+  ]))
+    == [
+      Field { base: 0, width: 3 },
+      Field { base: 9, width: 0 },
+      Field { base: i32.min_value(), width: 32 },
+    ]
+}
+
+test "an image has the size that its layout was chosen for" (sketches: Sketches) {
+  merged = records.merge(sketches.map(sketch => sketch.property()))
+  (fields, blocks) = (fit_fields(merged), Blocks.new(merged))
+  cuts = all_cuts(blocks)
+  for max_reads in 1..=5 {
+    chosen = choose(cuts, merged.code_limit, record_width(fields), max_reads)
+    image = write_image(merged, fields, blocks, chosen.cuts.reversed().map(at => cuts[at]))
+    expect image.size == header_size(u32(fields.size), 0) + chosen.size
+  }
+}
+
+// Small inputs seldom make a deep layout the smallest, so this picks its cuts at random.
+test "any layout gives every code its properties" (sketches: Sketches, seed: u64) {
+  properties = sketches.map(sketch => sketch.property())
+  merged = records.merge(properties)
+  blocks = Blocks.new(merged)
+  cuts = all_cuts(blocks)
+
+  var rng = random.new(seed), stack = List<Cut>()
+  for level in 0..blocks.top_level() {
+    if rng.below(2) == 0 { continue }
+    fitting = cuts.filter(cut => cut.level == level and cut.grain >= shift_above(stack))
+    stack.insert(0, fitting[rng.below(fitting.size)])
+  }
+
+  table = Table.load(write_image(merged, fit_fields(merged), blocks, stack))
+  expect table.reads() == stack.size + 1
+  for code in 0..600 {
+    for index, each_property in properties {
+      expect table.get(code, index) == given(each_property, code)
+    }
+  }
+}
