@@ -26,7 +26,7 @@ pub type Table {
 }
 
 // All the properties of one code. It borrows its table.
-pub type Record { table: read Table, start: BitOffset }
+pub type Record { table: read Table, start: Int }
 
 // Copies an image, and checks that no lookup can lead outside it.
 pub fn Table.load(image: [u8]) -> Table fails BadImage {
@@ -111,7 +111,7 @@ pub fn Table.reads(self) -> Size { @steps.size + 1 }
 // Returns how many entries a block has, in each stage after the first.
 pub fn Table.block_sizes(self) -> List<Int> { @steps.map(step => Int(step.next.block_mask) + 1) }
 
-inline fn read_bits(bits: [u8], at: BitOffset, mask: u32) -> u32 {
+inline fn read_bits(bits: [u8], at: Int, mask: u32) -> u32 {
   u32.wrap(bits.load_le64(at >> 3) >> (at & 7)) & mask
 }
 
