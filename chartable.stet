@@ -34,6 +34,21 @@ TooFewReads is Shown {
 // reads. `Table.load` reads it, and numbers the properties from 0 in the order that they have here.
 pub fn build(properties: [Property], max_reads: Int) -> List<u8>
     fails TooFewReads | BadRange | Contradiction {
+  // It refuses just what's wrong, and what it says is wrong really is.
+  claim succeeds
+    == (max_reads >= 1 and every property in properties { ranges.is_consistent(property.ranges) })
+  claim if fails TooFewReads(_) { max_reads < 1 }
+  claim if fails BadRange(bad) {
+    any property in properties { bad.is_true_of(property) }
+  }
+
+  claim if fails Contradiction(found) {
+    any property in properties { found.is_true_of(property) }
+  }
+
+  // The image keeps to the read limit.
+  claim if succeeds { format.directory_count(result) < max_reads }
+
   if max_reads < 1 { fail TooFewReads { max_reads } }
 
   merged = records.merge(properties)

@@ -92,7 +92,12 @@ pub fn Header.image_size(self) -> Int {
   @size() + bits.ceil_div(8)
 }
 
+// Returns how many directories an image says that it has.
+pub spec fn directory_count(image: [u8]) -> Int { image.get(16) else 0 }
+
 pub fn Header.encode(self) -> List<u8> {
+  claim result.size >= fixed_header_size and directory_count(result) == @directories.size
+
   var bytes = copy magic.bytes
   bytes.put_le32(u32(@code_limit))
   bytes.put_le32(u32(@record_count))
@@ -114,6 +119,7 @@ pub fn Header.encode(self) -> List<u8> {
 // Reads the header of a whole image.
 pub fn Header.decode(image: [u8]) -> Header fails BadImage {
   claim if succeeds { result.image_size() == image.size }
+  claim if succeeds { result.directories.size == directory_count(image) }
 
   if not image.starts_with(magic) { fail :not_an_image }
   if image.size < fixed_header_size { fail :wrong_size }

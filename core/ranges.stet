@@ -56,22 +56,28 @@ spec fn is_listed(named: NamedRange, ranges: [Range]) -> Bool {
   0 <= named.index < ranges.size and ranges[named.index] == named.range
 }
 
+pub spec fn BadRange.is_true_of(self, property: Property) -> Bool {
+  @property == property.name
+    and is_listed(@culprit, property.ranges)
+    and not is_well_formed(@culprit.range)
+}
+
+pub spec fn Contradiction.is_true_of(self, property: Property) -> Bool {
+  @property == property.name
+    and @earlier.index < @later.index
+    and is_listed(@earlier, property.ranges)
+    and is_listed(@later, property.ranges)
+    and covers(@earlier.range, @code)
+    and covers(@later.range, @code)
+    and @earlier.range.value != @later.range.value
+}
+
 // Returns the positions of the property's ranges, in order of their first codes. It fails if a
 // range is malformed, or if two contradict each other.
 pub fn checked_order(property: Property) -> List<Int> fails BadRange | Contradiction {
   claim succeeds == is_consistent(property.ranges)
-  claim if fails BadRange(bad) {
-    is_listed(bad.culprit, property.ranges) and not is_well_formed(bad.culprit.range)
-  }
-
-  claim if fails Contradiction(found) {
-    is_listed(found.earlier, property.ranges)
-      and is_listed(found.later, property.ranges)
-      and found.earlier.index < found.later.index
-      and covers(found.earlier.range, found.code)
-      and covers(found.later.range, found.code)
-      and found.earlier.range.value != found.later.range.value
-  }
+  claim if fails BadRange(bad) { bad.is_true_of(property) }
+  claim if fails Contradiction(found) { found.is_true_of(property) }
 
   ranges = property.ranges
   if ranges.find_where(range => not (0 <= range.first <= range.last <= max_code)) is some(index) {

@@ -30,6 +30,8 @@ pub type Record { table: read Table, start: Int }
 
 // Copies an image, and checks that no lookup can lead outside it.
 pub fn Table.load(image: [u8]) -> Table fails BadImage {
+  claim if succeeds { result.reads() == format.directory_count(image) + 1 }
+
   header = Header.decode(image)
   stages = locate_stages(header)
   var bits = concat([image[header.size()..], [u8(0); padding]]), steps = List<Step>()

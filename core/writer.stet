@@ -25,6 +25,8 @@ pub fn fit_fields(records: Records) -> List<Field> {
 
 // `cuts` has the cut of each stage after the first, in the order that a lookup reads them.
 pub fn write_image(records: Records, fields: [Field], blocks: Blocks, cuts: [Cut]) -> List<u8> {
+  claim format.directory_count(result) == cuts.size
+
   var bits = BitWriter {}, directories = List<Directory>()
   bits.put_record(records.defaults, fields)
 
