@@ -80,11 +80,25 @@ pub fn record_width(fields: [Field]) -> RecordWidth {
   width
 }
 
+pub spec fn directory_bits(directories: [Directory]) -> Int {
+  directories.sum(directory => directory.size * directory.width)
+}
+
+// Returns how many bits follow the header, before the padding.
+pub spec fn Header.body_bits(self) -> Int {
+  (1 + @record_count) * record_width(@fields) + directory_bits(@directories)
+}
+
 // Returns the size in bytes of the whole image, including this header.
 pub fn Header.image_size(self) -> Int {
+  claim result == @size() + @body_bits().ceil_div(8)
+
   var bits = (1 + @record_count) * record_width(@fields)
   for at, directory in @directories {
     invariant 0 <= bits <= (1 << 59) + at * (1 << 26)
+
+    invariant bits
+      == (1 + @record_count) * record_width(@fields) + directory_bits(@directories[..at])
 
     bits += directory.size * directory.width
   }
@@ -118,7 +132,10 @@ pub fn Header.encode(self) -> List<u8> {
 
 // Reads the header of a whole image.
 pub fn Header.decode(image: [u8]) -> Header fails BadImage {
-  claim if succeeds { result.image_size() == image.size }
+  claim if succeeds {
+    result.image_size() == image.size and result.has_possible_stages()
+  }
+
   claim if succeeds { result.directories.size == directory_count(image) }
 
   if not image.starts_with(magic) { fail :not_an_image }
@@ -162,7 +179,7 @@ fn decode_directory(bytes: [u8]) -> Directory? {
 }
 
 // Whether the first stage just covers the codes, and each directory is finer than the one before.
-fn Header.has_possible_stages(self) -> Bool {
+pub fn Header.has_possible_stages(self) -> Bool {
   first = @directories.first() else return @record_count == @code_limit
   for at in 1..@directories.size {
     if @directories[at].shift >= @directories[at - 1].shift { return false }

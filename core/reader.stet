@@ -8,7 +8,9 @@ const padding = 8
 type BitOffset = Int where 0 <= it < 1 << 60
 
 // Where a stage's entries are, and which bits of a code choose one within a block.
-type Stage { start: BitOffset, width: RecordWidth, shift: Shift, block_mask: u32 }
+type Stage { start: BitOffset, size: u32, width: RecordWidth, shift: Shift, block_mask: u32 }
+
+spec fn Stage.end(self) -> Int { @start + @size * @width }
 
 // How to get from a directory's entry to the next stage. A block starts `stride` bits into that
 // stage for each unit of the entry.
@@ -30,6 +32,7 @@ pub type Record { table: read Table, start: Int }
 
 // Copies an image, and checks that no lookup can lead outside it.
 pub fn Table.load(image: [u8]) -> Table fails BadImage {
+  claim never panics
   claim if succeeds { result.reads() == format.directory_count(image) + 1 }
 
   header = Header.decode(image)
@@ -37,11 +40,10 @@ pub fn Table.load(image: [u8]) -> Table fails BadImage {
   var bits = concat([image[header.size()..], [u8(0); padding]]), steps = List<Step>()
   for at, directory in header.directories {
     next = stages[at + 1]
-    next_size = header.directories.get(at + 1)?.size else header.record_count
     entry_mask = low_bits(directory.width)
     for index in 0..directory.size {
       entry = read_bits(bits, stages[at].start + index * directory.width, entry_mask)
-      if (Int(entry) << directory.alignment) + next.block_mask >= next_size { fail :bad_entry }
+      if (Int(entry) << directory.alignment) + next.block_mask >= next.size { fail :bad_entry }
     }
 
     steps.push(Step { entry_mask, stride: next.width << directory.alignment, next })
@@ -51,18 +53,44 @@ pub fn Table.load(image: [u8]) -> Table fails BadImage {
 }
 
 fn locate_stages(header: Header) -> List<Stage> {
+  proved require header.has_possible_stages()
+  claim result.size == header.directories.size + 1
+  claim every stage in result { stage.end() <= header.body_bits() }
+  claim every at, directory in header.directories {
+    result[at].size == directory.size and result[at].width == directory.width
+  }
+
   width = record_width(header.fields)
 
   // The default record comes first, and the first stage is one block that covers every code.
   var stages = List<Stage>(), start = width, shift_above = format.max_code_bits
-  for directory in header.directories {
+  for at, directory in header.directories {
+    invariant start == width + format.directory_bits(header.directories[..at])
+    invariant every stage in stages { stage.end() <= start }
+    invariant shift_above
+      == if at == 0 { format.max_code_bits } else { header.directories[at - 1].shift }
+
     block_mask = low_bits(shift_above - directory.shift)
-    stages.push(Stage { start, width: directory.width, shift: directory.shift, block_mask })
+    stages.push(Stage {
+      start,
+      size: u32(directory.size),
+      width: directory.width,
+      shift: directory.shift,
+      block_mask,
+    })
+
     start += directory.size * directory.width
     shift_above = directory.shift
   }
 
-  stages.push(Stage { start, width, shift: 0, block_mask: low_bits(shift_above) })
+  stages.push(Stage {
+    start,
+    size: u32(header.record_count),
+    width,
+    shift: 0,
+    block_mask: low_bits(shift_above),
+  })
+
   stages
 }
 
