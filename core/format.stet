@@ -69,6 +69,7 @@ pub fn Header.size(self) -> Size { header_size(u32(@fields.size), u8(@directorie
 
 pub fn record_width(fields: [Field]) -> RecordWidth {
   require fields.size < 1 << 32
+  claim result == fields.sum(field => field.width)
 
   var width = 0
   for at, field in fields {

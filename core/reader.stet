@@ -10,11 +10,31 @@ type BitOffset = Int where 0 <= it < 1 << 60
 // Where a stage's entries are, and which bits of a code choose one within a block.
 type Stage { start: BitOffset, size: u32, width: RecordWidth, shift: Shift, block_mask: u32 }
 
+spec fn Stage.position(self, index: Int) -> Int { @start + index * @width }
 spec fn Stage.end(self) -> Int { @start + @size * @width }
 
-// How to get from a directory's entry to the next stage. A block starts `stride` bits into that
-// stage for each unit of the entry.
-type Step { entry_mask: u32, stride: BitOffset, next: Stage }
+// How to get from a directory's entry to the next stage. For each unit of the entry, a block starts
+// `scale` entries into that stage, which is `stride` bits.
+type Step { entry_mask: u32, scale: u32, stride: BitOffset, next: Stage }
+
+// Whether the block that an entry points to ends inside the next stage.
+spec fn Step.stays_inside(self, stage: Stage, bits: [u8], index: Int) -> Bool {
+  at = stage.position(index)
+  0 <= at
+    and (at >> 3) + padding <= bits.size
+    and read_bits(bits, at, @entry_mask) * @scale + @next.block_mask < @next.size
+}
+
+spec fn Step.is_safe_from(self, stage: Stage, bits: [u8]) -> Bool {
+  @stride == @next.width * @scale
+    and every index in 0..stage.size { @stays_inside(stage, bits, index) }
+}
+
+spec fn stage_at(first: Stage, steps: [Step], at: Int) -> Stage {
+  if 1 <= at <= steps.size { steps[at - 1].next } else { first }
+}
+
+spec fn fits(end: Int, bits: [u8]) -> Bool { end <= 8 * (bits.size - padding) }
 
 // Where one property is in a record.
 type Column { offset: RecordWidth, mask: u32, base: i32 }
@@ -26,9 +46,19 @@ pub type Table {
   steps: List<Step>,
   columns: List<Column>,
 }
+  // What `load` checked, which keeps every lookup inside the bits.
+  claim @first.size == @code_limit.ceil_div(1 << @first.shift)
+  claim every at in 0..@steps.size + 1 { fits(stage_at(@first, @steps, at).end(), @bits) }
+  claim every at, step in @steps { step.is_safe_from(stage_at(@first, @steps, at), @bits) }
+  claim fits(@record_width(), @bits)
+  claim every column in @columns { column.offset <= @record_width() }
+
+spec fn Table.stage(self, at: Int) -> Stage { stage_at(@first, @steps, at) }
+spec fn Table.record_width(self) -> Int { @stage(@steps.size).width }
 
 // All the properties of one code. It borrows its table.
 pub type Record { table: read Table, start: Int }
+  claim 0 <= @start and fits(@start + @table.record_width(), @table.bits)
 
 // Copies an image, and checks that no lookup can lead outside it.
 pub fn Table.load(image: [u8]) -> Table fails BadImage {
@@ -39,14 +69,23 @@ pub fn Table.load(image: [u8]) -> Table fails BadImage {
   stages = locate_stages(header)
   var bits = concat([image[header.size()..], [u8(0); padding]]), steps = List<Step>()
   for at, directory in header.directories {
-    next = stages[at + 1]
-    entry_mask = low_bits(directory.width)
-    for index in 0..directory.size {
-      entry = read_bits(bits, stages[at].start + index * directory.width, entry_mask)
-      if (Int(entry) << directory.alignment) + next.block_mask >= next.size { fail :bad_entry }
+    invariant steps.size == at
+    invariant every k, done in steps {
+      done.next == stages[k + 1] and done.is_safe_from(stages[k], bits)
     }
 
-    steps.push(Step { entry_mask, stride: next.width << directory.alignment, next })
+    next = stages[at + 1]
+    scale = u32(1) << directory.alignment
+    step = Step { entry_mask: low_bits(directory.width), scale, stride: next.width * scale, next }
+    stage = stages[at]
+    for index in 0..stage.size {
+      invariant every done in 0..index { step.stays_inside(stage, bits, done) }
+
+      entry = read_bits(bits, stage.start + index * stage.width, step.entry_mask)
+      if Int(entry) * scale + next.block_mask >= next.size { fail :bad_entry }
+    }
+
+    steps.push(step)
   }
 
   Table { bits, code_limit: header.code_limit, first: stages[0], steps, columns: columns(header) }
@@ -55,6 +94,8 @@ pub fn Table.load(image: [u8]) -> Table fails BadImage {
 fn locate_stages(header: Header) -> List<Stage> {
   proved require header.has_possible_stages()
   claim result.size == header.directories.size + 1
+  claim result[header.directories.size].width == record_width(header.fields)
+  claim result[0].size == header.code_limit.ceil_div(1 << result[0].shift)
   claim every stage in result { stage.end() <= header.body_bits() }
   claim every at, directory in header.directories {
     result[at].size == directory.size and result[at].width == directory.width
@@ -67,6 +108,12 @@ fn locate_stages(header: Header) -> List<Stage> {
   for at, directory in header.directories {
     invariant start == width + format.directory_bits(header.directories[..at])
     invariant every stage in stages { stage.end() <= start }
+    invariant stages.size == at
+      and if at > 0 {
+        stages[0].shift == header.directories[0].shift
+          and stages[0].size == header.directories[0].size
+      }
+
     invariant shift_above
       == if at == 0 { format.max_code_bits } else { header.directories[at - 1].shift }
 
@@ -95,17 +142,24 @@ fn locate_stages(header: Header) -> List<Stage> {
 }
 
 fn columns(header: Header) -> List<Column> {
-  var offset = 0
-  header.fields.map(field => {
-    column = Column { offset, mask: low_bits(field.width), base: field.base }
+  claim every column in result { column.offset <= record_width(header.fields) }
+
+  var located = List<Column>(), offset = 0
+  for at, field in header.fields {
+    invariant offset == header.fields[..at].sum(done => done.width)
+    invariant every column in located { column.offset <= offset }
+
+    located.push(Column { offset, mask: low_bits(field.width), base: field.base })
     offset += field.width
-    column
-  })
+  }
+
+  located
 }
 
 // Returns one property of a code. Properties are numbered in the order that they were built in.
 pub inline fn Table.get(self, code: Int, property: Int) -> i32 {
   require 0 <= property < @property_count()
+  claim never panics
 
   @record(code).get(property)
 }
@@ -113,21 +167,49 @@ pub inline fn Table.get(self, code: Int, property: Int) -> i32 {
 // Finds a code's properties, which is quicker than a `get` for each. A number that isn't a code has
 // the defaults.
 pub inline fn Table.record(self, code: Int) -> Record {
+  claim never panics
+
   if code < 0 or code >= @code_limit { return Record { table: self, start: 0 } }
 
   var at = @first.start + (code >> @first.shift) * @first.width
-  for step in @steps {
-    // Only the last line has to wait for the read.
+  spec var index = code >> @first.shift
+  for depth, step in @steps {
+    invariant 0 <= index < @stage(depth).size and at == @stage(depth).position(index)
+
     next = step.next
-    place = next.start + ((code >> next.shift) & Int(next.block_mask)) * next.width
-    at = place + Int(read_bits(@bits, at, step.entry_mask)) * step.stride
+    digit = (code >> next.shift) & Int(next.block_mask)
+    proof step_is_safe(step, @stage(depth), @bits, index, digit)
+    entry = Int(read_bits(@bits, at, step.entry_mask))
+    spec index = entry * step.scale + digit
+
+    // The digit's part doesn't have to wait for the read, so it's added first.
+    at = next.start + digit * next.width + entry * step.stride
   }
 
   Record { table: self, start: at }
 }
 
+// A step from an entry of one stage lands on an entry of the next.
+proof fn step_is_safe(step: Step, stage: Stage, bits: [u8], index: Int, digit: Int) {
+  require step.is_safe_from(stage, bits),
+    0 <= index < stage.size,
+    0 <= digit <= step.next.block_mask
+
+  spec entry = Int(read_bits(bits, stage.position(index), step.entry_mask))
+  spec next = step.next
+
+  claim (stage.position(index) >> 3) + padding <= bits.size
+  claim 0 <= entry * step.scale + digit < next.size
+  claim next.start + digit * next.width + entry * step.stride
+    == next.position(entry * step.scale + digit)
+  claim next.position(entry * step.scale + digit) <= next.end()
+
+  prove step.stays_inside(stage, bits, index)
+}
+
 pub inline fn Record.get(self, property: Int) -> i32 {
   require 0 <= property < @table.property_count()
+  claim never panics
 
   column = @table.columns[property]
   column.base +% i32.wrap(read_bits(@table.bits, @start + column.offset, column.mask))
