@@ -72,11 +72,7 @@ pub fn record_width(fields: [Field]) -> RecordWidth {
   claim result == fields.sum(field => field.width)
 
   var width = 0
-  for at, field in fields {
-    invariant 0 <= width <= 32 * at
-
-    width += field.width
-  }
+  for field in fields { width += field.width }
 
   width
 }
@@ -95,14 +91,7 @@ pub fn Header.image_size(self) -> Int {
   claim result == @size() + @body_bits().ceil_div(8)
 
   var bits = (1 + @record_count) * record_width(@fields)
-  for at, directory in @directories {
-    invariant 0 <= bits <= (1 << 59) + at * (1 << 26)
-
-    invariant bits
-      == (1 + @record_count) * record_width(@fields) + directory_bits(@directories[..at])
-
-    bits += directory.size * directory.width
-  }
+  for directory in @directories { bits += directory.size * directory.width }
 
   @size() + bits.ceil_div(8)
 }

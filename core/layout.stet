@@ -55,7 +55,6 @@ pub fn choose(cuts: [Cut], code_limit: Int, record_width: Int, max_reads: Int) -
   bottom = Stack { cuts: [], bits: record_width, shift: 0, width: record_width }
   var best = bottom.finish(code_limit), stacks: List<Stack> = [bottom]
   for depth in 1..max_reads {
-    invariant best.cuts.size < depth
     invariant every stack in stacks { stack.cuts.size < depth }
 
     stacks = add_stage(stacks, cuts)

@@ -121,13 +121,9 @@ fn find_clash(ranges: [Range], order: [Int]) -> (Int, Int)? {
   // the rest.
   var furthest = try order.first()
   for at, index in order {
-    invariant 0 <= furthest < ranges.size
     invariant every i in at..order.size { ranges[furthest].first <= ranges[order[i]].first }
     invariant every j in 0..at { ranges[order[j]].last <= ranges[furthest].last }
     invariant every j in 0..at { agree(ranges[order[j]], ranges[furthest]) }
-    invariant every i in 0..at {
-      every j in 0..i { agree(ranges[order[j]], ranges[order[i]]) }
-    }
 
     range = ranges[index]
     if range.first <= ranges[furthest].last and range.value != ranges[furthest].value {

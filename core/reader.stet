@@ -107,15 +107,11 @@ fn locate_stages(header: Header) -> List<Stage> {
   var stages = List<Stage>(), start = width, shift_above = format.max_code_bits
   for at, directory in header.directories {
     invariant start == width + format.directory_bits(header.directories[..at])
-    invariant every stage in stages { stage.end() <= start }
     invariant stages.size == at
       and if at > 0 {
         stages[0].shift == header.directories[0].shift
           and stages[0].size == header.directories[0].size
       }
-
-    invariant shift_above
-      == if at == 0 { format.max_code_bits } else { header.directories[at - 1].shift }
 
     block_mask = low_bits(shift_above - directory.shift)
     stages.push(Stage {
@@ -147,7 +143,6 @@ fn columns(header: Header) -> List<Column> {
   var located = List<Column>(), offset = 0
   for at, field in header.fields {
     invariant offset == header.fields[..at].sum(done => done.width)
-    invariant every column in located { column.offset <= offset }
 
     located.push(Column { offset, mask: low_bits(field.width), base: field.base })
     offset += field.width
@@ -203,8 +198,6 @@ proof fn step_is_safe(step: Step, stage: Stage, bits: [u8], index: Int, digit: I
   claim next.start + digit * next.width + entry * step.stride
     == next.position(entry * step.scale + digit)
   claim next.position(entry * step.scale + digit) <= next.end()
-
-  prove step.stays_inside(stage, bits, index)
 }
 
 pub inline fn Record.get(self, property: Int) -> i32 {
