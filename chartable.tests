@@ -81,3 +81,15 @@ test "a bad range, or a limit of no reads, is refused" {
   expect build([property(0, [(0, max_code + 1, 0)])], 2) fails BadRange { .. }
   expect build([], each(0, -1)) fails TooFewReads { .. }
 }
+
+test "blocks of up to 4096 entries are tried" {
+  set_time_limit(120s)
+  var rng = random.new(1)
+  pattern = List.filled_by(4096, _ => i32(1 + rng.below(255)))
+  ranges = List.filled_by(4 * 4096, code => (code, code, pattern[code % 4096]))
+
+  // Stored once, the pattern needs a directory of no bits at all.
+  image = build([property(0, ranges)], 2)
+  expect Table.load(image).block_sizes() == [4096]
+  expect image.size == 29 + 1 + 4096
+}
