@@ -12,3 +12,11 @@
 4. No layout that was tried, and that meets my read limit, is smaller than the one that I get.
 5. A damaged image can't crash my program, either when it's loaded or in a lookup.
 6. The same properties give me the same bytes, however I order or split the ranges.
+
+## Other rules that a user would notice
+- Of layouts that take the same number of bytes, the one with the fewest reads is chosen. So a table may take fewer reads than its limit.
+- Codes after the last one that differs from the defaults aren't stored, and take one read.
+- A range that states the default value can still be contradicted.
+- Only one problem is reported: the read limit, or else one in the first property that has any. There a malformed range comes first, and then the contradiction at the lowest code.
+- Property names aren't stored in the image, and needn't be unique.
+- Asking for a property number that the table doesn't have is the caller's bug, and panics.
