@@ -10,20 +10,20 @@ pub const capital_offset = 2
 
 pub fn properties() -> List<Property> {
   [
-    collect("is_letter", 0, char => i32(unicode.is_letter(char))),
-    collect("width", 1, char => i32(unicode.char_width(char))),
+    collect("is_letter", 0, char => Int(unicode.is_letter(char))),
+    collect("width", 1, unicode.char_width),
 
     // As a distance, this is the same for a whole alphabet, so that blocks can be shared.
-    collect("capital_offset", 0, char => i32(Int(unicode.upper_char(char)) - Int(char))),
+    collect("capital_offset", 0, char => Int(unicode.upper_char(char)) - Int(char)),
   ]
 }
 
 // Makes a range for each run of characters with the same value.
-fn collect(name: Str, default: i32, value_of: fn(Char) -> i32) -> Property {
+pub fn collect(name: Str, default: Int, value_of: fn(Char) -> Int) -> Property {
   var ranges = List<Range>()
   for code in 0..=chartable.max_code {
     char = Char.of(u32(code)) else continue  // A surrogate isn't a Char, and keeps the default.
-    value = value_of(char)
+    value = i32(value_of(char))
     if edit ranges.last() is some(range) and range.last == code - 1 and range.value == value {
       range.last = code
     } else if value != default {
@@ -31,5 +31,5 @@ fn collect(name: Str, default: i32, value_of: fn(Char) -> i32) -> Property {
     }
   }
 
-  Property { name, default, ranges }
+  Property { name, default: i32(default), ranges }
 }
