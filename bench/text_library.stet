@@ -59,11 +59,16 @@ fn sum_three(table: Table, text: [Char]) -> Int {
   sum
 }
 
-// Returns the mean time of a round.
+// Returns the time of the quickest round, which a busy machine disturbs least.
 fn time<E>(rounds: Int, round: fn() fails E) -> Duration fails E {
-  start = Clock.monotonic()
-  for _ in 0..rounds { round() }
-  (Clock.monotonic() - start) / rounds
+  var best = 1h
+  for _ in 0..rounds {
+    start = Clock.monotonic()
+    round()
+    best = min(best, Clock.monotonic() - start)
+  }
+
+  best
 }
 
 fn per_char(pass: Duration) -> F64 {

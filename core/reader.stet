@@ -1,5 +1,8 @@
-// Looks codes up in an image, without unpacking it. format.stet describes the bits.
+// Looks codes up in an image. format.stet describes the bits.
 
+part shortcut
+
+import hint
 import ./format { BadImage, CodeLimit, Header, RecordWidth, Shift, record_width }
 
 // With this many spare bytes at the end, any entry can be read with a single 64-bit load.
@@ -45,7 +48,8 @@ pub type Table {
   first: Stage,
   steps: List<Step>,
   columns: List<Column>,
-}
+  shortcut: Shortcut,
+} where shortcut.width == columns.size
   // What `load` checked, which keeps every lookup inside the bits.
   claim @first.size == @code_limit.ceil_div(1 << @first.shift)
   claim every at in 0..@steps.size + 1 { fits(stage_at(@first, @steps, at).end(), @bits) }
@@ -56,12 +60,31 @@ pub type Table {
 spec fn Table.stage(self, at: Int) -> Stage { stage_at(@first, @steps, at) }
 spec fn Table.record_width(self) -> Int { @stage(@steps.size).width }
 
-// All the properties of one code. It borrows its table.
-pub type Record { table: read Table, start: Int }
-  claim 0 <= @start and fits(@start + @table.record_width(), @table.bits)
+// All the properties of one code. It borrows its table. `start` is a position in the shortcut's
+// values if the record is unpacked, and otherwise in the bits.
+pub type Record { table: read Table, start: Int, is_unpacked: Bool }
+  where not is_unpacked or 0 <= start <= table.shortcut.values.size - table.columns.size
+  claim @is_unpacked or @table.has_record_at(@start)
 
-// Copies an image, and checks that no lookup can lead outside it.
+spec fn Table.has_record_at(self, start: Int) -> Bool {
+  0 <= start and fits(start + @record_width(), @bits)
+}
+
+// Copies an image, and checks that no lookup can lead outside it. It also unpacks the codes below
+// 0x10000, which takes up to 384 KB more, and makes them several times quicker to look up.
 pub fn Table.load(image: [u8]) -> Table fails BadImage {
+  tested claim never panics
+  claim if succeeds { result.reads() == format.directory_count(image) + 1 }
+
+  var table = Table.load_packed(image)
+
+  // The shortcut takes two reads, which a table of one stage may not be allowed.
+  if table.reads() >= 2 { table.shortcut = Shortcut.new(table) }
+  table
+}
+
+// Like `load`, but it unpacks nothing, so the table is hardly larger than its image.
+pub fn Table.load_packed(image: [u8]) -> Table fails BadImage {
   claim never panics
   claim if succeeds { result.reads() == format.directory_count(image) + 1 }
 
@@ -88,7 +111,14 @@ pub fn Table.load(image: [u8]) -> Table fails BadImage {
     steps.push(step)
   }
 
-  Table { bits, code_limit: header.code_limit, first: stages[0], steps, columns: columns(header) }
+  Table {
+    bits,
+    code_limit: header.code_limit,
+    first: stages[0],
+    steps,
+    columns: columns(header),
+    shortcut: Shortcut { width: header.fields.size },
+  }
 }
 
 fn locate_stages(header: Header) -> List<Stage> {
@@ -156,7 +186,9 @@ pub inline fn Table.get(self, code: Int, property: Int) -> i32 {
   require 0 <= property < @property_count()
   claim never panics
 
-  @record(code).get(property)
+  if @shortcut.rows.get(code) is some(row) { return @shortcut.values[row + property] }
+
+  @columns[property].read(@bits, @find_packed(code))
 }
 
 // Finds a code's properties, which is quicker than a `get` for each. A number that isn't a code has
@@ -164,7 +196,19 @@ pub inline fn Table.get(self, code: Int, property: Int) -> i32 {
 pub inline fn Table.record(self, code: Int) -> Record {
   claim never panics
 
-  if code < 0 or code >= @code_limit { return Record { table: self, start: 0 } }
+  if @shortcut.rows.get(code) is some(row) {
+    return Record { table: self, start: row, is_unpacked: true }
+  }
+
+  Record { table: self, start: @find_packed(code), is_unpacked: false }
+}
+
+// Follows the directories, and returns where a code's record starts in the bits.
+inline fn Table.find_packed(self, code: Int) -> Int {
+  claim never panics
+  claim @has_record_at(result)
+
+  if code < 0 or code >= @code_limit { return 0 }
 
   var at = @first.start + (code >> @first.shift) * @first.width
   spec var index = code >> @first.shift
@@ -181,7 +225,7 @@ pub inline fn Table.record(self, code: Int) -> Record {
     at = next.start + digit * next.width + entry * step.stride
   }
 
-  Record { table: self, start: at }
+  at
 }
 
 // A step from an entry of one stage lands on an entry of the next.
@@ -204,8 +248,22 @@ pub inline fn Record.get(self, property: Int) -> i32 {
   require 0 <= property < @table.property_count()
   claim never panics
 
-  column = @table.columns[property]
-  column.base +% i32.wrap(read_bits(@table.bits, @start + column.offset, column.mask))
+  if @is_unpacked { return @table.shortcut.values[@start + property] }
+
+  @table.get_packed(@start, property)
+}
+
+fn Table.get_packed(self, start: Int, property: Int) -> i32 {
+  proved require @has_record_at(start), 0 <= property < @property_count()
+  claim never panics
+
+  // Out of line, this is small enough that a run of `Record.get`s tests `is_unpacked` just once.
+  hint.no_inline()
+  @columns[property].read(@bits, start)
+}
+
+inline fn Column.read(self, bits: [u8], record_start: Int) -> i32 {
+  @base +% i32.wrap(read_bits(bits, record_start + @offset, @mask))
 }
 
 pub fn Table.property_count(self) -> Size { @columns.size }

@@ -1,3 +1,4 @@
+import random
 import ./format { Directory, Field }
 
 // The directory is [0, 1], and the records are [0, 1, 0, 2, 3] with a default of 1.
@@ -54,13 +55,51 @@ test "whatever one byte is changed to, the image is refused or every lookup work
       damaged[at] = u8(byte)
       table = Table.load(damaged) catch _ { continue }
       loaded += 1
-      for code in 0..16 {
-        for property in 0..table.property_count() { _ = table.get(code, property) }
-      }
+      expect_same_answers(table, Table.load_packed(damaged), 0, 16)
     }
 
     damaged[at] = original
   }
 
   expect loaded > 1000
+}
+
+fn expect_same_answers(table: Table, packed: Table, first: Int, end: Int) {
+  for code in first..end {
+    for property in 0..table.property_count() {
+      value = packed.get(code, property)
+      expect table.get(code, property) == value and table.record(code).get(property) == value
+    }
+  }
+}
+
+test "there's no shortcut in a packed table, or in one that takes a single read" {
+  expect Table.load(image(0b10)).shortcut.rows.size == 8
+  expect Table.load_packed(image(0b10)).shortcut.rows == []
+
+  header = Header { code_limit: 1, record_count: 1, fields: [], directories: [] }
+  expect Table.load(header.encode()).shortcut.rows == []
+}
+
+// Two blocks of 2^16 codes share their records, which are random.
+fn random_image(field_count: Int, field_width: Int) -> List<u8> {
+  header = Header {
+    code_limit: 1 << 17,
+    record_count: 1 << 16,
+    fields: List.filled(field_count, Field { base: 0, width: field_width }),
+    directories: [Directory { size: 2, shift: 16, width: 0, alignment: 0 }],
+  }
+
+  var rng = random.new(1)
+  header.encode() + List.filled_by(header.image_size() - header.size(), _ => u8(rng.below(256)))
+}
+
+test "lookups agree on both sides of the shortcut's end, even if it fills up early" {
+  set_time_limit(120s)
+  (field_count, field_width, is_full) = each((1, 3, false), (3, 21, true))
+  bytes = random_image(field_count, field_width)
+  table = Table.load(bytes)
+  end = table.shortcut.rows.size
+  expect end == if is_full { max_values / field_count } else { 0x10000 }
+  expect_same_answers(table, Table.load_packed(bytes), end - 100, end + 100)
 }

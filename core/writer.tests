@@ -42,11 +42,13 @@ test "any layout gives every code its properties" (sketches: Sketches, seed: u64
     stack.insert(0, fitting[rng.below(fitting.size)])
   }
 
-  table = Table.load(write_image(merged, fit_fields(merged), blocks, stack))
-  expect table.reads() == stack.size + 1
-  for code in 0..600 {
-    for index, each_property in properties {
-      expect table.get(code, index) == given(each_property, code)
+  image = write_image(merged, fit_fields(merged), blocks, stack)
+  for table in [Table.load(image), Table.load_packed(image)] {
+    expect table.reads() == stack.size + 1
+    for code in 0..600 {
+      for index, each_property in properties {
+        expect table.get(code, index) == given(each_property, code)
+      }
     }
   }
 }
