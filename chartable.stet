@@ -8,6 +8,7 @@ import ./core/layout
 import ./core/ranges
 import ./core/reader
 import ./core/records
+import ./core/search
 import ./core/writer
 
 pub const max_code = ranges.max_code
@@ -54,7 +55,8 @@ pub fn build(properties: [Property], max_reads: Int) -> List<u8>
   merged = records.merge(properties)
   fields = writer.fit_fields(merged)
   blocks = Blocks.new(merged)
-  cuts = layout.all_cuts(blocks)
-  chosen = layout.choose(cuts, merged.code_limit, format.record_width(fields), max_reads)
+  record_width = format.record_width(fields)
+  cuts = search.promising_cuts(blocks, merged.code_limit, record_width, max_reads)
+  chosen = layout.choose(cuts, merged.code_limit, record_width, max_reads)
   writer.write_image(merged, fields, blocks, chosen.cuts.reversed().map(index => cuts[index]))
 }

@@ -46,11 +46,13 @@ fn pair_up(runs: [Run<u32>], edit ids: Map<(u32, u32), u32>) -> List<Run<u32>> {
 // The level that has one block, which covers all the codes.
 pub fn Blocks.top_level(self) -> Int { @halves.size }
 
-// Returns the id of each distinct block of a level.
-pub fn Blocks.ids(self, level: Int) -> List<u32> {
-  count = if level == 0 { @record_count } else { @halves[level - 1].size }
-  List.filled_by(count, id => u32(id))
+// Returns how many distinct blocks a level has.
+pub fn Blocks.count(self, level: Int) -> Int {
+  if level == 0 { @record_count } else { @halves[level - 1].size }
 }
+
+// Returns the id of each distinct block of a level.
+pub fn Blocks.ids(self, level: Int) -> List<u32> { List.filled_by(@count(level), id => u32(id)) }
 
 // Replaces each block of one level with the blocks of a lower level that it's made of.
 pub fn Blocks.expand(self, take ids: List<u32>, from: Int, to: Int) -> List<u32> {

@@ -2,10 +2,9 @@
 //
 // Two blocks of a directory are equal, or overlap, just when the blocks of codes that they stand
 // for do. So how a stage packs doesn't depend on the other stages, which only set the width of its
-// entries. Each block size is packed once, and dynamic programming then finds the best of all the
-// ways to stack them.
+// entries. Each block size is packed at most once, and dynamic programming then finds the best of
+// all the ways to stack them.
 
-import ./blocks { Blocks }
 import ./format { directory_header_size }
 import ./overlap { Packing }
 
@@ -16,20 +15,6 @@ pub const max_block_bits = 12
 // The distinct blocks of 2^level codes, overlapped in steps of 2^grain codes. A coarser grain finds
 // less overlap, but the directory above needs fewer bits to say where a block starts.
 pub data Cut { level: Int, grain: Int, packing: Packing }
-
-// Packs the blocks of every size at every grain.
-pub fn all_cuts(blocks: Blocks) -> List<Cut> {
-  var cuts = List<Cut>()
-  for level in 0..blocks.top_level() {
-    var items = blocks.ids(level)
-    for grain in reverse max(level - max_block_bits, 0)..level + 1 {
-      if grain < level { items = blocks.expand(items, grain + 1, grain) }
-      cuts.push(Cut { level, grain, packing: overlap.pack(items, 1 << (level - grain)) })
-    }
-  }
-
-  cuts
-}
 
 // Returns how many bits it takes to say where any of the blocks starts.
 pub fn Cut.pointer_width(self) -> Int { u64(@packing.size - (1 << (@level - @grain))).bit_width() }

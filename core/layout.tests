@@ -1,3 +1,5 @@
+import ./blocks { Blocks }
+import ./every_cut { all_cuts }
 import ./plain
 import ./records
 import ./samples { Sketch, property }

@@ -5,8 +5,13 @@
 // hashes find the candidates, which makes the time linear in the number of items. They never
 // decide the result, since the items are compared before two blocks are joined.
 
-// Where each block starts, in an array of `size` items.
-pub data Packing { starts: List<u32>, size: Int }
+// Where each block starts, in an array of `size` items. If the blocks are distinct, no array that
+// holds them all can have fewer than `least_size`.
+//
+// That's because the greedy method would find the most overlap possible if it could close a chain
+// into a ring (Blum and others, "Linear approximation of shortest superstrings", 1994). So all that
+// it can have lost, for each chain, is the overlap of the longest ring that it didn't close.
+pub data Packing { starts: List<u32>, size: Int, least_size: Int }
 
 const no_block = u32.max_value()
 const multiplier: u64 = 0x9E37_79B9_7F4A_7C15
@@ -16,8 +21,15 @@ const multiplier: u64 = 0x9E37_79B9_7F4A_7C15
 // items have been slid along to those positions.
 type End { block: u32, hash: u64 }
 
-// A block's place in its chain. `far_end` is only kept up to date at the two ends of a chain.
-type Link { next: u32 = no_block, overlap: u32 = 0, far_end: u32, is_first: Bool = true }
+// A block's place in its chain. `far_end` is only kept up to date at the two ends of a chain, and
+// `has_ring` at its last block.
+type Link {
+  next: u32 = no_block,
+  overlap: u32 = 0,
+  far_end: u32,
+  is_first: Bool = true,
+  has_ring: Bool = false,
+}
 
 // `items` has the blocks end to end.
 pub fn pack(items: [u32], block_size: Int) -> Packing {
@@ -30,11 +42,15 @@ pub fn pack(items: [u32], block_size: Int) -> Packing {
   })
 
   var lasts = copy firsts, index = HashIndex {}
+  var ring_overlap = 0
   var top_power: u64 = 1, power: u64 = 1
   for _ in 1..block_size { top_power *%= multiplier }
 
   for overlap in reverse 1..block_size {
-    if firsts.size <= 1 { break }
+    if firsts.size <= 1 {
+      ring_overlap += overlap
+      break
+    }
 
     // Each hash loses the one item that no longer fits in the overlap.
     for edit first in firsts {
@@ -52,11 +68,22 @@ pub fn pack(items: [u32], block_size: Int) -> Packing {
     var has_joined = false
     for last in lasts {
       // Joining a chain to its own first block would make a ring.
+      var is_ring = false
       first = index.remove_where(last.hash, block => {
-        block != links[last.block].far_end
-          and items.chunk(last.block, block_size)
-            .ends_with(items.chunk(block, block_size)[..overlap])
-      }) else continue
+        if block == links[last.block].far_end {
+          is_ring = true
+          return false
+        }
+
+        items.chunk(last.block, block_size).ends_with(items.chunk(block, block_size)[..overlap])
+      }) else {
+        if is_ring and not links[last.block].has_ring {
+          links[last.block].has_ring = true
+          ring_overlap += overlap
+        }
+
+        continue
+      }
 
       join(edit links, last.block, first, overlap)
       has_joined = true
@@ -68,7 +95,7 @@ pub fn pack(items: [u32], block_size: Int) -> Packing {
     }
   }
 
-  lay_out(links, block_size)
+  lay_out(links, block_size, ring_overlap)
 }
 
 fn hash_of(block: [u32]) -> u64 {
@@ -86,10 +113,11 @@ fn join(edit links: [Link], last: u32, first: u32, overlap: Int) {
   (start, end) = (links[last].far_end, links[first].far_end)
   links[start].far_end = end
   links[end].far_end = start
+  links[end].has_ring = false
 }
 
 // Puts the chains one after another.
-fn lay_out(links: [Link], block_size: Int) -> Packing {
+fn lay_out(links: [Link], block_size: Int, ring_overlap: Int) -> Packing {
   var starts = List.filled(links.size, u32(0)), size = 0
   for first, link in links {
     if not link.is_first { continue }
@@ -101,7 +129,7 @@ fn lay_out(links: [Link], block_size: Int) -> Packing {
     }
   }
 
-  Packing { starts, size }
+  Packing { starts, size, least_size: max(size - ring_overlap, 0) }
 }
 
 // Finds blocks by hash. Those with the same hash share one slot and form a list, since thousands

@@ -3,17 +3,17 @@ import ./plain
 
 test "blocks are chained by their longest overlaps" {
   expect pack([3, 4, 5, 6, 1, 2, 3, 4, 6, 7, 7, 7, 2, 3, 4, 5], 4)
-    == Packing { starts: [2, 0, 5, 1], size: 9 }
+    is Packing { starts: [2, 0, 5, 1], size: 9, .. }
 }
 
 test "blocks that could form a ring are left as a chain" {
-  expect pack([1, 2, 2, 3, 3, 1], 2) == Packing { starts: [0, 1, 2], size: 4 }
-  expect pack([7, 7, 7, 7], 4) == Packing { starts: [0], size: 4 }
+  expect pack([1, 2, 2, 3, 3, 1], 2) == Packing { starts: [0, 1, 2], size: 4, least_size: 3 }
+  expect pack([7, 7, 7, 7], 4) == Packing { starts: [0], size: 4, least_size: 1 }
 }
 
 test "blocks of one item, and no blocks at all" {
-  expect pack([5, 6, 7], 1) == Packing { starts: [0, 1, 2], size: 3 }
-  expect pack([], 4) == Packing { starts: [], size: 0 }
+  expect pack([5, 6, 7], 1) == Packing { starts: [0, 1, 2], size: 3, least_size: 3 }
+  expect pack([], 4) == Packing { starts: [], size: 0, least_size: 0 }
 }
 
 // The Thue-Morse sequence and its opposite have the same polynomial hash, whatever the multiplier.
@@ -52,4 +52,21 @@ test "it matches the plain greedy method" (seed: u64, size: BlockSize, count: Co
 
   (array, starts) = plain.overlapped(blocks)
   expect packing.size == array.size and packing.starts.map(start => Int(start)) == starts
+}
+
+type Few = Int where 1 <= it <= 7
+
+test "no order of the blocks beats the least size" (
+  seed: u64,
+  size: BlockSize,
+  count: Few,
+  kinds: Kinds,
+) {
+  var rng = random.new(seed), blocks = List<List<Int>>()
+  for _ in 0..count {
+    blocks.push_unique(List.filled_by(size, _ => rng.below(kinds)))
+  }
+
+  packing = pack(blocks.flatten().map(item => u32(item)), size)
+  expect packing.least_size <= plain.shortest_array(blocks) <= packing.size
 }

@@ -31,6 +31,28 @@ pub fn overlapped(blocks: [List<Int>], alignment: Int = 0) -> (List<Int>, List<I
   (array, starts)
 }
 
+// Returns the size of the shortest array that holds some distinct blocks, by trying every order.
+pub fn shortest_array(blocks: [List<Int>]) -> Int {
+  block_size = blocks[0].size
+
+  // `shortest[set][last]` is for the blocks whose bits are in the set, ending with block `last`.
+  var shortest = List.filled(1 << blocks.size, List.filled(blocks.size, blocks.size * block_size))
+  for block in 0..blocks.size { shortest[1 << block][block] = block_size }
+  for set in 1..shortest.size {
+    for last, before in blocks {
+      for next, after in blocks {
+        if (set >> last) & 1 == 0 or (set >> next) & 1 == 1 { continue }
+        var step = 1
+        while not after.starts_with(before[step..]) { step += 1 }
+        larger = set | (1 << next)
+        shortest[larger][next] = min(shortest[larger][next], shortest[set][last] + step)
+      }
+    }
+  }
+
+  shortest[shortest.size - 1].min() else panic("there's a block")
+}
+
 // Fills an array out to a power of two, by repeating each last block that has no partner.
 pub fn padded<T: Plain>(used: [T]) -> List<T> {
   var array = copy used, block_size = 1

@@ -1,6 +1,7 @@
 import random
 import ./format { header_size, record_width }
-import ./layout { all_cuts, choose }
+import ./every_cut { all_cuts }
+import ./layout { choose }
 import ./reader { Table }
 import ./samples { Sketches, given, property }
 

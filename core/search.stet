@@ -1,0 +1,177 @@
+// Packs just the cuts that could be part of the smallest layout.
+//
+// Packing is most of a build's work, and most cuts are hopeless. This goes up through the levels,
+// and skips a cut if every layout that has it must be larger than one that's known to exist. So
+// `layout.choose` finds the same layout as it would among all the cuts, even in a tie.
+
+import ./blocks { Blocks }
+import ./format { directory_header_size }
+import ./layout { Cut, max_block_bits }
+import ./overlap
+
+const directory_header_bits = 8 * directory_header_size
+
+// Some stages that take `bits` in all, and leave room for `cuts_left` more cuts. A stage on top of
+// them would have an entry of `width` bits for each 2^shift codes.
+type Stack { cuts_left: Int, bits: Int, shift: Int, width: Int, is_bottom: Bool = false }
+
+// A cut that may not have been packed yet, which takes `size` items of 2^grain codes.
+type Shape { level: Int, grain: Int, size: Int }
+
+type Search {
+  blocks: read Blocks,
+  code_limit: Int,
+
+  // Some layout takes no more bits than this, once it's padded to a whole byte.
+  ceiling: Int,
+
+  // The stacks of the cuts so far that aren't yet known to be too large.
+  stacks: List<Stack>,
+
+  // For each grain, the fewest codes that the blocks of the current level could be packed into.
+  floors: List<Int>,
+
+  // `roofs[cuts_left][level]` is how few bits the stages above a cut of whole blocks can take, if
+  // nothing in them overlaps.
+  roofs: List<List<Int>>,
+}
+
+// Returns the cuts in order of level, and then from the coarsest grain to the finest.
+pub fn promising_cuts(
+  blocks: Blocks,
+  code_limit: Int,
+  record_width: Int,
+  max_reads: Int,
+) -> List<Cut> {
+  require max_reads >= 1
+
+  var search = Search.new(blocks, code_limit, record_width, min(max_reads - 1, blocks.top_level()))
+  var cuts = List<Cut>()
+  for level in 0..blocks.top_level() {
+    level_start = cuts.size
+    search.raise_floors(level, blocks.count(level) << level)
+
+    // The finest grain goes first, since its floor can rule out the others.
+    for grain in max(level - max_block_bits, 0)..=level {
+      if not search.is_promising(level, grain) { continue }
+      packing = overlap.pack(blocks.expand(blocks.ids(level), level, grain), 1 << (level - grain))
+      search.raise_floors(grain, packing.least_size << grain)
+      if search.add(Shape { level, grain, size: packing.size }) {
+        cuts.insert(level_start, Cut { level, grain, packing })
+      }
+    }
+  }
+
+  cuts
+}
+
+fn Search.new(blocks: Blocks, code_limit: Int, record_width: Int, max_cuts: Int) -> Search {
+  // Every image starts with the default record.
+  bottom = Stack {
+    cuts_left: max_cuts,
+    bits: record_width,
+    shift: 0,
+    width: record_width,
+    is_bottom: true,
+  }
+
+  var search = Search {
+    blocks,
+    code_limit,
+    ceiling: Int.max_value(),
+    stacks: [bottom],
+    floors: List.filled(blocks.top_level(), 0),
+    roofs: [],
+  }
+
+  for cuts_left in 0..max_cuts {
+    roofs = List.filled_by(blocks.top_level(), shift => {
+      width = u64(blocks.count(shift) - 1).bit_width()
+      search.without_overlap(Stack { cuts_left, bits: 0, shift, width })
+    })
+
+    search.roofs.push(roofs)
+  }
+
+  search.lower_ceiling(bottom)
+  search
+}
+
+// An array that holds the blocks of one level also holds those of the levels below, and a coarser
+// grain only allows fewer arrays. So a floor holds for every later level and every coarser grain.
+fn Search.raise_floors(edit self, grain: Int, codes: Int) {
+  for edit floor in @floors[grain..] { floor = max(floor, codes) }
+}
+
+fn Search.lower_ceiling(edit self, stack: Stack) {
+  @ceiling = min(@ceiling, @without_overlap(stack).round_up(8))
+}
+
+fn Search.is_promising(self, level: Int, grain: Int) -> Bool {
+  // Distinct blocks can't start at the same place.
+  staggered = @blocks.count(level) + (1 << (level - grain)) - 1
+  shape = Shape { level, grain, size: max(staggered, @floors[grain].ceil_div(1 << grain)) }
+  @stacks.any(stack => stack.can_carry(level, grain) and @could_win(stack.carry(shape)))
+}
+
+// Puts a packed cut on each stack that it suits, and returns whether any of those could win.
+fn Search.add(edit self, shape: Shape) -> Bool {
+  var added = List<Stack>()
+  for stack in @stacks {
+    if not stack.can_carry(shape.level, shape.grain) { continue }
+    taller = stack.carry(shape)
+    if not @could_win(taller) or added.any(other => other.is_as_good_as(taller)) { continue }
+    added.retain(other => not taller.is_as_good_as(other))
+    added.push(taller)
+  }
+
+  for stack in added { @lower_ceiling(stack) }
+  @stacks.extend(added)
+  not added.is_empty()
+}
+
+// Whether the stack might still be part of a layout that's within the ceiling.
+fn Search.could_win(self, stack: Stack) -> Bool {
+  // However the next stage is cut, it has an entry for each distinct block.
+  least_cut = directory_header_bits + @blocks.count(stack.shift) * stack.width
+  @finished(stack) <= @ceiling or (stack.cuts_left > 0 and stack.bits + least_cut <= @ceiling)
+}
+
+// Returns the bits of the layout that has just the first stage above the stack.
+fn Search.finished(self, stack: Stack) -> Int {
+  stack.bits + ((@code_limit + (1 << stack.shift) - 1) >> stack.shift) * stack.width
+}
+
+// Returns the bits of the smallest layout that has only whole blocks above the stack.
+fn Search.without_overlap(self, stack: Stack) -> Int {
+  var fewest = @finished(stack)
+  for level in stack.shift..@blocks.top_level() {
+    if not stack.can_carry(level, level) { continue }
+    taller = stack.carry(Shape { level, grain: level, size: @blocks.count(level) })
+    fewest = min(fewest, taller.bits + @roofs[taller.cuts_left][level])
+  }
+
+  fewest
+}
+
+// This is the rule that `layout.choose` follows.
+fn Stack.can_carry(self, level: Int, grain: Int) -> Bool {
+  @cuts_left > 0
+    and @shift <= grain
+    and level - @shift <= max_block_bits
+    and (@shift < level or @is_bottom)
+}
+
+fn Stack.carry(self, shape: Shape) -> Stack {
+  Stack {
+    cuts_left: @cuts_left - 1,
+    bits: @bits + directory_header_bits + (shape.size << (shape.grain - @shift)) * @width,
+    shift: shape.level,
+    width: u64(shape.size - (1 << (shape.level - shape.grain))).bit_width(),
+  }
+}
+
+// Compares two stacks that have the same cut on top.
+fn Stack.is_as_good_as(self, other: Stack) -> Bool {
+  @cuts_left >= other.cuts_left and @bits <= other.bits
+}
