@@ -67,3 +67,29 @@ pub fn Blocks.expand(self, take ids: List<u32>, from: Int, to: Int) -> List<u32>
 
   ids
 }
+
+// Returns the distinct blocks of a level as items of 2^grain codes. It has the first item of every
+// block, then the second item of every block, and so on.
+pub fn Blocks.columns(self, level: Int, grain: Int) -> List<u32> {
+  require 0 <= grain <= level <= @top_level()
+
+  count = @count(level)
+  var columns = @ids(level)
+  for halves in reverse @halves[grain..level] {
+    var finer = List.filled(2 * columns.size, u32(0))
+    for start in 0..columns.size by count {
+      edit pair = finer[2 * start..2 * (start + count)]
+      split(columns[start..start + count], halves, edit pair[..count], edit pair[count..])
+    }
+
+    columns = finer
+  }
+
+  columns
+}
+
+inline fn split(ids: [u32], halves: [(u32, u32)], edit lefts: [u32], edit rights: [u32]) {
+  require lefts.size == ids.size, rights.size == ids.size
+
+  for at, id in ids { (lefts[at], rights[at]) = halves[id] }
+}

@@ -54,7 +54,7 @@ pub fn promising_cuts(
     // The finest grain goes first, since its floor can rule out the others.
     for grain in max(level - max_block_bits, 0)..=level {
       if not search.is_promising(level, grain) { continue }
-      packing = overlap.pack(blocks.expand(blocks.ids(level), level, grain), 1 << (level - grain))
+      packing = overlap.pack(blocks.columns(level, grain), 1 << (level - grain))
       search.raise_floors(grain, packing.least_size << grain)
       if search.add(Shape { level, grain, size: packing.size }) {
         cuts.insert(level_start, Cut { level, grain, packing })
