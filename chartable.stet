@@ -53,10 +53,9 @@ pub fn build(properties: [Property], max_reads: Int) -> List<u8>
   if max_reads < 1 { fail TooFewReads { max_reads } }
 
   merged = records.merge(properties)
-  fields = writer.fit_fields(merged)
   blocks = Blocks.new(merged)
-  record_width = format.record_width(fields)
+  record_width = format.record_width(merged.fields)
   cuts = search.promising_cuts(blocks, merged.code_limit, record_width, max_reads)
   chosen = layout.choose(cuts, merged.code_limit, record_width, max_reads)
-  writer.write_image(merged, fields, blocks, chosen.cuts.reversed().map(index => cuts[index]))
+  writer.write_image(merged, blocks, chosen.cuts.reversed().map(index => cuts[index]))
 }

@@ -7,7 +7,7 @@
 // No lookup goes past the code limit, so a last block that has no partner is paired with itself.
 // Padding with defaults instead would add blocks that a table might not otherwise need.
 
-import ./records { Records, Run, add_run }
+import ./records { Records, Run }
 
 // `halves[n - 1][id]` has the ids of the two halves of a block of level n.
 pub type Blocks { record_count: Int, halves: List<List<(u32, u32)>> }
@@ -24,23 +24,32 @@ pub fn Blocks.new(records: Records) -> Blocks {
 }
 
 // Returns the runs of the next level up, and gives an id to each new pair.
-fn pair_up(runs: [Run<u32>], edit ids: Map<(u32, u32), u32>) -> List<Run<u32>> {
-  var paired = List<Run<u32>>(), at = 0
+fn pair_up(runs: [Run], edit ids: Map<(u32, u32), u32>) -> List<Run> {
+  var paired = List<Run>(), at = 0
   for index, run in runs {
     if run.end - at >= 2 {
       at = run.end - run.end % 2
-      add_run(edit paired, at / 2, ids.get_or_insert((run.item, run.item), u32(ids.size)))
+      add_run(edit paired, at / 2, ids.get_or_insert((run.id, run.id), u32(ids.size)))
     }
 
     // One position is left over, so it pairs with the first of the next run.
     if at < run.end {
       at += 2
-      pair = (run.item, runs.get(index + 1)?.item else run.item)
+      pair = (run.id, runs.get(index + 1)?.id else run.id)
       add_run(edit paired, at / 2, ids.get_or_insert(pair, u32(ids.size)))
     }
   }
 
   paired
+}
+
+// Continues the runs up to `end`, lengthening the last one if it has the same id.
+fn add_run(edit runs: List<Run>, end: Int, id: u32) {
+  if edit runs.last() is some(last) and last.id == id {
+    last.end = u32(end)
+  } else {
+    runs.push(Run { end: u32(end), id })
+  }
 }
 
 // The level that has one block, which covers all the codes.

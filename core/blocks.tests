@@ -13,7 +13,7 @@ test "each level has just the distinct blocks, in order of first use" (sketches:
   merged = records.merge(sketches.map(sketch => sketch.property()))
   if merged.code_limit == 0 { return }
   var used = List<u32>()
-  for run in merged.runs { used.grow_to(run.end, run.item) }
+  for run in merged.runs { used.grow_to(run.end, run.id) }
 
   codes = plain.padded(used)
   blocks = Blocks.new(merged)

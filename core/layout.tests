@@ -38,7 +38,7 @@ test "the choice is the smallest of all layouts" (sketch: Sketch, width: u8, max
   set_time_limit(120s)
   merged = records.merge([sketch.property()])
   var codes = List<Int>()
-  for run in merged.runs { codes.grow_to(run.end, run.item) }
+  for run in merged.runs { codes.grow_to(run.end, run.id) }
 
   sizes = plain.all_costs(plain.padded(codes), merged.code_limit, width, max_reads).map(cost => {
     ((width + cost.bits).ceil_div(8) + 7 * (cost.reads - 1), cost.reads)

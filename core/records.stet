@@ -1,83 +1,199 @@
 // Merges the properties into one record for each code. The codes are kept as runs, so the work
 // depends on the number of ranges, and not on the number of codes that they cover.
 
+import masks
+import ./format { Field }
 import ./ranges { Property, checked_order }
+import ./word_set { WordSet }
 
-// The positions from the end of the previous run up to `end` all hold this item.
-pub data Run<T> { end: u32, item: T }
+// The positions from the end of the previous run up to `end` all hold this id.
+pub data Run { end: u32, id: u32 }
 
-// Continues the runs up to `end`, lengthening the last one if it holds the same item.
-pub fn add_run<T: Plain + Equal>(edit runs: List<Run<T>>, end: Int, item: T) {
-  if edit runs.last() is some(last) and last.item == item {
-    last.end = u32(end)
-  } else {
-    runs.push(Run { end: u32(end), item })
-  }
-}
+// A record's bits are kept in words, which each hold some whole fields. This many bits can be
+// written with one store, wherever they start.
+pub const max_word_bits = 56
 
-// A record has one value for each property.
+pub type WordWidth = Int where 0 <= it <= max_word_bits
+
+// A record has one value for each property, and is already packed as an image will have it.
 pub data Records {
-  defaults: List<i32>,
+  fields: List<Field>,
+  word_widths: List<WordWidth>,
+  default: List<u64>,
 
-  // Every code from here on has the defaults, so a table needn't store it.
+  // Every code from here on has the default, so a table needn't store it.
   code_limit: Int,
 
   // The distinct records, end to end, in order of first use. A record's id is its position.
-  values: List<i32>,
+  words: List<u64>,
   count: Int,
 
   // The id for each code below code_limit.
-  runs: List<Run<u32>>,
+  runs: List<Run>,
 }
 
-pub fn Records.get(self, id: Int) -> [i32] { @values.chunk(id, @defaults.size) }
-
 pub fn merge(properties: [Property]) -> Records {
-  columns = properties.map(value_runs)
-  defaults = properties.map(property => property.default)
-  var code_limit = 0
+  var columns = properties.map(Column.new)
+  word_widths = place_fields(edit columns)
+
+  var default = List.filled(word_widths.size, u64(0)), code_limit = 0
   for column in columns {
-    if column.last() is some(last) { code_limit = max(code_limit, last.end) }
+    default[column.word] |= column.bits_of(column.value)
+    code_limit = max(code_limit, column.end)
   }
 
-  var ids = Map<List<i32>, u32>(), values = List<i32>(), runs = List<Run<u32>>()
-  var cursors = List.filled(columns.size, 0), record = copy defaults
-  var code = 0
-  while code < code_limit {
-    var end = code_limit
-    for property, column in columns {
-      if column.get(cursors[property]) is some(passed) and passed.end == code {
-        cursors[property] += 1
-      }
+  var distinct = WordSet.new(default.size)
+  runs = sweep(edit columns, default, code_limit, edit distinct)
+  Records {
+    fields: columns.map(column => column.field),
+    word_widths,
+    default,
+    code_limit,
+    count: distinct.size,
+    words: distinct.into_words(),
+    runs,
+  }
+}
 
-      if column.get(cursors[property]) is some(run) {
-        record[property] = run.item
-        end = min(end, run.end)
-      } else {
-        record[property] = defaults[property]
+// A property has this value from `code` until its next change.
+type Change { code: u32, value: i32 }
+
+const never_reached = Change { code: u32.max_value(), value: 0 }
+
+type Shift = Int where 0 <= it <= max_word_bits
+
+// One property. It has the default from `end` on. Its first change is at code 0, and its last is
+// `never_reached`.
+type Column {
+  changes: List<Change>,
+  end: Int,
+  field: Field,
+
+  // Where its field is in a record.
+  word: Size = 0,
+  shift: Shift = 0,
+
+  // How many changes the sweep has passed, and the value that they led to.
+  passed: Size = 0,
+  value: i32,
+}
+
+fn Column.new(property: Property) -> Column {
+  order = checked_order(property)
+  default = property.default
+  var changes = List.filled(2 * order.size + 2, Change { code: 0, value: default })
+  var count = 1, end = 0, lowest = default, highest = default
+  for index in order {
+    range = property.ranges[index]
+    if range.value == default or range.last < end { continue }
+
+    // If there's no gap before the range, it replaces the change back to the default.
+    count -= Int(range.first <= end)
+    changes[count] = Change { code: u32(max(range.first, end)), value: range.value }
+    end = range.last + 1
+    changes[count + 1] = Change { code: u32(end), value: default }
+    count += 2
+    (lowest, highest) = (min(lowest, range.value), max(highest, range.value))
+  }
+
+  changes[count] = never_reached
+  changes.truncate(count + 1)
+
+  // The field has just enough bits to span the values.
+  field = Field { base: lowest, width: u64(Int(highest) - lowest).bit_width() }
+  Column { changes, end, field, value: default }
+}
+
+// As in format.stet, a value is its distance from the base, modulo 2^32.
+inline fn Column.bits_of(self, value: i32) -> u64 { u64(u32.wrap(value -% @field.base)) << @shift }
+
+// Gives each column its place in a record, and returns how many bits each word has.
+fn place_fields(edit columns: [Column]) -> List<WordWidth> {
+  var widths = List<WordWidth>(), used = 0
+  for edit column in columns {
+    if used + column.field.width > max_word_bits {
+      widths.push(used)
+      used = 0
+    }
+
+    (column.word, column.shift) = (widths.size, used)
+    used += column.field.width
+  }
+
+  widths.push(used)
+  widths
+}
+
+const window_size = 256
+
+// Returns the runs of codes that have the same record. It takes a window of codes at a time, notes
+// which bits each column flips at each of them, and then visits just the codes that have a change.
+simd fn sweep(
+  edit columns: [Column],
+  default: [u64],
+  code_limit: Int,
+  edit distinct: WordSet,
+) -> List<Run> {
+  var record = copy default, flips = List.filled(window_size * default.size, u64(0))
+  var runs = List<Run>(), start = 0
+  while start < code_limit {
+    var has_change = [false; window_size], next_start = code_limit
+    end = min(start + window_size, code_limit)
+    for edit column in columns {
+      next_start = min(
+        next_start,
+        column.note_flips(
+          start,
+          end,
+          edit flips[column.word * window_size..][..window_size],
+          edit has_change,
+        ),
+      )
+    }
+
+    for group in 0..window_size by 64 {
+      var pending = masks.bitmask_x64(lane => has_change[group + lane])
+      while pending != 0 {
+        offset = group + pending.trailing_zeros()
+        pending &= pending - 1
+        var flipped: u64 = 0
+        for word in 0..record.size {
+          flip = replace(edit flips[word * window_size + offset], 0)
+          record[word] ^= flip
+          flipped |= flip
+        }
+
+        if edit runs.last() is some(last) {
+          if flipped == 0 { continue }
+          last.end = u32(start + offset)
+        }
+
+        runs.push(Run { end: u32(code_limit), id: distinct.add(record) })
       }
     }
 
-    next_id = u32(ids.size)
-    id: u32 = ids.get_or_insert(record, next_id)
-    if id == next_id { values.extend(record) }
-    add_run(edit runs, end, id)
-    code = end
-  }
-
-  Records { defaults, code_limit, values, count: ids.size, runs }
-}
-
-// Returns a property's values from code 0 to the last code that doesn't have the default.
-fn value_runs(property: Property) -> List<Run<i32>> {
-  var runs = List<Run<i32>>(), covered = 0
-  for index in checked_order(property) {
-    range = property.ranges[index]
-    if range.value == property.default or range.last < covered { continue }
-    if range.first > covered { add_run(edit runs, range.first, property.default) }
-    covered = range.last + 1
-    add_run(edit runs, covered, range.value)
+    start = next_start
   }
 
   runs
+}
+
+// Passes the changes in start..end, and returns the code of the next one.
+inline fn Column.note_flips(
+  edit self,
+  start: Int,
+  end: Int,
+  edit flips: [u64],
+  edit has_change: [Bool],
+) -> Int {
+  var passed = @passed, value = @value
+  while @changes[passed].code < end {
+    change = @changes[passed]
+    flips[change.code - start] ^= @bits_of(value) ^ @bits_of(change.value)
+    has_change[change.code - start] = true
+    (passed, value) = (passed + 1, change.value)
+  }
+
+  (@passed, @value) = (passed, value)
+  @changes[passed].code
 }

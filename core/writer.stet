@@ -1,41 +1,23 @@
 // Writes the image for a layout. format.stet describes the bits.
 
 import ./blocks { Blocks }
-import ./format { Directory, Field, Header }
+import ./format { Directory, Header, Shift }
 import ./layout { Cut }
-import ./records { Records }
-
-// Gives each property just enough bits to span its values.
-pub fn fit_fields(records: Records) -> List<Field> {
-  var lowest = copy records.defaults, highest = copy records.defaults
-  for id in 0..records.count {
-    for property, value in records.get(id) {
-      lowest[property] = min(lowest[property], value)
-      highest[property] = max(highest[property], value)
-    }
-  }
-
-  List.filled_by(lowest.size, property => {
-    Field {
-      base: lowest[property],
-      width: u64(Int(highest[property]) - lowest[property]).bit_width(),
-    }
-  })
-}
+import ./records { Records, WordWidth }
 
 // `cuts` has the cut of each stage after the first, in the order that a lookup reads them.
-pub fn write_image(records: Records, fields: [Field], blocks: Blocks, cuts: [Cut]) -> List<u8> {
+pub fn write_image(records: Records, blocks: Blocks, cuts: [Cut]) -> List<u8> {
   claim format.directory_count(result) == cuts.size
 
   var bits = BitWriter {}, directories = List<Directory>()
-  bits.put_record(records.defaults, fields)
+  bits.put_records([0], records.default, records.word_widths)
 
   // These are the ids of the blocks that the current stage's entries stand for.
   var ids = blocks.expand([0], blocks.top_level(), shift_above(cuts))
   ids.truncate(records.code_limit.ceil_div(1 << shift_above(cuts)))
   for at, cut in cuts {
     width = cut.pointer_width()
-    for id in ids { bits.put(cut.packing.starts[id], width) }
+    bits.put_entries(ids, cut.packing.starts, width)
 
     shift = shift_above(cuts[at + 1..])
     directories.push(Directory {
@@ -48,9 +30,15 @@ pub fn write_image(records: Records, fields: [Field], blocks: Blocks, cuts: [Cut
     ids = packed_ids(blocks, cut, shift)
   }
 
-  for id in ids { bits.put_record(records.get(id), fields) }
+  bits.put_records(ids, records.words, records.word_widths)
 
-  header = Header { code_limit: records.code_limit, record_count: ids.size, fields, directories }
+  header = Header {
+    code_limit: records.code_limit,
+    record_count: ids.size,
+    fields: records.fields,
+    directories,
+  }
+
   header.encode() + bits.finish()
 }
 
@@ -69,26 +57,56 @@ fn packed_ids(blocks: Blocks, cut: Cut, shift: Int) -> List<u32> {
   blocks.expand(packed, cut.grain, shift)
 }
 
-// Collects bits in a 64-bit word, and writes them out 32 at a time.
-type BitWriter { bytes: List<u8> = [], pending: u64 = 0, pending_bits: Int = 0 }
+type BitWriter { bytes: List<u8> = [], cursor: Cursor = Cursor {} }
 
-fn BitWriter.put(edit self, number: u32, width: Int) {
-  require 0 <= width <= 32, Int(number) < 1 << width
+// `pending` has the bits that have been put in byte `at` so far.
+type Cursor { at: Size = 0, pending: u64 = 0, pending_bits: BitInByte = 0 }
 
-  @pending |= u64(number) << @pending_bits
-  @pending_bits += width
-  if @pending_bits >= 32 {
-    @bytes.put_le32(u32.wrap(@pending))
-    @pending >>= 32
-    @pending_bits -= 32
+type BitInByte = Int where 0 <= it < 8
+
+simd fn BitWriter.put_entries(edit self, ids: [u32], starts: [u32], width: Shift) {
+  @make_room(ids.size * width)
+
+  // Each put has to wait for the one before, so it takes two entries at once.
+  var cursor = @cursor
+  for at in 0..ids.size / 2 {
+    pair = u64(starts[ids[2 * at]]) | (u64(starts[ids[2 * at + 1]]) << width)
+    cursor.put(edit @bytes, pair, 2 * width)
+  }
+
+  if ids.size % 2 == 1 { cursor.put(edit @bytes, starts[ids[ids.size - 1]], width) }
+  @cursor = cursor
+}
+
+// `words` has the records end to end.
+simd fn BitWriter.put_records(edit self, ids: [u32], words: [u64], widths: [WordWidth]) {
+  @make_room(ids.size * widths.sum())
+
+  var cursor = @cursor
+  for id in ids {
+    for at, word in words.chunk(id, widths.size) { cursor.put(edit @bytes, word, widths[at]) }
+  }
+
+  @cursor = cursor
+}
+
+// A put always stores eight bytes, so it needs that many to spare.
+fn BitWriter.make_room(edit self, bits: Int) { @bytes.grow_to(@cursor.at + bits / 8 + 9, 0) }
+
+inline fn Cursor.put(edit self, edit bytes: [u8], number: u64, width: WordWidth) {
+  require number >> width == 0
+
+  bits = @pending | (number <<% @pending_bits)
+  bit_count = @pending_bits + width
+  bytes.store_le64(@at, bits)
+  self = Cursor {
+    at: @at + (bit_count >> 3),
+    pending: bits >> (bit_count & 56),
+    pending_bits: bit_count & 7,
   }
 }
 
-fn BitWriter.put_record(edit self, values: [i32], fields: [Field]) {
-  for property, field in fields { @put(u32(Int(values[property]) - field.base), field.width) }
-}
-
 fn BitWriter.finish(take self) -> List<u8> {
-  @bytes.extend(@pending.le_bytes()[..@pending_bits.ceil_div(8)])
+  @bytes.truncate(@cursor.at + @cursor.pending_bits.ceil_div(8))
   @bytes
 }

@@ -5,26 +5,13 @@ import ./layout { choose }
 import ./reader { Table }
 import ./samples { Sketches, given, property }
 
-test "a field spans its values and the default" {
-  expect fit_fields(records.merge([
-    property(0, [(0, 3, 5), (4, 7, 7)]),
-    property(9, []),
-    property(i32.max_value(), [(1, 1, i32.min_value())]),
-  ]))
-    == [
-      Field { base: 0, width: 3 },
-      Field { base: 9, width: 0 },
-      Field { base: i32.min_value(), width: 32 },
-    ]
-}
-
 test "an image has the size that its layout was chosen for" (sketches: Sketches) {
   merged = records.merge(sketches.map(sketch => sketch.property()))
-  (fields, blocks) = (fit_fields(merged), Blocks.new(merged))
+  (fields, blocks) = (merged.fields, Blocks.new(merged))
   cuts = all_cuts(blocks)
   for max_reads in 1..=5 {
     chosen = choose(cuts, merged.code_limit, record_width(fields), max_reads)
-    image = write_image(merged, fields, blocks, chosen.cuts.reversed().map(at => cuts[at]))
+    image = write_image(merged, blocks, chosen.cuts.reversed().map(at => cuts[at]))
     expect image.size == header_size(u32(fields.size), 0) + chosen.size
   }
 }
@@ -43,7 +30,7 @@ test "any layout gives every code its properties" (sketches: Sketches, seed: u64
     stack.insert(0, fitting[rng.below(fitting.size)])
   }
 
-  image = write_image(merged, fit_fields(merged), blocks, stack)
+  image = write_image(merged, blocks, stack)
   for table in [Table.load(image), Table.load_packed(image)] {
     expect table.reads() == stack.size + 1
     for code in 0..600 {
