@@ -7,49 +7,85 @@
 // No lookup goes past the code limit, so a last block that has no partner is paired with itself.
 // Padding with defaults instead would add blocks that a table might not otherwise need.
 
+import ./format
 import ./records { Records, Run }
 
-// `halves[n - 1][id]` has the ids of the two halves of a block of level n.
-pub type Blocks { record_count: Int, halves: List<List<(u32, u32)>> }
+// The ids of a block's two halves.
+type Pair = (u32, u32)
+
+// `halves[n - 1][id]` is a block of level n.
+pub type Blocks { record_count: Int, halves: List<List<Pair>> }
 
 pub fn Blocks.new(records: Records) -> Blocks {
-  var runs = records.runs, halves = List<List<(u32, u32)>>()
-  while 1 << halves.size < records.code_limit {
-    var ids = Map<(u32, u32), u32>()
-    runs = pair_up(runs, edit ids)
-    halves.push(ids.keys())
+  var blocks = Blocks { record_count: records.count, halves: [] }, runs = records.runs
+  while 1 << blocks.top_level() < records.code_limit {
+    paired = pair_up(runs)
+    blocks.halves.push(number_pairs(paired, blocks.count(blocks.top_level()), edit runs))
   }
 
-  Blocks { record_count: records.count, halves }
+  blocks
 }
 
-// Returns the runs of the next level up, and gives an id to each new pair.
-fn pair_up(runs: [Run], edit ids: Map<(u32, u32), u32>) -> List<Run> {
-  var paired = List<Run>(), at = 0
-  for index, run in runs {
-    if run.end - at >= 2 {
-      at = run.end - run.end % 2
-      add_run(edit paired, at / 2, ids.get_or_insert((run.id, run.id), u32(ids.size)))
-    }
+// The positions from the end of the previous one up to `end` all hold this pair.
+type PairRun { end: u32, pair: Pair }
 
-    // One position is left over, so it pairs with the first of the next run.
-    if at < run.end {
-      at += 2
-      pair = (run.id, runs.get(index + 1)?.id else run.id)
-      add_run(edit paired, at / 2, ids.get_or_insert(pair, u32(ids.size)))
-    }
+// Returns the runs of the next level up. Neighbors may have the same pair.
+//
+// Real runs have no pattern for the processor to predict. So this and `number_pairs` don't branch
+// on them, but always write an item, and then count it or not.
+fn pair_up(runs: [Run]) -> List<PairRun> {
+  last = runs[runs.size - 1]
+  var paired = List.filled(min(2 * runs.size, last.end / 2) + 2, PairRun { end: 0, pair: (0, 0) })
+  var count = 0, previous = Run { end: 0, id: 0 }
+  for run in runs {
+    // A position that's left over from the run before pairs with the first of this one.
+    start = previous.end - previous.end / 2
+    paired[count] = PairRun { end: start, pair: (previous.id, run.id) }
+    count += previous.end % 2
+
+    paired[count] = PairRun { end: run.end / 2, pair: (run.id, run.id) }
+    count += Int(run.end / 2 > start)
+    previous = run
   }
 
+  paired[count] = PairRun { end: last.end / 2 + 1, pair: (last.id, last.id) }
+  paired.truncate(count + last.end % 2)
   paired
 }
 
-// Continues the runs up to `end`, lengthening the last one if it has the same id.
-fn add_run(edit runs: List<Run>, end: Int, id: u32) {
-  if edit runs.last() is some(last) and last.id == id {
-    last.end = u32(end)
-  } else {
-    runs.push(Run { end: u32(end), id })
+const id_bits = format.max_code_bits
+
+// Returns the distinct pairs in order of first use, and replaces `runs` with the runs of their ids.
+// The pairs' halves are below `half_count`.
+fn number_pairs(paired: [PairRun], half_count: Int, edit runs: List<Run>) -> List<Pair> {
+  most = min(paired.size, half_count * half_count)
+  var pairs = List<Pair>.filled(most + 1, (0, 0)), pair_count = 0
+
+  // This is an open-addressed table. A slot is 0, or has a pair's key above its id.
+  var slots = List.filled(if most < 1 << 14 { 4 * most } else { 2 * most }, u64(0))
+
+  runs.grow_to(paired.size, Run { end: 0, id: 0 })
+  var run_count = 0, previous_id = -1
+  for PairRun { end, pair } in paired {
+    key = (u64(pair.0) << id_bits) + pair.1 + 1
+    var at = Int((key *% 0x9E37_79B9_7F4A_7C15).mul_high(u64(slots.size)))
+    while min(slots[at], (slots[at] >> id_bits) ^ key) != 0 {
+      at = if at + 1 < slots.size { at + 1 } else { 0 }
+    }
+
+    is_new = Int(slots[at] == 0)
+    id = Int(slots[at] % (1 << id_bits)) + is_new * pair_count
+    slots[at] = (key << id_bits) | u64(id)
+    pairs[pair_count] = pair
+    pair_count += is_new
+
+    run_count += Int(id != previous_id)
+    runs[run_count - 1] = Run { end, id: u32(id) }
+    previous_id = id
   }
+
+  runs.truncate(run_count)
+  copy pairs[..pair_count]
 }
 
 // The level that has one block, which covers all the codes.
@@ -97,7 +133,7 @@ pub fn Blocks.columns(self, level: Int, grain: Int) -> List<u32> {
   columns
 }
 
-inline fn split(ids: [u32], halves: [(u32, u32)], edit lefts: [u32], edit rights: [u32]) {
+inline fn split(ids: [u32], halves: [Pair], edit lefts: [u32], edit rights: [u32]) {
   require lefts.size == ids.size, rights.size == ids.size
 
   for at, id in ids { (lefts[at], rights[at]) = halves[id] }
