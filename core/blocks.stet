@@ -113,28 +113,41 @@ pub fn Blocks.expand(self, take ids: List<u32>, from: Int, to: Int) -> List<u32>
   ids
 }
 
-// Returns the distinct blocks of a level as items of 2^grain codes. It has the first item of every
-// block, then the second item of every block, and so on.
-pub fn Blocks.columns(self, level: Int, grain: Int) -> List<u32> {
+// Returns the distinct blocks of a level in columns: the first item of every block, then the second
+// item of every block, and so on. That's done for each size of item, from 2^level codes to 2^grain.
+pub fn Blocks.columns(self, level: Int, grain: Int) -> List<List<u32>> {
   require 0 <= grain <= level <= @top_level()
 
-  count = @count(level)
-  var columns = @ids(level)
+  var by_size: List<List<u32>> = [@ids(level)]
   for halves in reverse @halves[grain..level] {
-    var finer = List.filled(2 * columns.size, u32(0))
-    for start in 0..columns.size by count {
-      edit pair = finer[2 * start..2 * (start + count)]
-      split(columns[start..start + count], halves, edit pair[..count], edit pair[count..])
-    }
-
-    columns = finer
+    by_size.push(split_columns(by_size[by_size.size - 1], @count(level), halves))
   }
 
-  columns
+  by_size
+}
+
+simd fn split_columns(columns: [u32], count: Int, halves: [Pair]) -> List<u32> {
+  var finer = List.filled(2 * columns.size, u32(0))
+  for start in 0..columns.size by count {
+    edit pair = finer[2 * start..2 * (start + count)]
+    split(columns[start..start + count], halves, edit pair[..count], edit pair[count..])
+  }
+
+  finer
 }
 
 inline fn split(ids: [u32], halves: [Pair], edit lefts: [u32], edit rights: [u32]) {
   require lefts.size == ids.size, rights.size == ids.size
 
-  for at, id in ids { (lefts[at], rights[at]) = halves[id] }
+  // Storing eight at a time is quicker than switching between the two lists for each.
+  var at = 0
+  while at + 8 <= ids.size {
+    var left = [u32(0); 8], right = [u32(0); 8]
+    for k in 0..8 { (left[k], right[k]) = halves[ids[at + k]] }
+    for k in 0..8 { lefts[at + k] = left[k] }
+    for k in 0..8 { rights[at + k] = right[k] }
+    at += 8
+  }
+
+  for k in at..ids.size { (lefts[k], rights[k]) = halves[ids[k]] }
 }

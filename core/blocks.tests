@@ -22,7 +22,7 @@ test "each level has just the distinct blocks, in order of first use" (sketches:
     var distinct = List<List<u32>>()
     for block in codes.chunks(1 << level) { distinct.push_unique(copy block) }
     expect blocks.expand(blocks.ids(level), level, 0) == distinct.flatten()
-    for at, column in blocks.columns(level, 0).chunks(distinct.size).list() {
+    for at, column in blocks.columns(level, 0)[level].chunks(distinct.size).list() {
       expect column == distinct.map(block => block[at])
     }
 

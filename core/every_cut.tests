@@ -9,7 +9,7 @@ pub fn all_cuts(blocks: Blocks) -> List<Cut> {
   var cuts = List<Cut>()
   for level in 0..blocks.top_level() {
     for grain in reverse max(level - max_block_bits, 0)..level + 1 {
-      items = blocks.columns(level, grain)
+      items = blocks.columns(level, grain)[level - grain]
       cuts.push(Cut { level, grain, packing: overlap.pack(items, 1 << (level - grain)) })
     }
   }

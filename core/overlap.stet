@@ -109,9 +109,9 @@ type Packer {
 }
 
 inline fn Packer.new(columns: [u32], count: Int, block_size: Int) -> Packer {
-  // Spare slots make false candidates rare, but only pay while the index fits in the fastest cache.
+  // Spare slots make false candidates rare, but only pay while the index fits in a near cache.
   count_bits = u64(count).bit_width()
-  slot_bits = max(count_bits + 1, min(count_bits + 5, 13))
+  slot_bits = max(count_bits + 1, min(count_bits + 5, 15))
   slot_count = u32(1 << slot_bits)
   firsts = Ends {
     hashes: hash_blocks(columns, count, block_size),

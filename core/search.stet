@@ -49,12 +49,14 @@ pub fn promising_cuts(
   var cuts = List<Cut>()
   for level in 0..blocks.top_level() {
     level_start = cuts.size
+    var columns = List<List<u32>>()
     search.raise_floors(level, blocks.count(level) << level)
 
     // The finest grain goes first, since its floor can rule out the others.
     for grain in max(level - max_block_bits, 0)..=level {
       if not search.is_promising(level, grain) { continue }
-      packing = overlap.pack(blocks.columns(level, grain), 1 << (level - grain))
+      if columns.is_empty() { columns = blocks.columns(level, grain) }
+      packing = overlap.pack(columns[level - grain], 1 << (level - grain))
       search.raise_floors(grain, packing.least_size << grain)
       if search.add(Shape { level, grain, size: packing.size }) {
         cuts.insert(level_start, Cut { level, grain, packing })
