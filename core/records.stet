@@ -83,7 +83,10 @@ fn Column.new(property: Property) -> Column {
   default = property.default
   var changes = List.filled(2 * order.size + 2, Change { code: 0, value: default })
   var count = 1, end = 0, lowest = default, highest = default
-  for index in order {
+  for at, index in order {
+    // Ranges that came in no order are scattered in memory.
+    if order.get(at + 16) is some(ahead) { property.ranges.prefetch(ahead) }
+
     range = property.ranges[index]
     if range.value == default or range.last < end { continue }
 
