@@ -33,7 +33,7 @@ spec fn Step.is_safe_from(self, stage: Stage, bits: [u8]) -> Bool {
     and every index in 0..stage.size { @stays_inside(stage, bits, index) }
 }
 
-spec fn stage_at(first: Stage, steps: [Step], at: Int) -> Stage {
+fn stage_at(first: Stage, steps: [Step], at: Int) -> Stage {
   if 1 <= at <= steps.size { steps[at - 1].next } else { first }
 }
 
@@ -54,10 +54,10 @@ pub type Table {
   claim @first.size == @code_limit.ceil_div(1 << @first.shift)
   claim every at in 0..@steps.size + 1 { fits(stage_at(@first, @steps, at).end(), @bits) }
   claim every at, step in @steps { step.is_safe_from(stage_at(@first, @steps, at), @bits) }
-  claim fits(@record_width(), @bits)
+  claim fits(@record_width(), @bits) and @steps.size < 256
   claim every column in @columns { column.offset <= @record_width() }
 
-spec fn Table.stage(self, at: Int) -> Stage { stage_at(@first, @steps, at) }
+fn Table.stage(self, at: Int) -> Stage { stage_at(@first, @steps, at) }
 spec fn Table.record_width(self) -> Int { @stage(@steps.size).width }
 
 // All the properties of one code. It borrows its table. `start` is a position in the shortcut's
@@ -73,7 +73,7 @@ spec fn Table.has_record_at(self, start: Int) -> Bool {
 // Copies an image, and checks that no lookup can lead outside it. It also unpacks the codes below
 // 0x10000, which takes up to 384 KB more, and makes them several times quicker to look up.
 pub fn Table.load(image: [u8]) -> Table fails BadImage {
-  tested claim never panics
+  claim never panics
   claim if succeeds { result.reads() == format.directory_count(image) + 1 }
 
   var table = Table.load_packed(image)

@@ -100,6 +100,8 @@ test "lookups agree on both sides of the shortcut's end, even if it fills up ear
   bytes = random_image(field_count, field_width)
   table = Table.load(bytes)
   end = table.shortcut.rows.size
-  expect end == if is_full { max_values / field_count } else { 0x10000 }
+
+  // The default record takes a row too.
+  expect end == if is_full { max_values / field_count - 1 } else { 0x10000 }
   expect_same_answers(table, Table.load_packed(bytes), end - 100, end + 100)
 }
