@@ -3,10 +3,12 @@
 import chartable { Property, Range, max_code }
 import random
 import ../demo/unicode_data
+import ./text_properties
 
-// Apart from the first, these have a range for every code, and are meant to be hard.
+// Apart from the first two, these have a range for every code, and are meant to be hard.
 pub type Workload =
   | unicode
+  | sixteen_properties
   | random_bits
   | rare_bits
   | all_different
@@ -18,6 +20,7 @@ pub fn Workload.properties(self) -> List<Property> {
   var rng = random.new(1)
   match self {
     :unicode => unicode_data.properties()
+    :sixteen_properties => text_properties.properties()
     :random_bits => [each_code(_ => rng.below(2))]
     :rare_bits => [each_code(_ => Int(rng.below(300) == 0))]
     :all_different => [each_code(code => code)]
