@@ -168,6 +168,7 @@ fn locate_stages(header: Header) -> List<Stage> {
 }
 
 fn columns(header: Header) -> List<Column> {
+  claim result.size == header.fields.size
   claim every column in result { column.offset <= record_width(header.fields) }
 
   var located = List<Column>(), offset = 0
