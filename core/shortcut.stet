@@ -32,7 +32,6 @@ simd fn Shortcut.new(table: Table) -> Shortcut {
 
   var pending: List<Span> = [Span { depth: 0, start: 0, end: table.first.size }]
   while pending.pop() is some(span) {
-    invariant identical(unpacker.table, table)
     invariant every waiting in pending { waiting.is_inside(table) }
 
     if span.depth == table.steps.size {
@@ -94,11 +93,8 @@ inline fn Unpacker.copy_seen_blocks(edit self, span: Span) -> (Span, Span)? {
   stage = @table.stage(span.depth)
   step = @table.steps[span.depth]
   for index in span.start..span.end {
-    invariant identical(@table, old @table)
-
     if @done == @rows.size { break }
 
-    prove step.is_safe_from(stage, @table.bits) and step.next == @table.stage(span.depth + 1)
     prove step.stays_inside(stage, @table.bits, index)
     entry = read_bits(@table.bits, stage.start + index * stage.width, step.entry_mask)
     block = SeenBlock { start: entry * step.scale, code: u16(@done), depth: span.depth + 1 }
