@@ -2,7 +2,6 @@
 
 import chartable { Property, Range }
 import unicode
-import extra/ucd/breaks
 import ../demo/unicode_data { collect }
 
 const unassigned = '\u{10ffff}'
@@ -50,13 +49,20 @@ fn flag(name: Str) -> Property {
   Property { name, ranges }
 }
 
-// No library gives the line-breaking class itself, so this tells classes apart by where a line can
-// break when the character is next to a few others.
+// The unicode library has no line-breaking classes, so this makes rough ones from what it does
+// have.
 fn line_break(char: Char) -> Int {
-  var class = 0
-  for text in ["a{char}", "{char}a", "字{char}", "{char}字", "1{char}", "{char}\u{11a8}"] {
-    class = 2 * class + Int(breaks.line_segments(text).count() > 1)
-  }
+  // Hangul syllables have two classes, by whether they end in a consonant.
+  if char is '가'..='힣' { return 100 + unicode.nfd("{char}").char_count() }
 
-  class
+  match unicode.category(char) {
+    :unassigned | :private_use => 0
+    :nonspacing_mark | :spacing_mark | :enclosing_mark | :control | :format => 1
+    :decimal_number => 2
+    :open_punctuation | :initial_punctuation => 3
+    :close_punctuation | :final_punctuation | :other_punctuation => 4
+    :space_separator | :line_separator | :paragraph_separator | :dash_punctuation => 5
+    :currency_symbol => 6
+    else => if unicode.char_width(char) == 2 { 7 } else { 8 }
+  }
 }

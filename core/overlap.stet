@@ -5,8 +5,6 @@
 // hashes find the candidates, which makes the time linear in the number of items. They never
 // decide the result, since the items are compared before two blocks are joined.
 
-import hint
-
 // Where each block starts, in an array of `size` items. If the blocks are distinct, no array that
 // holds them all can have fewer than `least_size`.
 //
@@ -215,8 +213,6 @@ type Index { heads: List<u32>, following: List<u32>, base: u32 = 0 }
 fn Index.refill(edit self, slots: [u32]) {
   require slots.size == @following.size
 
-  // Out of line, this loop and the next have the registers to themselves.
-  hint.no_inline()
   base = @base + u32(slots.size)
   for block, slot in reverse slots {
     @following[block] = @heads[slot]
@@ -230,7 +226,6 @@ fn Index.refill(edit self, slots: [u32]) {
 fn Index.find(self, slots: [u32], edit found: [u32]) -> Int {
   require found.size == slots.size, slots.size < 1 << 32
 
-  hint.no_inline()
   var count = 0
   for at, slot in slots {
     found[count] = u32(at)

@@ -2,7 +2,6 @@
 
 part shortcut
 
-import hint
 import ./format { BadImage, CodeLimit, Header, RecordWidth, Shift, record_width }
 
 // With this many spare bytes at the end, any entry can be read with a single 64-bit load.
@@ -254,12 +253,12 @@ pub inline fn Record.get(self, property: Int) -> i32 {
   @table.get_packed(@start, property)
 }
 
-fn Table.get_packed(self, start: Int, property: Int) -> i32 {
+// Being `simd` keeps this out of line. That leaves `Record.get` so small that several in a row test
+// `is_unpacked` just once, which nearly halves their time.
+simd fn Table.get_packed(self, start: Int, property: Int) -> i32 {
   proved require @has_record_at(start), 0 <= property < @property_count()
   claim never panics
 
-  // Out of line, this is small enough that a run of `Record.get`s tests `is_unpacked` just once.
-  hint.no_inline()
   @columns[property].read(@bits, start)
 }
 

@@ -14,7 +14,7 @@ Mistake is Shown {
 // The first two will change with the unicode library's version.
 table expected_checksum(workload: Workload) -> u32 {
   :unicode            => 0xC589F3FB
-  :sixteen_properties => 0x9580AB51
+  :sixteen_properties => 0x04C9E15A
   :random_bits        => 0xBBF8F1E1
   :rare_bits          => 0x4C2D5EEE
   :all_different      => 0x6B93A055
