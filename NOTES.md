@@ -2,7 +2,8 @@
 
 ## Open questions about the spec
 - **What is a property?** The spec names three kinds but no type. Here each is a 32-bit signed number with its own default and its own ranges, and a table holds any number of them. So only ranges of the same property can contradict each other.
-- **What counts as a read?** One array read for each stage of the table, including the last, which holds the properties. The header's few numbers, which are the same for every lookup, aren't counted.
+- **What counts as a read?** One array read for each stage of the table, including the last, which holds the properties. The header's few numbers, which are the same for every lookup, aren't counted. A loaded table's shortcut counts as two reads, so a table of one read doesn't get one.
+- **May a loaded table be larger than its image?** The spec only asks for the smallest image, and the tuning ticket put time before memory. So `Table.load` spends up to 384 KB on a shortcut, and `Table.load_packed` is for callers who can't.
 - **Which codes are there?** "About a million" is taken as Unicode's 0 to 0x10FFFF, surrogates included.
 
 ## Rules that must always hold
@@ -16,6 +17,7 @@
 ## Other rules that a user would notice
 - Of layouts that take the same number of bytes, the one with the fewest reads is chosen. So a table may take fewer reads than its limit.
 - Codes after the last one that differs from the defaults aren't stored, and take one read.
+- The shortcut holds at most 65,535 values. If the codes below 0x10000 have more distinct records than fit, the later ones are looked up in the packed image.
 - A range that states the default value can still be contradicted.
 - Only one problem is reported: the read limit, or else one in the first property that has any. There a malformed range comes first, and then the contradiction at the lowest code.
 - Property names aren't stored in the image, and needn't be unique.
