@@ -93,3 +93,28 @@ test "blocks of up to 4096 entries are tried" {
   expect Table.load(image).block_sizes() == [4096]
   expect image.size == 29 + 1 + 4096
 }
+
+// With blocks that repeat and overlap, and codes on both sides of the shortcut's end.
+fn scripts() -> List<Property> {
+  [
+    property(1, [(0x300, 0x36F, 0), (0x4E00, 0x9FFF, 2), (0x1F600, 0x1F64F, 2)]),
+    property(0, [(0x61, 0x7A, -32), (0x430, 0x44F, -32), (0x10428, 0x1044F, -40)]),
+  ]
+}
+
+const compiled_image: List<u8> = build(scripts(), 3)
+const compiled_table: Table = Table.load(compiled_image)
+const compiled_packed_table: Table = Table.load_packed(compiled_image)
+
+test "building and loading in a const give what they give at run time" {
+  set_time_limit(120s)
+  properties = scripts()
+  expect compiled_image == build(properties, 3) and compiled_table.reads() == 3
+  for code in -1..0x20000 {
+    for index, each_property in properties {
+      value = given(each_property, code)
+      expect compiled_table.get(code, index) == value
+      expect compiled_packed_table.record(code).get(index) == value
+    }
+  }
+}
