@@ -38,13 +38,22 @@ pub fn build(properties: [Property], max_reads: Int) -> List<u8>
   // It refuses just what's wrong, and what it says is wrong really is.
   claim succeeds
     == (max_reads >= 1 and every property in properties { ranges.is_consistent(property.ranges) })
-  claim if fails TooFewReads(_) { max_reads < 1 }
+
+  // Of several problems, it reports the read limit, or else one in the first property that has any.
+  // There a malformed range comes first, and then the contradiction at the lowest code.
+  claim (fails TooFewReads(_)) == (max_reads < 1)
   claim if fails BadRange(bad) {
-    any property in properties { bad.is_true_of(property) }
+    any at, property in properties {
+      bad.is_true_of(property) and ranges.are_consistent(properties, at)
+    }
   }
 
   claim if fails Contradiction(found) {
-    any property in properties { found.is_true_of(property) }
+    any at, property in properties {
+      found.is_true_of(property)
+        and ranges.are_consistent(properties, at)
+        and ranges.is_consistent_below(property.ranges, found.code)
+    }
   }
 
   // The image keeps to the read limit.

@@ -118,3 +118,15 @@ test "building and loading in a const give what they give at run time" {
     }
   }
 }
+
+test "of several problems, the one that NOTES.md names is reported" {
+  clashing = Property {
+    ..property(0, [(50, 59, 1), (55, 55, 2), (0, 9, 1), (5, 14, 2)]),
+    name: "clashing",
+  }
+
+  malformed = Property { ..property(0, [(0, 9, 1), (5, 14, 2), (99, 98, 0)]), name: "malformed" }
+  expect build([malformed, clashing], 0) fails TooFewReads { max_reads: 0 }
+  expect build([malformed, clashing], 1) fails BadRange { property: "malformed", .. }
+  expect build([clashing, malformed], 1) fails Contradiction { property: "clashing", code: 5, .. }
+}

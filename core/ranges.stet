@@ -72,12 +72,28 @@ pub spec fn Contradiction.is_true_of(self, property: Property) -> Bool {
     and @earlier.range.value != @later.range.value
 }
 
+// Whether a property's ranges are all well formed, and none of them disagree below this code.
+pub spec fn is_consistent_below(ranges: [Range], code: Int) -> Bool {
+  (every range in ranges { is_well_formed(range) }) and every i in 0..ranges.size {
+    every j in 0..ranges.size {
+      agree(ranges[i], ranges[j]) or code <= max(ranges[i].first, ranges[j].first)
+    }
+  }
+}
+
+// Whether each of the first `count` properties is consistent.
+pub spec fn are_consistent(properties: [Property], count: Int) -> Bool {
+  every at, property in properties { at >= count or is_consistent(property.ranges) }
+}
+
 // Returns the positions of the property's ranges, in order of their first codes. It fails if a
 // range is malformed, or if two contradict each other.
 pub fn checked_order(property: Property) -> List<Int> fails BadRange | Contradiction {
   claim succeeds == is_consistent(property.ranges)
   claim if fails BadRange(bad) { bad.is_true_of(property) }
-  claim if fails Contradiction(found) { found.is_true_of(property) }
+  claim if fails Contradiction(found) {
+    found.is_true_of(property) and is_consistent_below(property.ranges, found.code)
+  }
 
   ranges = property.ranges
   if ranges.find_where(range => not (0 <= range.first <= range.last <= max_code)) is some(index) {
@@ -99,7 +115,8 @@ pub fn checked_order(property: Property) -> List<Int> fails BadRange | Contradic
   order
 }
 
-// Returns the positions of two ranges that disagree about the second one's first code.
+// Returns the positions of two ranges that disagree about the second one's first code. No two
+// disagree about a lower one.
 fn find_clash(ranges: [Range], order: [Int]) -> (Int, Int)? {
   proved require every index in order { 0 <= index < ranges.size and is_well_formed(ranges[index]) }
   proved require every i in 0..order.size {
@@ -111,6 +128,11 @@ fn find_clash(ranges: [Range], order: [Int]) -> (Int, Int)? {
       and 0 <= b < ranges.size
       and ranges[a].value != ranges[b].value
       and covers(ranges[a], ranges[b].first)
+      and every i in 0..order.size {
+        every j in 0..i {
+          agree(ranges[order[j]], ranges[order[i]]) or ranges[b].first <= ranges[order[i]].first
+        }
+      }
   } else {
     every i in 0..order.size {
       every j in 0..i { agree(ranges[order[j]], ranges[order[i]]) }
