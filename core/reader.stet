@@ -56,6 +56,9 @@ pub type Table {
   claim fits(@record_width(), @bits) and @steps.size < 256
   claim every column in @columns { column.offset <= @record_width() }
 
+  // The shortcut takes two reads, which a table of one stage may not be allowed.
+  claim @shortcut.rows.is_empty() or @steps.size >= 1
+
 fn Table.stage(self, at: Int) -> Stage { stage_at(@first, @steps, at) }
 spec fn Table.record_width(self) -> Int { @stage(@steps.size).width }
 
@@ -76,8 +79,6 @@ pub fn Table.load(image: [u8]) -> Table fails BadImage {
   claim if succeeds { result.reads() == format.directory_count(image) + 1 }
 
   var table = Table.load_packed(image)
-
-  // The shortcut takes two reads, which a table of one stage may not be allowed.
   if table.reads() >= 2 { table.shortcut = Shortcut.new(table) }
   table
 }
@@ -181,12 +182,20 @@ fn columns(header: Header) -> List<Column> {
   located
 }
 
+// How many array reads a call has made. A lookup only reads entries through these three functions.
+spec fn reads_made() -> Int {
+  read_bits.calls.size + Shortcut.read_row.calls.size + Shortcut.read_value.calls.size
+}
+
 // Returns one property of a code. Properties are numbered in the order that they were built in.
 pub inline fn Table.get(self, code: Int, property: Int) -> i32 {
   require 0 <= property < @property_count()
   claim never panics
+  claim reads_made() <= @reads()
 
-  if @shortcut.rows.get(code) is some(row) { return @shortcut.values[row + property] }
+  if @shortcut.has(code) {
+    return @shortcut.read_value(@shortcut.read_row(code) + property)
+  }
 
   @columns[property].read(@bits, @find_packed(code))
 }
@@ -196,8 +205,11 @@ pub inline fn Table.get(self, code: Int, property: Int) -> i32 {
 pub inline fn Table.record(self, code: Int) -> Record {
   claim never panics
 
-  if @shortcut.rows.get(code) is some(row) {
-    return Record { table: self, start: row, is_unpacked: true }
+  // That leaves one read for `Record.get`.
+  claim reads_made() <= @reads() - 1
+
+  if @shortcut.has(code) {
+    return Record { table: self, start: @shortcut.read_row(code), is_unpacked: true }
   }
 
   Record { table: self, start: @find_packed(code), is_unpacked: false }
@@ -207,6 +219,7 @@ pub inline fn Table.record(self, code: Int) -> Record {
 inline fn Table.find_packed(self, code: Int) -> Int {
   claim never panics
   claim @has_record_at(result)
+  claim read_bits.calls.size <= @steps.size
 
   if code < 0 or code >= @code_limit { return 0 }
 
@@ -214,6 +227,7 @@ inline fn Table.find_packed(self, code: Int) -> Int {
   spec var index = code >> @first.shift
   for depth, step in @steps {
     invariant 0 <= index < @stage(depth).size and at == @stage(depth).position(index)
+    invariant read_bits.calls.size == depth
 
     next = step.next
     digit = (code >> next.shift) & Int(next.block_mask)
@@ -247,8 +261,9 @@ proof fn step_is_safe(step: Step, stage: Stage, bits: [u8], index: Int, digit: I
 pub inline fn Record.get(self, property: Int) -> i32 {
   require 0 <= property < @table.property_count()
   claim never panics
+  claim reads_made() == 1
 
-  if @is_unpacked { return @table.shortcut.values[@start + property] }
+  if @is_unpacked { return @table.shortcut.read_value(@start + property) }
 
   @table.get_packed(@start, property)
 }

@@ -13,6 +13,10 @@ const max_values = 0xFFFF
 type Shortcut { width: Size, rows: List<u16> = [], values: List<i32> = [], last_row: u16 = 0 }
   where rows.all(row => row <= last_row) and (rows.is_empty() or last_row + width <= values.size)
 
+inline fn Shortcut.has(self, code: Int) -> Bool { 0 <= code < @rows.size }
+inline fn Shortcut.read_row(self, code: Int) -> u16 { @rows[code] }
+inline fn Shortcut.read_value(self, at: Int) -> i32 { @values[at] }
+
 simd fn Shortcut.new(table: Table) -> Shortcut {
   claim never panics
   claim result.width == table.columns.size
