@@ -36,6 +36,15 @@ pub type RecordWidth = Int where 0 <= it < 1 << 37
 // A property's value is its base plus the unsigned number in its bits, modulo 2^32.
 pub data Field { base: i32, width: FieldWidth }
 
+pub spec fn Field.value_of(self, number: Int) -> i32 {
+  @base +% i32.wrap(u32(number.floor_mod(1 << 32)))
+}
+
+// Returns where a property's bits start in a record.
+pub spec fn offset(fields: [Field], property: Int) -> Int {
+  fields[..property.clamp(0, fields.size)].sum(field => field.width)
+}
+
 // It has `size` entries of `width` bits, and each stands for 2^shift codes.
 pub data Directory { size: StageSize, shift: Shift, width: Shift, alignment: Shift }
 
@@ -86,6 +95,33 @@ pub spec fn Header.body_bits(self) -> Int {
   (1 + @record_count) * record_width(@fields) + directory_bits(@directories)
 }
 
+// Stages are numbered in the order that a lookup reads them, so the records come last.
+pub spec fn Header.shift(self, stage: Int) -> Int { @directories.get(stage)?.shift else 0 }
+
+pub spec fn Header.stage_size(self, stage: Int) -> Int {
+  @directories.get(stage)?.size else @record_count
+}
+
+pub spec fn Header.entry_width(self, stage: Int) -> Int {
+  @directories.get(stage)?.width else record_width(@fields)
+}
+
+// Returns how many entries a block has, in a stage after the first.
+pub spec fn Header.block_size(self, stage: Int) -> Int {
+  claim result >= 1
+
+  1 << max(@shift(stage - 1) - @shift(stage), 0)
+}
+
+// Returns how many bits come between the header and a stage.
+pub spec fn Header.stage_start(self, stage: Int) -> Int {
+  record_width(@fields) + directory_bits(@directories[..stage.clamp(0, @directories.size)])
+}
+
+pub spec fn Header.position(self, stage: Int, index: Int) -> Int {
+  @stage_start(stage) + index * @entry_width(stage)
+}
+
 // Returns the size in bytes of the whole image, including this header.
 pub fn Header.image_size(self) -> Int {
   claim result == @size() + @body_bits().ceil_div(8)
@@ -127,6 +163,8 @@ pub fn Header.decode(image: [u8]) -> Header fails BadImage {
   }
 
   claim if succeeds { result.directories.size == directory_count(image) }
+  claim never panics
+  claim terminates
 
   if not image.starts_with(magic) { fail :not_an_image }
   if image.size < fixed_header_size { fail :wrong_size }
@@ -170,6 +208,10 @@ fn decode_directory(bytes: [u8]) -> Directory? {
 
 // Whether the first stage just covers the codes, and each directory is finer than the one before.
 pub fn Header.has_possible_stages(self) -> Bool {
+  claim result
+    == (@stage_size(0) == @code_limit.ceil_div(1 << @shift(0))
+      and every at in 1..@directories.size { @shift(at) < @shift(at - 1) })
+
   first = @directories.first() else return @record_count == @code_limit
   for at in 1..@directories.size {
     if @directories[at].shift >= @directories[at - 1].shift { return false }

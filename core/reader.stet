@@ -1,8 +1,10 @@
 // Looks codes up in an image. format.stet describes the bits.
 
-part shortcut
+part shortcut, proofs/reader
 
+import cursor/low_bits as stream { bit_at, number_at }
 import ./format { BadImage, CodeLimit, Header, RecordWidth, Shift, record_width }
+import ./meaning { Image }
 
 // With this many spare bytes at the end, any entry can be read with a single 64-bit load.
 const padding = 8
@@ -48,6 +50,9 @@ pub type Table {
   steps: List<Step>,
   columns: List<Column>,
   shortcut: Shortcut,
+
+  // The image that it was loaded from.
+  image: ProofOnly<Image>,
 } where shortcut.width == columns.size
   // What `load` checked, which keeps every lookup inside the bits.
   claim @first.size == @code_limit.ceil_div(1 << @first.shift)
@@ -55,6 +60,11 @@ pub type Table {
   claim every at, step in @steps { step.is_safe_from(stage_at(@first, @steps, at), @bits) }
   claim fits(@record_width(), @bits) and @steps.size < 256
   claim every column in @columns { column.offset <= @record_width() }
+
+  // The rest of the table is just a quicker form of its image.
+  claim is_padded(@bits, @image.body)
+  claim @code_limit == @image.header.code_limit and @image.header.has_possible_stages()
+  claim are_stages_of(@first, @steps, @image.header) and are_columns_of(@columns, @image.header)
 
   // The shortcut takes two reads, which a table of one stage may not be allowed.
   claim @shortcut.rows.is_empty() or @steps.size >= 1
@@ -87,14 +97,25 @@ pub fn Table.load(image: [u8]) -> Table fails BadImage {
 pub fn Table.load_packed(image: [u8]) -> Table fails BadImage {
   claim never panics
   claim if succeeds { result.reads() == format.directory_count(image) + 1 }
+  claim succeeds == (Image.parse(image) returns parsed and parsed.stays_inside())
+  claim if succeeds { identical(result.image, Image.parse(image)) }
 
   header = Header.decode(image)
+  spec parsed = Image { header, body: image[header.size()..] }
   stages = locate_stages(header)
   var bits = concat([image[header.size()..], [u8(0); padding]]), steps = List<Step>()
   for at, directory in header.directories {
     invariant steps.size == at
     invariant every k, done in steps {
-      done.next == stages[k + 1] and done.is_safe_from(stages[k], bits)
+      done.next == stages[k + 1]
+        and done.is_safe_from(stages[k], bits)
+        and done.follows(header.directories[k])
+    }
+
+    invariant every k in 0..at {
+      every index in 0..header.directories[k].size {
+        parsed.block_start(k, index) + header.block_size(k + 1) <= header.stage_size(k + 1)
+      }
     }
 
     next = stages[at + 1]
@@ -103,8 +124,13 @@ pub fn Table.load_packed(image: [u8]) -> Table fails BadImage {
     stage = stages[at]
     for index in 0..stage.size {
       invariant every done in 0..index { step.stays_inside(stage, bits, done) }
+      invariant every done in 0..index {
+        parsed.block_start(at, done) + header.block_size(at + 1) <= header.stage_size(at + 1)
+      }
 
+      proof reads_number(bits, parsed.body, stage.position(index), directory.width, step.entry_mask)
       entry = read_bits(bits, stage.start + index * stage.width, step.entry_mask)
+      prove Int(entry) * scale == parsed.block_start(at, index)
       if Int(entry) * scale + next.block_mask >= next.size { fail :bad_entry }
     }
 
@@ -118,6 +144,7 @@ pub fn Table.load_packed(image: [u8]) -> Table fails BadImage {
     steps,
     columns: columns(header),
     shortcut: Shortcut { width: header.fields.size },
+    image: proof_only(parsed),
   }
 }
 
@@ -131,17 +158,16 @@ fn locate_stages(header: Header) -> List<Stage> {
     result[at].size == directory.size and result[at].width == directory.width
   }
 
+  claim every at, stage in result { stage.is_stage_of(header, at) }
+
   width = record_width(header.fields)
 
   // The default record comes first, and the first stage is one block that covers every code.
   var stages = List<Stage>(), start = width, shift_above = format.max_code_bits
   for at, directory in header.directories {
     invariant start == width + format.directory_bits(header.directories[..at])
-    invariant stages.size == at
-      and if at > 0 {
-        stages[0].shift == header.directories[0].shift
-          and stages[0].size == header.directories[0].size
-      }
+    invariant stages.size == at and every k, stage in stages { stage.is_stage_of(header, k) }
+    invariant shift_above == if at > 0 { header.shift(at - 1) } else { format.max_code_bits }
 
     block_mask = low_bits(shift_above - directory.shift)
     stages.push(Stage {
@@ -168,12 +194,13 @@ fn locate_stages(header: Header) -> List<Stage> {
 }
 
 fn columns(header: Header) -> List<Column> {
-  claim result.size == header.fields.size
+  claim are_columns_of(result, header)
   claim every column in result { column.offset <= record_width(header.fields) }
 
   var located = List<Column>(), offset = 0
   for at, field in header.fields {
     invariant offset == header.fields[..at].sum(done => done.width)
+    invariant located.size == at and every k, column in located { column.is_column_of(header, k) }
 
     located.push(Column { offset, mask: low_bits(field.width), base: field.base })
     offset += field.width
@@ -219,6 +246,7 @@ pub inline fn Table.record(self, code: Int) -> Record {
 inline fn Table.find_packed(self, code: Int) -> Int {
   claim never panics
   claim @has_record_at(result)
+  claim result == @image.record_start(code)
   claim read_bits.calls.size <= @steps.size
 
   if code < 0 or code >= @code_limit { return 0 }
@@ -227,11 +255,14 @@ inline fn Table.find_packed(self, code: Int) -> Int {
   spec var index = code >> @first.shift
   for depth, step in @steps {
     invariant 0 <= index < @stage(depth).size and at == @stage(depth).position(index)
+    invariant index == @image.index(depth, code >> @stage(depth).shift)
     invariant read_bits.calls.size == depth
 
     next = step.next
     digit = (code >> next.shift) & Int(next.block_mask)
     proof step_is_safe(step, @stage(depth), @bits, index, digit)
+    proof entry_is_block_start(self, depth, index)
+    proof code_splits(code, @stage(depth).shift, next.shift, next.block_mask)
     entry = Int(read_bits(@bits, at, step.entry_mask))
     spec index = entry * step.scale + digit
 
@@ -240,22 +271,6 @@ inline fn Table.find_packed(self, code: Int) -> Int {
   }
 
   at
-}
-
-// A step from an entry of one stage lands on an entry of the next.
-proof fn step_is_safe(step: Step, stage: Stage, bits: [u8], index: Int, digit: Int) {
-  require step.is_safe_from(stage, bits),
-    0 <= index < stage.size,
-    0 <= digit <= step.next.block_mask
-
-  spec entry = Int(read_bits(bits, stage.position(index), step.entry_mask))
-  spec next = step.next
-
-  claim (stage.position(index) >> 3) + padding <= bits.size
-  claim 0 <= entry * step.scale + digit < next.size
-  claim next.start + digit * next.width + entry * step.stride
-    == next.position(entry * step.scale + digit)
-  claim next.position(entry * step.scale + digit) <= next.end()
 }
 
 pub inline fn Record.get(self, property: Int) -> i32 {
@@ -273,7 +288,9 @@ pub inline fn Record.get(self, property: Int) -> i32 {
 simd fn Table.get_packed(self, start: Int, property: Int) -> i32 {
   proved require @has_record_at(start), 0 <= property < @property_count()
   claim never panics
+  claim result == @image.field_at(start, property)
 
+  proof column_is_field(self, start, property)
   @columns[property].read(@bits, start)
 }
 
