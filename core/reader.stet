@@ -1,6 +1,6 @@
 // Looks codes up in an image. format.stet describes the bits.
 
-part shortcut, proofs/reader
+part shortcut, proofs/reader, proofs/shortcut
 
 import cursor/low_bits as stream { bit_at, number_at }
 import ./format { BadImage, CodeLimit, Header, RecordWidth, Shift, record_width }
@@ -65,6 +65,7 @@ pub type Table {
   claim is_padded(@bits, @image.body)
   claim @code_limit == @image.header.code_limit and @image.header.has_possible_stages()
   claim are_stages_of(@first, @steps, @image.header) and are_columns_of(@columns, @image.header)
+  claim @shortcut.agrees_with(@image)
 
   // The shortcut takes two reads, which a table of one stage may not be allowed.
   claim @shortcut.rows.is_empty() or @steps.size >= 1
@@ -78,6 +79,16 @@ pub type Record { table: read Table, start: Int, is_unpacked: Bool }
   where not is_unpacked or 0 <= start <= table.shortcut.values.size - table.columns.size
   claim @is_unpacked or @table.has_record_at(@start)
 
+spec fn Record.value(self, property: Int) -> i32 {
+  require 0 <= property < @table.columns.size
+
+  if @is_unpacked {
+    @table.shortcut.values[@start + property]
+  } else {
+    @table.image.field_at(@start, property)
+  }
+}
+
 spec fn Table.has_record_at(self, start: Int) -> Bool {
   0 <= start and fits(start + @record_width(), @bits)
 }
@@ -87,6 +98,8 @@ spec fn Table.has_record_at(self, start: Int) -> Bool {
 pub fn Table.load(image: [u8]) -> Table fails BadImage {
   claim never panics
   claim if succeeds { result.reads() == format.directory_count(image) + 1 }
+  claim succeeds == (Image.parse(image) returns parsed and parsed.stays_inside())
+  claim if succeeds { identical(result.image, Image.parse(image)) }
 
   var table = Table.load_packed(image)
   if table.reads() >= 2 { table.shortcut = Shortcut.new(table) }
@@ -218,19 +231,27 @@ spec fn reads_made() -> Int {
 pub inline fn Table.get(self, code: Int, property: Int) -> i32 {
   require 0 <= property < @property_count()
   claim never panics
+  claim result == @image.value(code, property)
   claim reads_made() <= @reads()
 
   if @shortcut.has(code) {
     return @shortcut.read_value(@shortcut.read_row(code) + property)
   }
 
-  @columns[property].read(@bits, @find_packed(code))
+  start = @find_packed(code)
+  proof column_is_field(self, start, property)
+  @columns[property].read(@bits, start)
 }
 
 // Finds a code's properties, which is quicker than a `get` for each. A number that isn't a code has
 // the defaults.
 pub inline fn Table.record(self, code: Int) -> Record {
   claim never panics
+
+  claim identical(result.table, self)
+  claim every property in 0..@property_count() {
+    result.value(property) == @image.value(code, property)
+  }
 
   // That leaves one read for `Record.get`.
   claim reads_made() <= @reads() - 1
@@ -276,6 +297,7 @@ inline fn Table.find_packed(self, code: Int) -> Int {
 pub inline fn Record.get(self, property: Int) -> i32 {
   require 0 <= property < @table.property_count()
   claim never panics
+  claim result == @value(property)
   claim reads_made() == 1
 
   if @is_unpacked { return @table.shortcut.read_value(@start + property) }

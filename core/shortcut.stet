@@ -13,19 +13,33 @@ const max_values = 0xFFFF
 type Shortcut { width: Size, rows: List<u16> = [], values: List<i32> = [], last_row: u16 = 0 }
   where rows.all(row => row <= last_row) and (rows.is_empty() or last_row + width <= values.size)
 
+// Whether each code that has a row gets the values there that the image has for it.
+spec fn Shortcut.agrees_with(self, image: Image) -> Bool {
+  every code, row in @rows { has_record(@values, row, image, image.record_start(code)) }
+}
+
+// Whether the values from `row` on are those of the record at this position in an image.
+spec fn has_record(values: [i32], row: Int, image: Image, position: Int) -> Bool {
+  0 <= row <= values.size - image.header.fields.size
+    and every property in 0..image.header.fields.size {
+      values[row + property] == image.field_at(position, property)
+    }
+}
+
 inline fn Shortcut.has(self, code: Int) -> Bool { 0 <= code < @rows.size }
 inline fn Shortcut.read_row(self, code: Int) -> u16 { @rows[code] }
 inline fn Shortcut.read_value(self, at: Int) -> i32 { @values[at] }
 
 simd fn Shortcut.new(table: Table) -> Shortcut {
   claim never panics
-  claim result.width == table.columns.size
+  claim result.width == table.columns.size and result.agrees_with(table.image)
 
   width = table.columns.size
   if width > max_values { return Shortcut { width } }
 
   size = min(table.code_limit, shortcut_codes)
   cache_size = 1 + size / 16
+  proof columns_are_record(table, 0)
   var unpacker = Unpacker {
     table,
     rows: List.filled(size, u16(0)),
@@ -35,8 +49,12 @@ simd fn Shortcut.new(table: Table) -> Shortcut {
   }
 
   var pending: List<Span> = [Span { depth: 0, start: 0, end: table.first.size }]
+  proof first_stage_covers_codes(table)
   while pending.pop() is some(span) {
     invariant every waiting in pending { waiting.is_inside(table) }
+    invariant identical(unpacker.table, table)
+    invariant unpacker.is_full() or covers_rest(pending, table.image, unpacker.done)
+    invariant if pending.last() is some(next) { unpacker.is_ready_for(next) }
 
     if span.depth == table.steps.size {
       unpacker.unpack_records(span)
@@ -71,13 +89,21 @@ type Unpacker {
   blocks: List<SeenBlock>,
   records: List<SeenRecord>,
 }
-  claim @done <= @rows.size <= shortcut_codes
+  claim @done <= @rows.size <= min(@table.code_limit, shortcut_codes)
   claim @table.columns.size <= @values.size <= max_values
   claim every row in @rows { row + @table.columns.size <= @values.size }
   claim @blocks.size > 0 and every seen in @blocks { seen.code <= @done }
   claim @records.size > 0 and every seen in @records {
     @table.has_record_at(seen.position) and seen.row + @table.columns.size <= @values.size
   }
+
+  // The rows that are done are right, and so is all that's in the caches.
+  claim every code in 0..@done {
+    has_record(@values, @rows[code], @table.image, @table.image.record_start(code))
+  }
+
+  claim every seen in @blocks { seen.depth == 0 or seen.is_true_of(@table.image) }
+  claim every seen in @records { has_record(@values, seen.row, @table.image, seen.position) }
 
 // The block at entry `start` of stage `depth`, whose rows are those from `code` on. A directory
 // never points into stage 0, so that marks an empty place.
@@ -89,16 +115,35 @@ type SeenRecord { position: BitOffset = 0, row: u16 = 0 }
 // Goes through some entries of a directory, and copies the rows of each block that's been seen
 // before. It stops at the first new block, and returns that with the entries that are left.
 inline fn Unpacker.copy_seen_blocks(edit self, span: Span) -> (Span, Span)? {
-  proved require span.is_inside(@table), span.depth < @table.steps.size
+  proved require span.is_inside(@table), span.depth < @table.steps.size, @is_ready_for(span)
   claim never panics
   claim identical(@table, old @table)
   claim if result is some((block, rest)) { block.is_inside(@table) and rest.is_inside(@table) }
+  claim if result is some((block, rest)) {
+    not (old self).is_full()
+      and @is_ready_for(block)
+      and not @is_full()
+      and rest.starts_at(@table.image, block.end_code(@table.image, @done))
+      and rest.end_code(@table.image, block.end_code(@table.image, @done))
+        == span.end_code(@table.image, old @done)
+  } else {
+    @has_finished(span, old self)
+  }
 
   stage = @table.stage(span.depth)
   step = @table.steps[span.depth]
   for index in span.start..span.end {
+    invariant identical(@table, old @table) and @rows.size == old @rows.size
+    invariant @done >= old @done
+    invariant @is_ready_for(Span { ..span, start: index })
+    invariant @is_full()
+      or Span { ..span, start: index }.end_code(@table.image, @done)
+        == span.end_code(@table.image, old @done)
+
     if @done == @rows.size { break }
 
+    proof entry_is_block_start(@table, span.depth, index)
+    proof span_splits(@table.image, Span { ..span, start: index }, @done)
     prove step.stays_inside(stage, @table.bits, index)
     entry = read_bits(@table.bits, stage.start + index * stage.width, step.entry_mask)
     block = SeenBlock { start: entry * step.scale, code: u16(@done), depth: span.depth + 1 }
@@ -114,7 +159,14 @@ inline fn Unpacker.copy_seen_blocks(edit self, span: Span) -> (Span, Span)? {
     }
 
     size = min(1 << stage.shift, @rows.size - @done)
+    proof seen_block_repeats(@table.image, seen, block)
+    spec before = @rows
     @rows.copy_items(seen.code, @done, size)
+    prove every code in @done..@done + size {
+      @rows[code] == before[code - @done + seen.code]
+        and @table.image.record_start(code) == @table.image.record_start(code - @done + seen.code)
+    }
+
     @done += size
   }
 
@@ -123,14 +175,18 @@ inline fn Unpacker.copy_seen_blocks(edit self, span: Span) -> (Span, Span)? {
 
 // Gives a row to each of some entries of the last stage. If the values fill up, the rows end there.
 inline fn Unpacker.unpack_records(edit self, span: Span) {
-  proved require span.is_inside(@table), span.depth == @table.steps.size
+  proved require span.is_inside(@table), span.depth == @table.steps.size, @is_ready_for(span)
   claim never panics
-  claim identical(@table, old @table)
+  claim identical(@table, old @table) and @has_finished(span, old self)
 
   stage = @table.stage(span.depth)
   for index in span.start..span.end {
+    invariant identical(@table, old @table) and @rows.size == old @rows.size
+    invariant @blocks == old @blocks and @done == old @done + index - span.start
+
     if @done == @rows.size { return }
 
+    prove @table.image.record_start(@done) == stage.position(index)
     row = @row_for(stage.start + index * stage.width, stage.width) else return @rows.truncate(@done)
     @rows[@done] = row
     @done += 1
@@ -141,17 +197,30 @@ inline fn Unpacker.unpack_records(edit self, span: Span) {
 inline fn Unpacker.row_for(edit self, position: Int, width: RecordWidth) -> u16? {
   proved require @table.has_record_at(position), width == @table.record_width()
   claim never panics
-  claim if result is some(row) { row + @table.columns.size <= @values.size }
+  claim if result is some(row) { has_record(@values, row, @table.image, position) }
+  claim @blocks == old @blocks
   claim identical(@table, old @table) and @done == old @done and @rows == old @rows
 
   bits = @table.bits
   place = place_for(hash_bits(bits, position, width), @records.size)
   seen = @records[place]
-  if are_equal(bits, position, seen.position, width) { return seen.row }
+  if are_equal(bits, position, seen.position, width) {
+    proof same_bits_are_same_record(@table, position, seen.position)
+    return seen.row
+  }
+
   if @values.size + @table.columns.size > max_values { return none }
 
   row = u16(@values.size)
-  for column in @table.columns { @values.push(column.read(bits, position)) }
+  spec before = @values
+  for at, column in @table.columns {
+    invariant @values.size == row + at and @values[..row] == before
+    invariant every done in 0..at { @values[row + done] == @table.image.field_at(position, done) }
+
+    proof column_is_field(@table, position, at)
+    @values.push(column.read(bits, position))
+  }
+
   @records[place] = SeenRecord { position, row }
   row
 }
@@ -184,9 +253,13 @@ inline fn hash_bits(bits: [u8], start: Int, width: RecordWidth) -> u64 {
 inline fn are_equal(bits: [u8], a: Int, b: Int, width: RecordWidth) -> Bool {
   proved require 0 <= a, fits(a + width, bits), 0 <= b, fits(b + width, bits)
   claim never panics
+  claim if result { same_bits(bits, a, b, width) }
 
   var done = 0
   while width - done > piece_bits {
+    invariant 0 <= done <= width and same_bits(bits, a, b, done)
+
+    proof pieces_compare(bits, a, b, done, piece_bits)
     if read_piece(bits, a + done, piece_bits) != read_piece(bits, b + done, piece_bits) {
       return false
     }
@@ -194,6 +267,7 @@ inline fn are_equal(bits: [u8], a: Int, b: Int, width: RecordWidth) -> Bool {
     done += piece_bits
   }
 
+  proof pieces_compare(bits, a, b, done, width - done)
   read_piece(bits, a + done, width - done) == read_piece(bits, b + done, width - done)
 }
 

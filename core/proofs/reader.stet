@@ -88,7 +88,7 @@ proof fn column_is_field(table: Table, start: Int, property: Int) {
 
 // A code's slot in one stage is its slot in the stage before, and then a place in a block.
 proof fn code_splits(code: Int, above: Int, shift: Int, mask: u32) {
-  require 0 <= code < 1 << 21, 0 <= shift <= above <= 21, mask + 1 == 1 << (above - shift)
+  require 0 <= code < 1 << 22, 0 <= shift <= above <= 21, mask + 1 == 1 << (above - shift)
   claim (code >> shift) / (mask + 1) == code >> above
   claim (code >> shift) % (mask + 1) == (code >> shift) & Int(mask)
 }
