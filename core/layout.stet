@@ -5,7 +5,9 @@
 // entries. Each block size is packed at most once, and dynamic programming then finds the best of
 // all the ways to stack them.
 
-import ./format { directory_header_size }
+part proofs/layout
+
+import ./format { CodeLimit, RecordWidth, Shift, directory_header_size, max_code_bits }
 import ./overlap { Packing }
 
 // Blocks have up to 4096 entries. Even for the sparsest table, the best is near the square root of
@@ -14,7 +16,8 @@ pub const max_block_bits = 12
 
 // The distinct blocks of 2^level codes, overlapped in steps of 2^grain codes. A coarser grain finds
 // less overlap, but the directory above needs fewer bits to say where a block starts.
-pub data Cut { level: Int, grain: Int, packing: Packing }
+pub data Cut { level: Shift, grain: Shift, packing: Packing }
+  where grain <= level and 1 << (level - grain) <= packing.size <= 1 << (max_code_bits - grain)
 
 // Returns how many bits it takes to say where any of the blocks starts.
 pub fn Cut.pointer_width(self) -> Int { u64(@packing.size - (1 << (@level - @grain))).bit_width() }
@@ -27,27 +30,119 @@ pub fn Cut.entry_count(self, shift: Int) -> Int { @packing.size << (@grain - shi
 // header that every layout has.
 pub data Layout { cuts: List<Int>, size: Int }
 
+pub spec fn Layout.is_of(self, cuts: [Cut], code_limit: Int, record_width: Int) -> Bool {
+  (every position in @cuts { 0 <= position < cuts.size })
+    and is_made_of(picked(cuts, @cuts), cuts)
+    and @size == size_of(picked(cuts, @cuts), code_limit, record_width)
+}
+
+// In claims, a layout is a list of its stages' cuts, in the order that a lookup reads them. This is
+// how many codes, as a power of two, an entry stands for in the stage that's read before them.
+pub spec fn shift_over(stages: [Cut]) -> Int { stages.first()?.level else 0 }
+
+// And this is how many bits that entry has.
+pub spec fn width_over(stages: [Cut], record_width: Int) -> Int {
+  cut = stages.first() else return record_width
+  (cut.packing.size - (1 << (cut.level - cut.grain))).bit_width()
+}
+
+// Whether each stage's blocks are made of whole entries, and have from 2 to 4096 of them. The
+// records' blocks may have just one.
+pub spec fn is_layout(stages: [Cut]) -> Bool {
+  every at, cut in stages {
+    below = stages.get(at + 1)?.level else 0
+    below <= cut.grain and cut.level <= below + 12 and (below < cut.level or at == stages.size - 1)
+  }
+}
+
+// Returns the bits of these stages, with the default record and a 7-byte header for each directory.
+pub spec fn bits_of(stages: [Cut], record_width: Int) -> Int {
+  cut = stages.first() else return record_width
+  below = stages[1..]
+  entries = cut.packing.size << max(cut.grain - shift_over(below), 0)
+  56 + entries * width_over(below, record_width) + bits_of(below, record_width)
+}
+
+// Returns the size in bytes with the first stage added, but not the header that all layouts have.
+pub spec fn size_of(stages: [Cut], code_limit: Int, record_width: Int) -> Int {
+  entries = code_limit.ceil_div(1 << shift_over(stages))
+  (entries * width_over(stages, record_width) + bits_of(stages, record_width)).ceil_div(8)
+}
+
+// Whether the stages are a layout of some of these cuts.
+pub spec fn is_made_of(stages: [Cut], cuts: [Cut]) -> Bool {
+  is_layout(stages) and every cut in stages { cuts.has(cut) }
+}
+
+// Whether no layout of these cuts that keeps to the limit is smaller, or as small with fewer reads.
+pub spec fn is_smallest(
+  stages: [Cut],
+  cuts: [Cut],
+  code_limit: Int,
+  record_width: Int,
+  max_reads: Int,
+) -> Bool {
+  every other: List<Cut> {
+    if is_made_of(other, cuts) and other.size < max_reads {
+      (size_of(stages, code_limit, record_width), stages.size)
+        <= (size_of(other, code_limit, record_width), other.size)
+    }
+  }
+}
+
+// Returns the cuts at some positions, which are listed starting with the records'.
+pub spec fn picked(cuts: [Cut], positions: [Int]) -> [Cut] {
+  require every position in positions { 0 <= position < cuts.size }
+  claim result.size == positions.size
+  claim every at, cut in result { identical(cut, cuts[positions[positions.size - 1 - at]]) }
+
+  last = positions.last() else return []
+  [cuts[last]] + picked(cuts, positions[..positions.size - 1])
+}
+
 // Some stages that take `bits` in all. A stage on top of them would have an entry of `width` bits
 // for each 2^shift codes.
-type Stack { cuts: List<Int>, bits: Int, shift: Int, width: Int }
+type Stack { cuts: List<Int>, bits: Int, shift: Shift, width: RecordWidth }
 
 // Returns the smallest layout that takes at most max_reads. Of equal ones, it has the fewest reads.
-pub fn choose(cuts: [Cut], code_limit: Int, record_width: Int, max_reads: Int) -> Layout {
+pub fn choose(
+  cuts: [Cut],
+  code_limit: CodeLimit,
+  record_width: RecordWidth,
+  max_reads: Int,
+) -> Layout {
   require max_reads >= 1
+  claim never panics
   claim result.cuts.size < max_reads
+  claim result.is_of(cuts, code_limit, record_width)
+  claim is_smallest(picked(cuts, result.cuts), cuts, code_limit, record_width, max_reads)
 
   // Every image starts with the default record.
   bottom = Stack { cuts: [], bits: record_width, shift: 0, width: record_width }
   var best = bottom.finish(code_limit), stacks: List<Stack> = [bottom]
   for depth in 1..max_reads {
-    invariant every stack in stacks { stack.cuts.size < depth }
+    invariant are_best(stacks, cuts, record_width, depth - 1)
+    invariant best.cuts.size < depth and best.is_of(cuts, code_limit, record_width)
+    invariant best.beats_all(cuts, code_limit, record_width, depth)
 
+    spec shorter = stacks
     stacks = add_stage(stacks, cuts)
-    if stacks.is_empty() { break }
-    for stack in stacks {
+    proof best_stacks_grow(shorter, stacks, cuts, record_width, depth - 1)
+    if stacks.is_empty() {
+      proof none_is_taller(cuts, record_width, depth)
+      break
+    }
+
+    for at, stack in stacks {
+      invariant best.cuts.size <= depth and best.is_of(cuts, code_limit, record_width)
+      invariant best.beats_all(cuts, code_limit, record_width, depth)
+      invariant every done in stacks[..at] { best.size <= done.finished_size(code_limit) }
+
       layout = stack.finish(code_limit)
       if layout.size < best.size { best = layout }
     }
+
+    proof best_stacks_are_enough(stacks, cuts, code_limit, record_width, depth)
   }
 
   best
@@ -56,15 +151,26 @@ pub fn choose(cuts: [Cut], code_limit: Int, record_width: Int, max_reads: Int) -
 // For each cut, returns the smallest stack that it can be put on top of, with it added. The larger
 // ones can be dropped, since the stages above only depend on that cut.
 fn add_stage(stacks: [Stack], cuts: [Cut]) -> List<Stack> {
-  claim every taller in result {
-    any stack in stacks { taller.cuts.size == stack.cuts.size + 1 }
-  }
+  proved require every stack in stacks { stack.is_in_range() }
+  claim never panics
+  claim are_all_added(result, stacks, cuts) and has_best_for(result, stacks, cuts, cuts.size)
 
   var taller = List<Stack>()
   for index, cut in cuts {
+    invariant are_all_added(taller, stacks, cuts) and has_best_for(taller, stacks, cuts, index)
+
     var best: (Int, Int)? = none
     for at, stack in stacks {
+      invariant if best is some((found, fewest)) {
+        0 <= found < at and stacks[found].can_carry(cut) and fewest == stacks[found].bits_with(cut)
+      }
+
+      invariant every done in stacks[..at] {
+        if done.can_carry(cut) { best is some((_, fewest)) and fewest <= done.bits_with(cut) }
+      }
+
       if not stack.can_carry(cut) { continue }
+      proof stage_is_in_range(stack, cut)
       bits = stack.bits + 8 * directory_header_size + cut.entry_count(stack.shift) * stack.width
       if best is some((_, fewest)) and fewest <= bits { continue }
       best = (at, bits)
@@ -90,6 +196,10 @@ fn Stack.can_carry(self, cut: Cut) -> Bool {
 }
 
 // Adds the first stage, which has entries up to the code limit.
-fn Stack.finish(self, code_limit: Int) -> Layout {
+fn Stack.finish(self, code_limit: CodeLimit) -> Layout {
+  proved require @is_in_range()
+  claim never panics
+  claim result.cuts == @cuts and result.size == @finished_size(code_limit)
+
   Layout { cuts: @cuts, size: (@bits + code_limit.ceil_div(1 << @shift) * @width).ceil_div(8) }
 }
