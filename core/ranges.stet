@@ -39,6 +39,11 @@ fn code_text(code: Int) -> Text {
   if code < 0 { "{code}" } else { "U+{code.hex(4).upper_ascii()}" }
 }
 
+// Returns the value that the caller gave a code, or else the default.
+pub spec fn Property.given(self, code: Int) -> i32 {
+  @ranges.first_where(range => range.first <= code <= range.last)?.value else @default
+}
+
 spec fn is_well_formed(range: Range) -> Bool { 0 <= range.first <= range.last <= 0x10FFFF }
 spec fn covers(range: Range, code: Int) -> Bool { range.first <= code <= range.last }
 
@@ -86,10 +91,22 @@ pub spec fn are_consistent(properties: [Property], count: Int) -> Bool {
   every at, property in properties { at >= count or is_consistent(property.ranges) }
 }
 
+// Whether `order` lists every range's position, in order of their first codes.
+pub spec fn is_order_of(order: [Int], ranges: [Range]) -> Bool {
+  order.size == ranges.size
+    and (every index in order { 0 <= index < ranges.size })
+    and (every index in 0..ranges.size { order.has(index) })
+    and every i in 0..order.size {
+      every j in 0..i { ranges[order[j]].first <= ranges[order[i]].first }
+    }
+}
+
 // Returns the positions of the property's ranges, in order of their first codes. It fails if a
 // range is malformed, or if two contradict each other.
 pub fn checked_order(property: Property) -> List<Int> fails BadRange | Contradiction {
+  claim never panics
   claim succeeds == is_consistent(property.ranges)
+  claim if succeeds { is_order_of(result, property.ranges) }
   claim if fails BadRange(bad) { bad.is_true_of(property) }
   claim if fails Contradiction(found) {
     found.is_true_of(property) and is_consistent_below(property.ranges, found.code)

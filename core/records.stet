@@ -1,9 +1,11 @@
 // Merges the properties into one record for each code. The codes are kept as runs, so the work
 // depends on the number of ranges, and not on the number of codes that they cover.
 
+part proofs/columns
+
 import masks
 import ./format { Field }
-import ./ranges { Property, checked_order }
+import ./ranges { Property, checked_order, max_code }
 import ./word_set { WordSet }
 
 // The positions from the end of the previous run up to `end` all hold this id.
@@ -76,19 +78,34 @@ type Column {
   // How many changes the sweep has passed, and the value that they led to.
   passed: Size = 0,
   value: i32,
+  property: ProofOnly<Property>,
 }
 
 fn Column.new(property: Property) -> Column {
+  claim never panics
+  claim if succeeds {
+    identical(result.property, property) and result.is_valid() and result.is_at(0)
+  }
+
   order = checked_order(property)
   default = property.default
   var changes = List.filled(2 * order.size + 2, Change { code: 0, value: default })
   var count = 1, end = 0, lowest = default, highest = default
   for at, index in order {
+    invariant changes.size == 2 * order.size + 2 and 1 <= count <= 2 * at + 1
+    invariant 0 <= end <= max_code + 1
+      and changes[count - 1] == Change { code: u32(end), value: default }
+    invariant lowest <= default <= highest
+      and are_changes_of(changes, count, property, lowest, highest)
+    invariant have_passed(property, order, at, end)
+
     // Ranges that came in no order are scattered in memory.
     if order.get(at + 16) is some(ahead) { property.ranges.prefetch(ahead) }
 
     range = property.ranges[index]
     if range.value == default or range.last < end { continue }
+
+    proof next_range_is_given(property, order, at, end)
 
     // If there's no gap before the range, it replaces the change back to the default.
     count -= Int(range.first <= end)
@@ -99,12 +116,14 @@ fn Column.new(property: Property) -> Column {
     (lowest, highest) = (min(lowest, range.value), max(highest, range.value))
   }
 
+  proof rest_has_default(property, order, end)
   changes[count] = never_reached
   changes.truncate(count + 1)
 
   // The field has just enough bits to span the values.
   field = Field { base: lowest, width: u64(Int(highest) - lowest).bit_width() }
-  Column { changes, end, field, value: default }
+  proof changes_bound_values(changes, property, lowest, highest)
+  Column { changes, end, field, value: default, property: proof_only(property) }
 }
 
 // As in format.stet, a value is its distance from the base, modulo 2^32.
@@ -112,8 +131,31 @@ inline fn Column.bits_of(self, value: i32) -> u64 { u64(u32.wrap(value -% @field
 
 // Gives each column its place in a record, and returns how many bits each word has.
 fn place_fields(edit columns: [Column]) -> List<WordWidth> {
+  claim never panics
+  claim columns.size == old columns.size and are_placed(columns, result)
+  claim 1 <= result.size <= columns.size + 1
+  claim result.sum() == format.offset(fields_of(columns), columns.size)
+  claim every at, column in columns {
+    identical(column, Column { ..(old columns)[at], word: column.word, shift: column.shift })
+  }
+
   var widths = List<WordWidth>(), used = 0
-  for edit column in columns {
+  spec fields = fields_of(columns)
+  for at, edit column in columns {
+    invariant 0 <= used <= max_word_bits and widths.size <= at
+    invariant widths.sum() + used == format.offset(fields, at)
+    invariant every k, done in columns {
+      identical(done, Column { ..(old columns)[k], word: done.word, shift: done.shift })
+    }
+
+    invariant every k in 0..at {
+      done = columns[k]
+      done.word <= widths.size
+        and done.shift + done.field.width <= (widths.get(done.word) else used)
+        and widths[..done.word].sum() + done.shift == format.offset(fields, k)
+        and every earlier in 0..k { columns[earlier].is_clear_of(done) }
+    }
+
     if used + column.field.width > max_word_bits {
       widths.push(used)
       used = 0
@@ -124,6 +166,7 @@ fn place_fields(edit columns: [Column]) -> List<WordWidth> {
   }
 
   widths.push(used)
+  prove fields_of(columns) == fields
   widths
 }
 
