@@ -1,15 +1,30 @@
 // Merges the properties into one record for each code. The codes are kept as runs, so the work
 // depends on the number of ranges, and not on the number of codes that they cover.
 
-part proofs/columns
+part proofs/columns, proofs/sweep
 
 import masks
-import ./format { Field }
+import cursor/low_bits { low_mask }
+import ./format { CodeLimit, Field }
 import ./ranges { Property, checked_order, max_code }
-import ./word_set { WordSet }
+import ./word_set { WordSet, key_in }
 
 // The positions from the end of the previous run up to `end` all hold this id.
 pub data Run { end: u32, id: u32 }
+
+pub spec fn start_of(runs: [Run], at: Int) -> Int { runs.get(at - 1)?.end else 0 }
+
+pub spec fn id_at(runs: [Run], position: Int) -> Int {
+  opaque
+  runs.first_where(run => position < run.end)?.id else 0
+}
+
+// Whether the runs cover just the positions below `size`, none is empty, and their ids are in
+// range.
+pub spec fn are_runs(runs: [Run], size: Int, id_count: Int) -> Bool {
+  start_of(runs, runs.size) == size
+    and every at, run in runs { start_of(runs, at) < run.end and run.id < id_count }
+}
 
 // A record's bits are kept in words, which each hold some whole fields. This many bits can be
 // written with one store, wherever they start.
@@ -24,29 +39,94 @@ pub data Records {
   default: List<u64>,
 
   // Every code from here on has the default, so a table needn't store it.
-  code_limit: Int,
+  code_limit: CodeLimit,
 
   // The distinct records, end to end, in order of first use. A record's id is its position.
   words: List<u64>,
-  count: Int,
+  count: Size,
 
   // The id for each code below code_limit.
   runs: List<Run>,
+  places: ProofOnly<List<Place>>,
+}
+
+// Where a field is in a record's words.
+pub data Place { word: Size, shift: WordWidth }
+
+pub spec fn Records.record(self, id: Int) -> [u64] { key_in(@words, id, @word_widths.size) }
+
+// Returns the value that a record has for one property.
+pub spec fn Records.value(self, record: [u64], property: Int) -> i32 {
+  field = @fields.get(property) else return 0
+  place = @places.get(property) else return 0
+  field.value_of(bits_in(record.get(place.word) else 0, place.shift, field.width))
+}
+
+pub spec fn bits_in(word: u64, shift: WordWidth, width: Int) -> u64 {
+  (word >> shift) & low_mask(width)
+}
+
+pub spec fn fits(record: [u64], widths: [WordWidth]) -> Bool {
+  record.size == widths.size and every at, word in record { word >> widths[at] == 0 }
+}
+
+// Whether a record's words, put end to end, have each field where an image needs it.
+pub spec fn Records.has_places(self) -> Bool {
+  @fields.size < 1 << 32
+    and @places.size == @fields.size
+    and @word_widths.sum() == format.record_width(@fields)
+    and every at, place in @places {
+      place.word < @word_widths.size
+        and place.shift + @fields[at].width <= @word_widths[place.word]
+        and @word_widths[..place.word].sum() + place.shift == format.offset(@fields, at)
+    }
+}
+
+pub spec fn Records.is_valid(self) -> Bool {
+  @has_places()
+    and @count <= @code_limit
+    and are_runs(@runs, @code_limit, @count)
+    and @words.size == @count * @word_widths.size
+    and fits(@default, @word_widths)
+    and every id in 0..@count { fits(@record(id), @word_widths) }
+}
+
+// Returns one property of a code.
+pub spec fn Records.value_of(self, code: Int, property: Int) -> i32 {
+  @value(if 0 <= code < @code_limit { @record(id_at(@runs, code)) } else { @default }, property)
 }
 
 pub fn merge(properties: [Property]) -> Records {
+  require properties.size < 1 << 32
+  claim never panics
+  claim if succeeds { result.is_valid() and result.fields.size == properties.size }
+  claim if succeeds {
+    every at, property in properties {
+      every code: Int { result.value_of(code, at) == property.given(code) }
+    }
+  }
+
   var columns = properties.map(Column.new)
   word_widths = place_fields(edit columns)
+  spec plan = Plan { columns, word_count: word_widths.size }
+  prove every at, column in columns {
+    column.is_valid() and column.is_at(0) and identical(column.property, properties[at])
+  }
 
   var default = List.filled(word_widths.size, u64(0)), code_limit = 0
-  for column in columns {
-    default[column.word] |= column.bits_of(column.value)
+  for at, column in columns {
+    invariant default.size == plan.word_count and 0 <= code_limit <= max_code + 1
+    invariant every word, bits in default { bits == plan.word(at, word, -1) }
+    invariant (every done in 0..at { columns[done].end <= code_limit })
+      and (at > 0 or code_limit == 0)
+
+    default[column.word] ^= column.bits_of(column.value)
     code_limit = max(code_limit, column.end)
   }
 
   var distinct = WordSet.new(default.size)
-  runs = sweep(edit columns, default, code_limit, edit distinct)
-  Records {
+  runs = sweep(edit columns, default, code_limit, edit distinct, proof_only(plan))
+  records = Records {
     fields: columns.map(column => column.field),
     word_widths,
     default,
@@ -54,7 +134,14 @@ pub fn merge(properties: [Property]) -> Records {
     count: distinct.size,
     words: distinct.into_words(),
     runs,
+    places: proof_only(
+      plan.columns.map(column => Place { word: column.word, shift: column.shift })
+    ),
   }
+
+  prove records.fields == fields_of(plan.columns)
+  proof records_give_values(records, plan)
+  records
 }
 
 // A property has this value from `code` until its next change.
@@ -127,7 +214,15 @@ fn Column.new(property: Property) -> Column {
 }
 
 // As in format.stet, a value is its distance from the base, modulo 2^32.
-inline fn Column.bits_of(self, value: i32) -> u64 { u64(u32.wrap(value -% @field.base)) << @shift }
+inline fn Column.bits_of(self, value: i32) -> u64 {
+  proved require 0 <= value - @field.base < 1 << @field.width,
+    @shift + @field.width <= max_word_bits
+  claim never panics
+  claim result == u64(u32.wrap(value -% @field.base)) <<% @shift
+
+  prove u32.wrap(value -% @field.base) == value - @field.base
+  u64(u32.wrap(value -% @field.base)) << @shift
+}
 
 // Gives each column its place in a record, and returns how many bits each word has.
 fn place_fields(edit columns: [Column]) -> List<WordWidth> {
@@ -177,51 +272,198 @@ const window_size = 256
 simd fn sweep(
   edit columns: [Column],
   default: [u64],
-  code_limit: Int,
+  code_limit: CodeLimit,
   edit distinct: WordSet,
+  plan: ProofOnly<Plan>,
 ) -> List<Run> {
+  proved require plan.is_valid(), plan.is_at(columns, 0), default == plan.record(-1)
+  proved require distinct.size == 0, distinct.key_size == plan.word_count
+  proved require code_limit == 0 or columns.size > 0
+  claim never panics
+  claim plan.has_columns(columns) and distinct.key_size == plan.word_count
+  claim plan.has_runs(result, distinct, code_limit, code_limit)
+
   var record = copy default, flips = List.filled(window_size * default.size, u64(0))
   var runs = List<Run>(), start = 0
+  spec var done = 0
   while start < code_limit {
-    var has_change = [false; window_size], next_start = code_limit
-    end = min(start + window_size, code_limit)
-    for edit column in columns {
-      next_start = min(
-        next_start,
-        column.note_flips(
-          start,
-          end,
-          edit flips[column.word * window_size..][..window_size],
-          edit has_change,
-        ),
-      )
-    }
+    invariant 0 <= done <= start <= code_limit and plan.is_steady(done, start)
+    invariant plan.has_runs(runs, distinct, code_limit, done) and record == plan.record(done - 1)
+    invariant plan.is_at(columns, start) and plan.has_flips(flips, start, start, start)
+    invariant done > 0 or start == 0
 
+    var has_change = [false; window_size]
+    end = min(start + window_size, code_limit)
+    next_change = note_window(edit columns, start, end, edit flips, edit has_change, plan)
     for group in 0..window_size by 64 {
+      invariant 0 <= done <= min(start + group, end)
+        and plan.is_steady(done, min(start + group, end))
+      invariant plan.has_runs(runs, distinct, code_limit, done) and record == plan.record(done - 1)
+      invariant plan.has_flips(flips, start, done, end) and (done > 0 or start + group == 0)
+      invariant group < window_size or plan.is_steady(done, end)
+
+      prove group + 64 <= window_size
       var pending = masks.bitmask_x64(lane => has_change[group + lane])
       while pending != 0 {
+        invariant 0 <= done <= min(start + group + 64, end)
+        invariant plan.is_steady(done, min(start + group, end))
+        invariant plan.has_runs(runs, distinct, code_limit, done)
+          and record == plan.record(done - 1)
+        invariant plan.has_flips(flips, start, done, end) and (done > 0 or start + group == 0)
+        invariant every lane in 0..64 {
+          has_bit(pending, lane) == (has_change[group + lane] and start + group + lane >= done)
+        }
+
+        proof lowest_bit_goes(pending)
         offset = group + pending.trailing_zeros()
         pending &= pending - 1
-        var flipped: u64 = 0
-        for word in 0..record.size {
-          flip = replace(edit flips[word * window_size + offset], 0)
-          record[word] ^= flip
-          flipped |= flip
+        prove done <= start + offset < end and plan.is_steady(done, start + offset)
+        proof steady_codes_keep_runs(plan, runs, distinct, code_limit, done, start + offset)
+        proof steady_codes_have_no_flips(plan, flips, start, done, start + offset, end)
+        is_changed = apply_flips(
+          edit record,
+          edit flips,
+          offset,
+          proof_only(plan),
+          proof_only(start),
+          proof_only(end),
+        )
+        spec done = start + offset + 1
+        if is_changed or runs.is_empty() {
+          start_run(edit runs, edit distinct, record, start + offset, code_limit, plan)
+        } else {
+          proof steady_codes_keep_runs(plan, runs, distinct, code_limit, done - 1, done)
         }
-
-        if edit runs.last() is some(last) {
-          if flipped == 0 { continue }
-          last.end = u32(start + offset)
-        }
-
-        runs.push(Run { end: u32(code_limit), id: distinct.add(record) })
       }
     }
 
-    start = next_start
+    proof steady_codes_have_no_flips(plan, flips, start, done, end, end)
+    start = min(next_change, code_limit)
   }
 
+  proof steady_codes_keep_runs(plan, runs, distinct, code_limit, done, code_limit)
   runs
+}
+
+// Notes every column's changes in start..end, and returns the code of the first one after those.
+inline fn note_window(
+  edit columns: [Column],
+  start: Int,
+  end: Int,
+  edit flips: [u64],
+  edit has_change: [Bool; window_size],
+  plan: ProofOnly<Plan>,
+) -> Int {
+  proved require plan.is_valid(),
+    plan.is_at(columns, start),
+    plan.has_flips(flips, start, start, start)
+  proved require 0 <= start < end <= min(start + window_size, max_code + 1)
+  proved require every offset in 0..window_size { not has_change[offset] }
+  claim never panics
+  claim end <= result and plan.has_flips(flips, start, start, end)
+  claim plan.is_at(columns, end) and plan.is_steady(end, result)
+  claim every code in end..result + 1 { plan.is_at(columns, code) }
+  claim start > 0 or columns.is_empty() or has_change[0]
+  claim every offset in 0..window_size {
+    if has_change[offset] {
+      start + offset < end
+    } else {
+      start + offset >= end or plan.record(start + offset) == plan.record(start + offset - 1)
+    }
+  }
+
+  var next_change = Int(never_reached.code)
+  for at, edit column in columns {
+    invariant plan.has_columns(columns) and end <= next_change < 1 << 32
+    invariant every k, other in columns {
+      if k < at {
+        other.is_at(end) and next_change <= other.changes[other.passed].code
+      } else {
+        other.is_at(start)
+      }
+    }
+
+    invariant plan.has_flips_of(at, flips, start, start, end)
+    invariant start > 0 or at == 0 or has_change[0]
+    invariant every offset in 0..window_size {
+      if has_change[offset] {
+        start + offset < end
+      } else {
+        start + offset >= end or plan.keeps_values(at, start + offset)
+      }
+    }
+
+    prove column.is_valid() and identical(column.property, plan.columns[at].property)
+    spec before = flips
+    next = column.note_flips(
+      start,
+      end,
+      edit flips[column.word * window_size..][..window_size],
+      edit has_change,
+    )
+    proof column_adds_flips(plan, at, flips, before, start, end)
+    next_change = min(next_change, next)
+  }
+
+  proof nothing_changes_before(plan, columns, end, next_change)
+  proof same_values_are_same_record(plan)
+  next_change
+}
+
+// Changes a record into that of the code at this offset in the window, and clears its flips. It
+// returns whether the two differ.
+inline fn apply_flips(
+  edit record: [u64],
+  edit flips: [u64],
+  offset: Int,
+  plan: ProofOnly<Plan>,
+  start: ProofOnly<Int>,
+  end: ProofOnly<Int>,
+) -> Bool {
+  spec code = start + offset
+
+  proved require plan.is_valid(), 0 <= offset < window_size, code < end
+  proved require record == plan.record(code - 1), plan.has_flips(flips, start, code, end)
+  claim never panics
+  claim record == plan.record(code) and plan.has_flips(flips, start, code + 1, end)
+  claim result or record == old record
+
+  var flipped: u64 = 0
+  for word in 0..record.size {
+    invariant every k, bits in record {
+      bits == plan.record(if k < word { code } else { code - 1 })[k]
+    }
+
+    invariant flipped != 0 or record == old record
+    invariant every at, flip in flips {
+      flip
+        == if at % window_size == offset and at / window_size < word { 0 } else { (old flips)[at] }
+    }
+
+    flip = replace(edit flips[word * window_size + offset], 0)
+    record[word] ^= flip
+    flipped |= flip
+  }
+
+  flipped != 0
+}
+
+// Ends the last run at this code, and gives the record to the codes from there on.
+inline fn start_run(
+  edit runs: List<Run>,
+  edit distinct: WordSet,
+  record: [u64],
+  code: Int,
+  code_limit: CodeLimit,
+  plan: ProofOnly<Plan>,
+) {
+  proved require 0 <= code < code_limit, record == plan.record(code)
+  proved require plan.has_runs(runs, distinct, code_limit, code)
+  claim never panics
+  claim plan.has_runs(runs, distinct, code_limit, code + 1)
+
+  if edit runs.last() is some(last) { last.end = u32(code) }
+  runs.push(Run { end: u32(code_limit), id: distinct.add(record) })
 }
 
 // Passes the changes in start..end, and returns the code of the next one.
@@ -232,14 +474,47 @@ inline fn Column.note_flips(
   edit flips: [u64],
   edit has_change: [Bool],
 ) -> Int {
+  proved require @is_valid(),
+    @is_at(start),
+    flips.size == window_size,
+    has_change.size == window_size
+  proved require 0 <= start < end <= min(start + window_size, max_code + 1)
+  claim never panics
+  claim @is_same_as(old self) and @is_at(end) and result == @changes[@passed].code
+  claim @has_noted(flips, old flips, has_change, old has_change, start, end)
+  claim start > 0 or has_change[0]
+
   var passed = @passed, value = @value
+  spec var done = start
   while @changes[passed].code < end {
+    invariant start <= done <= end and Column { ..self, passed, value }.is_at(done)
+    invariant @has_noted(flips, old flips, has_change, old has_change, start, done)
+    invariant done == start or start > 0 or has_change[0]
+
     change = @changes[passed]
+    proof value_lasts(Column { ..self, passed, value }, done)
+    prove @given(change.code) == change.value and @given(change.code - 1) == value
+    proof steady_codes_are_noted(
+      self,
+      flips,
+      old flips,
+      has_change,
+      old has_change,
+      start,
+      done,
+      change.code,
+    )
+    spec before = flips
     flips[change.code - start] ^= @bits_of(value) ^ @bits_of(change.value)
     has_change[change.code - start] = true
+    prove flips[change.code - start]
+      == before[change.code - start] ^ (@bits_at(change.code - 1) ^ @bits_at(change.code))
     (passed, value) = (passed + 1, change.value)
+    spec done = change.code + 1
   }
 
+  proof value_lasts(Column { ..self, passed, value }, done)
+  proof steady_codes_are_noted(self, flips, old flips, has_change, old has_change, start, done, end)
   (@passed, @value) = (passed, value)
   @changes[passed].code
 }

@@ -26,6 +26,7 @@ spec fn Column.is_valid(self) -> Bool {
   @changes.last() == never_reached
     and are_changes_of(@changes, @changes.size, @property, @field.base, limit - 1)
     and 0 <= @end <= max_code + 1
+    and @shift + @field.width <= max_word_bits
     and every code: Int {
       @field.base <= @given(code) < limit
         and (0 <= code < @end or @given(code) == @property.default)

@@ -1,0 +1,454 @@
+// Why the sweep gives each code a record with its values.
+//
+// A record's word is the XOR of its columns' bits, so the XOR of their flips at a code turns the
+// record before into that code's. The fields don't overlap, so each can be read back.
+
+part of records
+
+// The columns as they were placed, before the sweep.
+spec data Plan { columns: List<Column>, word_count: Int }
+
+spec fn Plan.is_valid(self) -> Bool {
+  1 <= @word_count <= 1 << 32
+    and every column in @columns { column.is_valid() and column.word < @word_count }
+}
+
+spec fn Column.is_same_as(self, other: Column) -> Bool {
+  identical(self, Column { ..other, passed: @passed, value: @value })
+}
+
+spec fn Plan.has_columns(self, columns: [Column]) -> Bool {
+  columns.size == @columns.size and every at, column in columns { column.is_same_as(@columns[at]) }
+}
+
+spec fn Plan.is_at(self, columns: [Column], code: Int) -> Bool {
+  @has_columns(columns) and every column in columns { column.is_at(code) }
+}
+
+spec fn Column.number(self, code: Int) -> u64 { u64(u32.wrap(@given(code) -% @field.base)) }
+spec fn Column.bits_at(self, code: Int) -> u64 { @number(code) <<% @shift }
+
+// Returns the bits that the first `count` columns give one word of a code's record.
+spec fn Plan.word(self, count: Int, word: Int, code: Int) -> u64 {
+  decreases count
+
+  column = @columns.get(count - 1) else return 0
+  @word(count - 1, word, code) ^ if column.word == word { column.bits_at(code) } else { 0 }
+}
+
+spec fn Plan.record(self, code: Int) -> [u64] {
+  opaque
+
+  claim result.size == max(@word_count, 0)
+  claim every word, bits in result { bits == @word(@columns.size, word, code) }
+
+  range_list(0, @word_count).map(word => @word(@columns.size, word, code))
+}
+
+// Whether each code in from..to has the same record as the one before it.
+spec fn Plan.is_steady(self, from: Int, to: Int) -> Bool {
+  every code in from..to { @record(code) == @record(code - 1) }
+}
+
+spec fn Plan.keeps_values(self, count: Int, code: Int) -> Bool {
+  every at, column in @columns { at >= count or column.given(code) == column.given(code - 1) }
+}
+
+// Whether the window at `start` has the first `count` columns' flips in from..to, and no others.
+spec fn Plan.has_flips_of(self, count: Int, flips: [u64], start: Int, from: Int, to: Int) -> Bool {
+  flips.size == window_size * @word_count and every at, flip in flips {
+    (word, code) = (at / window_size, start + at % window_size)
+    flip
+      == if from <= code < to { @word(count, word, code - 1) ^ @word(count, word, code) } else { 0 }
+  }
+}
+
+spec fn Plan.has_flips(self, flips: [u64], start: Int, from: Int, to: Int) -> Bool {
+  @has_flips_of(@columns.size, flips, start, from, to)
+}
+
+// Whether the runs give the codes below `done` their records. The last run is still open.
+spec fn Plan.has_runs(self, runs: [Run], distinct: WordSet, code_limit: Int, done: Int) -> Bool {
+  distinct.key_size == @word_count
+    and distinct.size <= done
+    and (if done == 0 {
+      runs.is_empty()
+    } else {
+      are_runs(runs, code_limit, distinct.size)
+        and runs.size > 0
+        and start_of(runs, runs.size - 1) < done
+    })
+    and (every at, run in runs {
+      every code in start_of(runs, at)..min(run.end, done) { distinct.key(run.id) == @record(code) }
+    })
+    and every id in 0..distinct.size {
+      any code in 0..done { distinct.key(id) == @record(code) }
+    }
+}
+
+// Whether the column's flips and changes in start..done have been added, and nothing else has.
+spec fn Column.has_noted(
+  self,
+  flips: [u64],
+  flips_before: [u64],
+  has_change: [Bool],
+  had_change: [Bool],
+  start: Int,
+  done: Int,
+) -> Bool {
+  flips.size == window_size
+    and flips_before.size == window_size
+    and has_change.size == window_size
+    and had_change.size == window_size
+    and every offset in 0..window_size {
+      code = start + offset
+      if code < done {
+        flips[offset] == flips_before[offset] ^ (@bits_at(code - 1) ^ @bits_at(code))
+          and (has_change[offset] or (not had_change[offset] and @given(code) == @given(code - 1)))
+      } else {
+        flips[offset] == flips_before[offset] and has_change[offset] == had_change[offset]
+      }
+    }
+}
+
+proof fn value_lasts(column: Column, code: Int) {
+  require column.is_valid(), column.is_at(code), code >= 0
+  claim every later in code - 1..column.changes[column.passed].code {
+    column.given(later) == column.value
+  }
+}
+
+proof fn steady_codes_are_noted(
+  column: Column,
+  flips: [u64],
+  flips_before: [u64],
+  has_change: [Bool],
+  had_change: [Bool],
+  start: Int,
+  done: Int,
+  later: Int,
+) {
+  require column.has_noted(flips, flips_before, has_change, had_change, start, done), done <= later
+  require every code in done..later { column.given(code) == column.given(code - 1) }
+  claim column.has_noted(flips, flips_before, has_change, had_change, start, later)
+
+  prove every code in done..later { column.bits_at(code) == column.bits_at(code - 1) }
+  prove every code in done..later { column.bits_at(code - 1) ^ column.bits_at(code) == 0 }
+  prove every offset in 0..window_size {
+    code = start + offset
+    if done <= code < later {
+      flips[offset] == flips_before[offset] ^ (column.bits_at(code - 1) ^ column.bits_at(code))
+    }
+  }
+}
+
+proof fn column_adds_flips(
+  plan: Plan,
+  count: Int,
+  flips: [u64],
+  before: [u64],
+  start: Int,
+  end: Int,
+) {
+  require 0 <= count < plan.columns.size, flips.size == before.size
+  require plan.has_flips_of(count, before, start, start, end)
+
+  spec column = plan.columns[count]
+
+  require every at, flip in flips {
+    code = start + at % window_size
+    if at / window_size == column.word and code < end {
+      flip == before[at] ^ (column.bits_at(code - 1) ^ column.bits_at(code))
+    } else {
+      flip == before[at]
+    }
+  }
+
+  claim plan.has_flips_of(count + 1, flips, start, start, end)
+
+  prove every at, flip in flips {
+    (word, code) = (at / window_size, start + at % window_size)
+    code >= end or flip == plan.word(count + 1, word, code - 1) ^ plan.word(count + 1, word, code)
+  } by {
+    column_adds_flip(plan, count, at / window_size, start + at % window_size, flip, before[at])
+  }
+}
+
+proof fn column_adds_flip(plan: Plan, count: Int, word: Int, code: Int, flip: u64, before: u64) {
+  require 0 <= count < plan.columns.size
+
+  spec column = plan.columns[count]
+  spec added = if word == column.word { column.bits_at(code - 1) ^ column.bits_at(code) } else { 0 }
+
+  claim if before == plan.word(count, word, code - 1) ^ plan.word(count, word, code)
+      and flip == before ^ added {
+    flip == plan.word(count + 1, word, code - 1) ^ plan.word(count + 1, word, code)
+  }
+
+  flips_combine(
+    plan.word(count, word, code - 1),
+    plan.word(count, word, code),
+    column.bits_at(code - 1),
+    column.bits_at(code),
+  )
+}
+
+proof fn flips_combine(a: u64, b: u64, c: u64, d: u64) {
+  claim (a ^ b) ^ (c ^ d) == (a ^ c) ^ (b ^ d)
+}
+
+proof fn same_values_are_same_word(plan: Plan, count: Int, word: Int, a: Int, b: Int) {
+  require every column in plan.columns { column.given(a) == column.given(b) }
+  claim plan.word(count, word, a) == plan.word(count, word, b)
+}
+
+proof fn same_values_are_same_record(plan: Plan) {
+  claim every code in 0..1 << 32 {
+    if plan.keeps_values(plan.columns.size, code) { plan.record(code) == plan.record(code - 1) }
+  } by {
+    prove every word in 0..plan.word_count {
+      plan.record(code)[word] == plan.record(code - 1)[word]
+    } by {
+      same_values_are_same_word(plan, plan.columns.size, word, code, code - 1)
+    }
+  }
+}
+
+proof fn nothing_changes_before(plan: Plan, columns: [Column], end: Int, next: Int) {
+  require plan.is_valid(), plan.is_at(columns, end), end >= 0
+  require every column in columns { next <= column.changes[column.passed].code }
+  claim every code in end..next { plan.keeps_values(plan.columns.size, code) }
+  claim every code in end..next + 1 { plan.is_at(columns, code) }
+
+  prove every at, column in columns {
+    every code in end - 1..next { plan.columns[at].given(code) == column.value }
+  } by {
+    prove column.is_valid()
+    value_lasts(column, end)
+  }
+}
+
+proof fn lowest_bit_goes(bits: u64) {
+  require bits != 0
+
+  spec lowest = bits.trailing_zeros()
+
+  claim lowest < 64 and has_bit(bits, lowest)
+  claim every lane in 0..lowest { not has_bit(bits, lane) }
+  claim every lane in 0..64 {
+    has_bit(bits & (bits - 1), lane) == (has_bit(bits, lane) and lane > lowest)
+  }
+}
+
+proof fn steady_codes_keep_runs(
+  plan: Plan,
+  runs: [Run],
+  distinct: WordSet,
+  code_limit: Int,
+  done: Int,
+  later: Int,
+) {
+  require plan.has_runs(runs, distinct, code_limit, done), plan.is_steady(done, later)
+  require done <= later <= code_limit, done > 0 or later == 0
+  claim plan.has_runs(runs, distinct, code_limit, later)
+  claim plan.record(later - 1) == plan.record(done - 1)
+
+  prove every code in done - 1..later { plan.record(code) == plan.record(done - 1) }
+
+  if done > 0 {
+    runs_rise(runs, code_limit, distinct.size)
+    prove distinct.key(runs[runs.size - 1].id) == plan.record(done - 1)
+  }
+}
+
+proof fn steady_codes_have_no_flips(
+  plan: Plan,
+  flips: [u64],
+  start: Int,
+  done: Int,
+  later: Int,
+  end: Int,
+) {
+  require plan.has_flips(flips, start, done, end), plan.is_steady(done, later), done <= later
+  claim plan.has_flips(flips, start, later, end)
+
+  prove every at, _ in flips {
+    (word, code) = (at / window_size, start + at % window_size)
+    if done <= code < later { plan.record(code)[word] == plan.record(code - 1)[word] }
+  }
+}
+
+pub proof fn runs_rise(runs: [Run], size: Int, id_count: Int) {
+  require are_runs(runs, size, id_count)
+  claim every at, run in runs { at < run.end }
+  claim every at in 0..runs.size {
+    every earlier in 0..at { runs[earlier].end <= start_of(runs, at) }
+  }
+
+  claim runs.size <= size and every run in runs { run.end <= size }
+}
+
+// Returns which run has a position.
+pub spec fn run_at(runs: [Run], position: Int) -> Int {
+  opaque
+
+  claim if 0 <= position < start_of(runs, runs.size) {
+    0 <= result < runs.size
+      and start_of(runs, result) <= position < runs[result].end
+      and id_at(runs, position) == runs[result].id
+  }
+
+  runs.find_where(run => position < run.end) else 0
+}
+
+// The rest is about single words. These are the bits of one field, in some columns' word.
+proof fn field_reads_back(plan: Plan, widths: [WordWidth], count: Int, at: Int, code: Int) {
+  require plan.is_valid(), are_placed(plan.columns, widths), -1 <= code <= max_code
+  require 0 <= count <= plan.columns.size, 0 <= at < plan.columns.size
+  decreases count
+
+  spec column = plan.columns[at]
+
+  claim bits_in(plan.word(count, column.word, code), column.shift, column.field.width)
+    == if at < count { column.number(code) } else { 0 }
+
+  if count > 0 {
+    other = plan.columns[count - 1]
+    field_reads_back(plan, widths, count - 1, at, code)
+    number_fits(other, code)
+    if other.word == column.word {
+      fields_are_apart(
+        plan.word(count - 1, column.word, code),
+        other.number(code),
+        other.shift,
+        other.field.width,
+        column.shift,
+        column.field.width,
+      )
+    }
+  }
+}
+
+proof fn number_fits(column: Column, code: Int) {
+  require column.is_valid(), -1 <= code <= max_code
+  claim column.number(code) == column.given(code) - column.field.base
+  claim column.number(code) >> column.field.width == 0
+  claim column.field.value_of(column.number(code)) == column.given(code)
+}
+
+proof fn fields_are_apart(
+  word: u64,
+  number: u64,
+  shift: WordWidth,
+  width: WordWidth,
+  read_shift: WordWidth,
+  read_width: WordWidth,
+) {
+  require number >> width == 0,
+    shift + width <= max_word_bits,
+    read_shift + read_width <= max_word_bits
+
+  spec before = bits_in(word, read_shift, read_width)
+  spec after = bits_in(word ^ (number <<% shift), read_shift, read_width)
+
+  claim if shift == read_shift and width == read_width { after == before ^ number }
+  claim if shift + width <= read_shift or read_shift + read_width <= shift { after == before } by {
+    if shift + width <= read_shift {
+      prove (number <<% shift) >> read_shift == 0
+    } else {
+      prove (number <<% shift) & low_mask(read_shift + read_width) == 0
+    }
+
+    prove bits_in(number <<% shift, read_shift, read_width) == 0
+  }
+
+  prove after == before ^ bits_in(number <<% shift, read_shift, read_width)
+}
+
+proof fn word_fits(plan: Plan, widths: [WordWidth], count: Int, word: Int, code: Int) {
+  require plan.is_valid(), are_placed(plan.columns, widths), -1 <= code <= max_code
+  require 0 <= count <= plan.columns.size, 0 <= word < widths.size
+  decreases count
+  claim plan.word(count, word, code) >> widths[word] == 0
+
+  if count > 0 {
+    column = plan.columns[count - 1]
+    word_fits(plan, widths, count - 1, word, code)
+    number_fits(column, code)
+    if column.word == word {
+      field_stays_in_word(
+        plan.word(count - 1, word, code),
+        column.number(code),
+        column.shift,
+        column.field.width,
+        widths[word],
+      )
+    }
+  }
+}
+
+proof fn field_stays_in_word(
+  word: u64,
+  number: u64,
+  shift: WordWidth,
+  width: WordWidth,
+  limit: WordWidth,
+) {
+  require word >> limit == 0, number >> width == 0, shift + width <= limit
+  claim (word ^ (number <<% shift)) >> limit == 0
+}
+
+spec fn Records.follows(self, plan: Plan) -> Bool {
+  plan.is_valid()
+    and are_placed(plan.columns, @word_widths)
+    and plan.word_count == @word_widths.size
+    and @fields == fields_of(plan.columns)
+    and @places == plan.columns.map(column => Place { word: column.word, shift: column.shift })
+}
+
+proof fn record_has_values(records: Records, plan: Plan, code: Int) {
+  require records.follows(plan), -1 <= code <= max_code
+  claim fits(plan.record(code), records.word_widths) by {
+    prove every word, bits in plan.record(code) { bits >> records.word_widths[word] == 0 } by {
+      word_fits(plan, records.word_widths, plan.columns.size, word, code)
+    }
+  }
+
+  claim every at, column in plan.columns {
+    records.value(plan.record(code), at) == column.given(code)
+  } by {
+    field_reads_back(plan, records.word_widths, plan.columns.size, at, code)
+    number_fits(column, code)
+  }
+}
+
+proof fn records_give_values(records: Records, plan: Plan) {
+  require records.follows(plan), records.default == plan.record(-1)
+  require every column in plan.columns { column.end <= records.code_limit }
+  require are_runs(records.runs, records.code_limit, records.count)
+  require every at, run in records.runs {
+    every code in start_of(records.runs, at)..min(run.end, records.code_limit) {
+      records.record(run.id) == plan.record(code)
+    }
+  }
+
+  require every id in 0..records.count {
+    any code in 0..records.code_limit { records.record(id) == plan.record(code) }
+  }
+
+  claim fits(records.default, records.word_widths)
+  claim every id in 0..records.count { fits(records.record(id), records.word_widths) }
+  claim every at, column in plan.columns {
+    every code: Int { records.value_of(code, at) == column.given(code) }
+  } by {
+    if 0 <= code < records.code_limit {
+      prove records.record(records.runs[run_at(records.runs, code)].id) == plan.record(code)
+      record_has_values(records, plan, code)
+    }
+  }
+
+  record_has_values(records, plan, -1)
+  prove every code in 0..records.code_limit { fits(plan.record(code), records.word_widths) } by {
+    record_has_values(records, plan, code)
+  }
+}
