@@ -7,20 +7,95 @@
 // No lookup goes past the code limit, so a last block that has no partner is paired with itself.
 // Padding with defaults instead would add blocks that a table might not otherwise need.
 
-import ./format
-import ./records { Records, Run }
+part proofs/blocks
+
+import ./format { max_code_bits }
+import ./overlap { item_of }
+import ./records { Records, Run, are_runs, id_at, start_of }
 
 // The ids of a block's two halves.
 type Pair = (u32, u32)
 
 // `halves[n - 1][id]` is a block of level n.
 pub type Blocks { record_count: Int, halves: List<List<Pair>> }
+  claim @halves.size <= max_code_bits and 0 <= @record_count <= 1 << max_code_bits
+  claim every level, pairs in @halves {
+    1 <= pairs.size <= 1 << (max_code_bits - level - 1)
+      and are_distinct_pairs(pairs, pairs.size, @count_at(level))
+  }
+
+pub spec fn Blocks.count_at(self, level: Int) -> Int {
+  @halves.get(level - 1)?.size else @record_count
+}
+
+// Returns the id of one of the blocks of level `to` that a block is made of. Only the low bits of
+// the index count, so it may be a position among all the codes.
+pub spec fn Blocks.part(self, level: Int, id: Int, to: Int, index: Int) -> Int {
+  decreases level - to
+
+  if to >= level { return id }
+  half_of(@halves.get(to) else [], @part(level, id, to + 1, index / 2), index % 2)
+}
+
+spec fn half_of(pairs: [Pair], id: Int, side: Int) -> Int {
+  (left, right) = pairs.get(id) else return 0
+  if side == 0 { left } else { right }
+}
+
+// Returns the id of the block that has the codes from `slot << level` on.
+pub spec fn Blocks.id_in(self, level: Int, slot: Int) -> Int { @part(@halves.size, 0, level, slot) }
+
+// Whether each code's block of level 0 is its record.
+pub spec fn Blocks.are_of(self, records: Records) -> Bool {
+  @record_count == records.count
+    and records.code_limit <= 1 << @halves.size
+    and (@halves.is_empty() or records.code_limit > 0)
+    and every code in 0..records.code_limit { @id_in(0, code) == id_at(records.runs, code) }
+}
+
+pub spec fn Blocks.has_ids(self, ids: [u32], level: Int) -> Bool {
+  every id in ids { id < @count_at(level) }
+}
 
 pub fn Blocks.new(records: Records) -> Blocks {
+  proved require records.is_valid()
+  claim never panics
+  claim result.are_of(records)
+
   var blocks = Blocks { record_count: records.count, halves: [] }, runs = records.runs
+  spec var levels: List<List<Run>> = [runs]
   while 1 << blocks.top_level() < records.code_limit {
-    paired = pair_up(runs)
-    blocks.halves.push(number_pairs(paired, blocks.count(blocks.top_level()), edit runs))
+    invariant blocks.record_count == records.count and levels.size == blocks.halves.size + 1
+    invariant levels[0] == records.runs and levels[blocks.halves.size] == runs
+    invariant blocks.halves.is_empty() or records.code_limit > 0
+    invariant are_runs(
+      runs,
+      slot_count(records.code_limit, blocks.halves.size),
+      blocks.count_at(blocks.halves.size),
+    )
+    invariant blocks.count_at(blocks.halves.size)
+      <= slot_count(records.code_limit, blocks.halves.size)
+    invariant every level, pairs in blocks.halves {
+      are_halves(levels[level], slot_count(records.code_limit, level), pairs, levels[level + 1])
+    }
+
+    proof slots_halve(records.code_limit, blocks.halves.size)
+    paired = pair_up(runs, proof_only(blocks.count_at(blocks.halves.size)))
+    pairs = number_pairs(paired, blocks.count(blocks.top_level()), edit runs)
+    prove are_halves(
+      levels[blocks.halves.size],
+      slot_count(records.code_limit, blocks.halves.size),
+      pairs,
+      runs,
+    )
+    blocks.halves.push(pairs)
+    spec levels = levels + [runs]
+  }
+
+  prove every code in 0..records.code_limit {
+    blocks.id_in(0, code) == id_at(records.runs, code)
+  } by {
+    ids_follow_levels(blocks, levels, records.code_limit, 0, code)
   }
 
   blocks
@@ -33,15 +108,31 @@ type PairRun { end: u32, pair: Pair }
 //
 // Real runs have no pattern for the processor to predict. So this and `number_pairs` don't branch
 // on them, but always write an item, and then count it or not.
-fn pair_up(runs: [Run]) -> List<PairRun> {
+fn pair_up(runs: [Run], id_count: ProofOnly<Int>) -> List<PairRun> {
+  spec size = start_of(runs, runs.size)
+
+  proved require 1 <= size <= 1 << max_code_bits, are_runs(runs, size, id_count)
+  claim never panics
+  claim are_pair_runs(result, result.size, (size + 1) / 2, id_count)
+  claim every slot in 0..(size + 1) / 2 { pair_at(result, slot) == pair_in(runs, size, slot) }
+
+  proof records.runs_rise(runs, size, id_count)
+  proof runs_have_ids(runs, size, id_count)
   last = runs[runs.size - 1]
   var paired = List.filled(min(2 * runs.size, last.end / 2) + 2, PairRun { end: 0, pair: (0, 0) })
   var count = 0, previous = Run { end: 0, id: 0 }
-  for run in runs {
+  for at, run in runs {
+    invariant paired.size == min(2 * runs.size, size / 2) + 2
+    invariant previous.end == start_of(runs, at) and (at == 0 or previous == runs[at - 1])
+    invariant 0 <= count <= min(2 * at, previous.end / 2)
+    invariant are_pair_runs(paired, count, previous.end / 2, id_count)
+    invariant are_pairs_of(paired, count, runs, size)
+
     // A position that's left over from the run before pairs with the first of this one.
     start = previous.end - previous.end / 2
     paired[count] = PairRun { end: start, pair: (previous.id, run.id) }
     count += previous.end % 2
+    prove are_pair_runs(paired, count, start, id_count) and are_pairs_of(paired, count, runs, size)
 
     paired[count] = PairRun { end: run.end / 2, pair: (run.id, run.id) }
     count += Int(run.end / 2 > start)
@@ -50,14 +141,26 @@ fn pair_up(runs: [Run]) -> List<PairRun> {
 
   paired[count] = PairRun { end: last.end / 2 + 1, pair: (last.id, last.id) }
   paired.truncate(count + last.end % 2)
+  prove are_pairs_of(paired, paired.size, runs, size)
+  proof pairs_are_found(paired, runs, size, id_count)
   paired
 }
 
-const id_bits = format.max_code_bits
+const id_bits = max_code_bits
 
 // Returns the distinct pairs in order of first use, and replaces `runs` with the runs of their ids.
 // The pairs' halves are below `half_count`.
 fn number_pairs(paired: [PairRun], half_count: Int, edit runs: List<Run>) -> List<Pair> {
+  spec size = end_before(paired, paired.size)
+
+  proved require 1 <= size <= 1 << (max_code_bits - 1), 1 <= half_count <= 1 << id_bits
+  proved require are_pair_runs(paired, paired.size, size, half_count)
+  claim never panics
+  claim 1 <= result.size <= size and are_distinct_pairs(result, result.size, half_count)
+  claim are_runs(runs, size, result.size)
+  claim every slot in 0..size { result.get(id_at(runs, slot)) == pair_at(paired, slot) }
+
+  proof pair_runs_rise(paired, size, half_count)
   most = min(paired.size, half_count * half_count)
   var pairs = List<Pair>.filled(most + 1, (0, 0)), pair_count = 0
 
@@ -66,18 +169,30 @@ fn number_pairs(paired: [PairRun], half_count: Int, edit runs: List<Run>) -> Lis
 
   runs.grow_to(paired.size, Run { end: 0, id: 0 })
   var run_count = 0, previous_id = -1
-  for PairRun { end, pair } in paired {
-    key = (u64(pair.0) << id_bits) + pair.1 + 1
-    var at = Int((key *% 0x9E37_79B9_7F4A_7C15).mul_high(u64(slots.size)))
-    while min(slots[at], (slots[at] >> id_bits) ^ key) != 0 {
-      at = if at + 1 < slots.size { at + 1 } else { 0 }
-    }
+  spec var places: List<Int> = []
+  for done, PairRun { end, pair } in paired {
+    invariant pairs.size == most + 1 and runs.size >= paired.size and 0 < slots.size < 1 << 32
+    invariant 0 <= pair_count <= min(done, most) and 0 <= run_count <= done
+    invariant are_distinct_pairs(pairs, pair_count, half_count)
+    invariant places.size == pair_count and is_index(slots, pairs, places)
+    invariant previous_id == if run_count == 0 { -1 } else { Int(runs[run_count - 1].id) }
+    invariant are_numbered(runs, run_count, pairs, pair_count, paired, end_before(paired, done))
 
+    key = key_of(pair)
+    at = find_slot(slots, key)
     is_new = Int(slots[at] == 0)
     id = Int(slots[at] % (1 << id_bits)) + is_new * pair_count
+    proof slot_gives_id(slots, pairs, places, half_count, pair, at)
+    spec (old_slots, old_pairs) = (slots, pairs)
     slots[at] = (key << id_bits) | u64(id)
     pairs[pair_count] = pair
     pair_count += is_new
+    proof storing_keeps_index(old_slots, old_pairs, places, half_count, pair, at, id)
+    spec places = if is_new == 1 { places + [at] } else { places }
+    prove are_distinct_pairs(pairs, pair_count, half_count) and pairs[id] == pair
+    proof few_pairs_are_distinct(pairs, pair_count, half_count)
+    prove are_numbered(runs, run_count, pairs, pair_count, paired, end_before(paired, done))
+    prove every slot in end_before(paired, done)..end { pair_at(paired, slot) == pair }
 
     run_count += Int(id != previous_id)
     runs[run_count - 1] = Run { end, id: u32(id) }
@@ -85,7 +200,35 @@ fn number_pairs(paired: [PairRun], half_count: Int, edit runs: List<Run>) -> Lis
   }
 
   runs.truncate(run_count)
+  prove every slot in 0..size {
+    pairs[..pair_count].get(id_at(runs, slot)) == pair_at(paired, slot)
+  } by {
+    prove 0 <= records.run_at(runs, slot) < run_count
+  }
+
   copy pairs[..pair_count]
+}
+
+inline fn key_of(pair: Pair) -> u64 { (u64(pair.0) << id_bits) + pair.1 + 1 }
+
+inline fn home_of(key: u64, slot_count: Size) -> Int {
+  Int((key *% 0x9E37_79B9_7F4A_7C15).mul_high(u64(slot_count)))
+}
+
+// Returns the slot that has this key, or else the empty one where it belongs.
+inline fn find_slot(slots: [u64], key: u64) -> Int {
+  proved require slots.size > 0
+  claim never panics
+  claim is_found(slots, key, result)
+
+  var at = home_of(key, slots.size)
+  while min(slots[at], (slots[at] >> id_bits) ^ key) != 0 {
+    invariant 0 <= at < slots.size and has_others_before(slots, key, at)
+
+    at = if at + 1 < slots.size { at + 1 } else { 0 }
+  }
+
+  at
 }
 
 // The level that has one block, which covers all the codes.
@@ -93,20 +236,64 @@ pub fn Blocks.top_level(self) -> Int { @halves.size }
 
 // Returns how many distinct blocks a level has.
 pub fn Blocks.count(self, level: Int) -> Int {
+  require 0 <= level <= @top_level()
+  claim result == @count_at(level) and 0 <= result <= 1 << (max_code_bits - level)
+  claim result >= 1 or @top_level() == 0
+
   if level == 0 { @record_count } else { @halves[level - 1].size }
 }
 
 // Returns the id of each distinct block of a level.
-pub fn Blocks.ids(self, level: Int) -> List<u32> { List.filled_by(@count(level), id => u32(id)) }
+pub fn Blocks.ids(self, level: Int) -> List<u32> {
+  require 0 <= level <= @top_level()
+  claim never panics
+  claim result.size == @count_at(level) and every at, id in result { id == at }
+
+  List.filled_by(@count(level), id => u32(id))
+}
+
+// Whether `parts` has the blocks of level `to` that these blocks are made of, in order.
+pub spec fn Blocks.are_parts(self, parts: [u32], to: Int, ids: [u32], from: Int) -> Bool {
+  to <= from
+    and parts.size == ids.size << (from - to)
+    and every at, id in parts { id == @part(from, ids.get(at >> (from - to)) else 0, to, at) }
+}
+
+// Whether these are the columns of a level's distinct blocks, in items of 2^grain codes.
+pub spec fn Blocks.are_columns(self, columns: [u32], level: Int, grain: Int) -> Bool {
+  count = @count_at(level)
+  grain <= level
+    and columns.size == count << (level - grain)
+    and @has_ids(columns, grain)
+    and every id in 0..count {
+      every at in 0..1 << (level - grain) {
+        item_of(columns, count, id, at) == @part(level, id, grain, at)
+      }
+    }
+}
 
 // Replaces each block of one level with the blocks of a lower level that it's made of.
 pub fn Blocks.expand(self, take ids: List<u32>, from: Int, to: Int) -> List<u32> {
   require 0 <= to <= from <= @top_level()
+  require ids.size <= 1 << (max_code_bits - from), from == to or ids.all(id => id < @count(from))
+  claim never panics
+  claim @are_parts(result, to, ids, from) and (@has_ids(result, to) or not @has_ids(ids, from))
 
+  spec whole = ids
   for level in reverse to..from {
+    invariant @are_parts(ids, level, whole, from)
+      and (@has_ids(ids, level) or not @has_ids(whole, from))
+
     halves = @halves[level]
     var finer = List.filled(2 * ids.size, u32(0))
-    for at, id in ids { (finer[2 * at], finer[2 * at + 1]) = halves[id] }
+    for at, id in ids {
+      invariant finer.size == 2 * ids.size
+      invariant every done in 0..2 * at { finer[done] == half_of(halves, ids[done / 2], done % 2) }
+
+      (finer[2 * at], finer[2 * at + 1]) = halves[id]
+    }
+
+    proof halves_are_parts(self, finer, ids, level, whole, from)
     ids = finer
   }
 
@@ -117,20 +304,40 @@ pub fn Blocks.expand(self, take ids: List<u32>, from: Int, to: Int) -> List<u32>
 // item of every block, and so on. That's done for each size of item, from 2^level codes to 2^grain.
 pub fn Blocks.columns(self, level: Int, grain: Int) -> List<List<u32>> {
   require 0 <= grain <= level <= @top_level()
+  claim never panics
+  claim result.size == level - grain + 1
+  claim every at, columns in result { @are_columns(columns, level, level - at) }
 
   var by_size: List<List<u32>> = [@ids(level)]
-  for halves in reverse @halves[grain..level] {
-    by_size.push(split_columns(by_size[by_size.size - 1], @count(level), halves))
+  for to in reverse grain..level {
+    invariant by_size.size == level - to + 1
+    invariant every at, columns in by_size { @are_columns(columns, level, level - at) }
+
+    coarser = by_size[by_size.size - 1]
+    finer = split_columns(coarser, @count(level), 1 << (level - to - 1), @halves[to])
+    proof halves_are_columns(self, finer, coarser, level, to)
+    by_size.push(finer)
   }
 
   by_size
 }
 
-simd fn split_columns(columns: [u32], count: Int, halves: [Pair]) -> List<u32> {
+simd fn split_columns(columns: [u32], count: Int, column_count: Int, halves: [Pair]) -> List<u32> {
+  proved require count >= 1, column_count >= 0, columns.size == count * column_count <= 1 << 42
+  proved require every id in columns { id < halves.size }
+  claim never panics
+  claim are_split(result, columns, count, column_count, halves)
+
   var finer = List.filled(2 * columns.size, u32(0))
-  for start in 0..columns.size by count {
+  for column in 0..column_count {
+    invariant are_split(finer, columns, count, column, halves)
+
+    proof overlap.column_is_inside(count, column_count, column)
+    start = column * count
+    spec before = finer
     edit pair = finer[2 * start..2 * (start + count)]
     split(columns[start..start + count], halves, edit pair[..count], edit pair[count..])
+    proof one_more_is_split(finer, before, columns, count, column, halves)
   }
 
   finer
@@ -138,10 +345,15 @@ simd fn split_columns(columns: [u32], count: Int, halves: [Pair]) -> List<u32> {
 
 inline fn split(ids: [u32], halves: [Pair], edit lefts: [u32], edit rights: [u32]) {
   require lefts.size == ids.size, rights.size == ids.size
+  proved require every id in ids { id < halves.size }
+  claim never panics
+  claim every at, id in ids { (lefts[at], rights[at]) == halves[id] }
 
   // Storing eight at a time is quicker than switching between the two lists for each.
   var at = 0
   while at + 8 <= ids.size {
+    invariant every done in 0..at { (lefts[done], rights[done]) == halves[ids[done]] }
+
     var left = [u32(0); 8], right = [u32(0); 8]
     for k in 0..8 { (left[k], right[k]) = halves[ids[at + k]] }
     for k in 0..8 { lefts[at + k] = left[k] }

@@ -5,7 +5,7 @@
 
 part of overlap
 
-proof fn column_is_inside(count: Int, block_size: Int, at: Int) {
+pub proof fn column_is_inside(count: Int, block_size: Int, at: Int) {
   require count >= 0, 0 <= at < block_size
   claim 0 <= at * count and at * count + count <= count * block_size
 }

@@ -1,0 +1,348 @@
+// Why the blocks are made of the codes' records.
+//
+// Each level's runs give every slot the id of the pair that's below it. The index of pairs never
+// loses one, so no pair gets two ids, and there are never more than the list has room for.
+
+part of blocks
+
+// Returns how many blocks of a level it takes to cover the codes.
+pub spec fn slot_count(code_limit: Int, level: Int) -> Int {
+  opaque
+  code_limit.ceil_div(1 << max(level, 0))
+}
+
+pub proof fn slots_halve(code_limit: Int, level: Int) {
+  require 0 <= code_limit <= 1 << max_code_bits, 0 <= level <= max_code_bits
+
+  spec slots = slot_count(code_limit, level)
+
+  claim slot_count(code_limit, level + 1) == (slots + 1) / 2 by { cases level }
+  claim slots <= 1 << (max_code_bits - level) and (slots <= 1) == (code_limit <= 1 << level) by {
+    cases level
+  }
+
+  claim slot_count(code_limit, 0) == code_limit and (slots > 0) == (code_limit > 0)
+}
+
+spec fn are_halves(lower: [Run], size: Int, pairs: [Pair], upper: [Run]) -> Bool {
+  every slot in 0..size {
+    id_at(lower, slot) == half_of(pairs, id_at(upper, slot / 2), slot % 2)
+  }
+}
+
+proof fn ids_follow_levels(
+  blocks: Blocks,
+  levels: [List<Run>],
+  code_limit: Int,
+  level: Int,
+  slot: Int,
+) {
+  spec top = blocks.halves.size
+
+  require levels.size == top + 1, 0 <= code_limit <= 1 << top
+  require are_runs(levels[top], slot_count(code_limit, top), blocks.count_at(top))
+  require blocks.count_at(top) <= slot_count(code_limit, top)
+  require every at, pairs in blocks.halves {
+    are_halves(levels[at], slot_count(code_limit, at), pairs, levels[at + 1])
+  }
+
+  require 0 <= level <= top, 0 <= slot < slot_count(code_limit, level)
+  decreases top - level
+
+  claim blocks.id_in(level, slot) == id_at(levels[level], slot)
+
+  slots_halve(code_limit, level)
+  if level < top {
+    ids_follow_levels(blocks, levels, code_limit, level + 1, slot / 2)
+  } else {
+    prove 0 <= records.run_at(levels[top], slot)
+  }
+}
+
+proof fn runs_have_ids(runs: [Run], size: Int, id_count: Int) {
+  require are_runs(runs, size, id_count)
+  claim every at, run in runs {
+    every slot in start_of(runs, at)..run.end { id_at(runs, slot) == run.id }
+  } by {
+    prove records.run_at(runs, slot) == at
+  }
+
+  records.runs_rise(runs, size, id_count)
+}
+
+spec fn end_before(paired: [PairRun], at: Int) -> Int { paired.get(at - 1)?.end else 0 }
+
+spec fn pair_at(paired: [PairRun], slot: Int) -> (Int, Int) {
+  opaque
+  run = paired.first_where(each => slot < each.end) else return (0, 0)
+  (run.pair.0, run.pair.1)
+}
+
+// Returns the ids in two slots of the level below. A last one that has no partner is repeated.
+spec fn pair_in(runs: [Run], size: Int, slot: Int) -> (Int, Int) {
+  (id_at(runs, 2 * slot), id_at(runs, min(2 * slot + 1, size - 1)))
+}
+
+spec fn are_pair_runs(paired: [PairRun], count: Int, size: Int, id_count: Int) -> Bool {
+  0 <= count <= paired.size and end_before(paired, count) == size and every at in 0..count {
+    run = paired[at]
+    end_before(paired, at) < run.end and run.pair.0 < id_count and run.pair.1 < id_count
+  }
+}
+
+spec fn are_pairs_of(paired: [PairRun], count: Int, runs: [Run], size: Int) -> Bool {
+  count <= paired.size and every at in 0..count {
+    every slot in end_before(paired, at)..paired[at].end {
+      paired[at].pair == pair_in(runs, size, slot)
+    }
+  }
+}
+
+proof fn pair_runs_rise(paired: [PairRun], size: Int, id_count: Int) {
+  require are_pair_runs(paired, paired.size, size, id_count)
+  claim paired.size <= size
+  claim every at, run in paired {
+    every slot in end_before(paired, at)..run.end { pair_at(paired, slot) == run.pair }
+  } by {
+    prove paired.find_where(each => slot < each.end) == at
+  }
+
+  prove every at, run in paired { at < run.end }
+  prove every at in 0..paired.size {
+    every earlier in 0..at { paired[earlier].end <= end_before(paired, at) }
+  }
+}
+
+proof fn pairs_are_found(paired: [PairRun], runs: [Run], size: Int, id_count: Int) {
+  require are_pair_runs(paired, paired.size, (size + 1) / 2, id_count)
+  require are_pairs_of(paired, paired.size, runs, size)
+  claim every slot in 0..(size + 1) / 2 { pair_at(paired, slot) == pair_in(runs, size, slot) } by {
+    if paired.find_where(each => slot < each.end) is some(at) {
+      prove paired[at].pair == pair_in(runs, size, slot)
+    }
+  }
+}
+
+// Whether the first `count` pairs are all different, and their halves are below `half_count`.
+spec fn are_distinct_pairs(pairs: [Pair], count: Int, half_count: Int) -> Bool {
+  0 <= count <= pairs.size and every id in 0..count {
+    pairs[id].0 < half_count
+      and pairs[id].1 < half_count
+      and every earlier in 0..id { pairs[earlier] != pairs[id] }
+  }
+}
+
+proof fn few_pairs_are_distinct(pairs: [Pair], count: Int, half_count: Int) {
+  require are_distinct_pairs(pairs, count, half_count), half_count >= 0
+  claim count <= half_count * half_count
+
+  prove every id in 0..count {
+    every other in 0..count {
+      pairs[id].0 * half_count + pairs[id].1 < half_count * half_count
+        and (pairs[id] == pairs[other]
+          or pairs[id].0 * half_count + pairs[id].1 != pairs[other].0 * half_count + pairs[other].1)
+    }
+  } by {
+    overlap.column_is_inside(half_count, half_count, pairs[id].0)
+    if pairs[id].0 < pairs[other].0 {
+      overlap.column_is_inside(half_count, pairs[other].0, pairs[id].0)
+    }
+
+    if pairs[other].0 < pairs[id].0 {
+      overlap.column_is_inside(half_count, pairs[id].0, pairs[other].0)
+    }
+  }
+
+  pigeonhole_in_range(
+    pairs[..count],
+    pair => pair.0 * half_count + pair.1,
+    0,
+    half_count * half_count,
+  )
+}
+
+// Whether the first `count` runs cover the slots below `size`, and have the ids of their pairs.
+spec fn are_numbered(
+  runs: [Run],
+  count: Int,
+  pairs: [Pair],
+  pair_count: Int,
+  paired: [PairRun],
+  size: Int,
+) -> Bool {
+  0 <= count <= runs.size
+    and pair_count <= pairs.size
+    and start_of(runs, count) == size
+    and every at in 0..count {
+      run = runs[at]
+      start_of(runs, at) < run.end
+        and run.id < pair_count
+        and every slot in start_of(runs, at)..run.end { pairs[run.id] == pair_at(paired, slot) }
+    }
+}
+
+// Whether a search that starts at `home` passes a slot on its way to `end`.
+spec fn is_on_the_way(home: Int, slot: Int, end: Int) -> Bool {
+  if home <= end { home <= slot < end } else { slot >= home or slot < end }
+}
+
+spec fn has_others_before(slots: [u64], key: u64, end: Int) -> Bool {
+  slots.size <= 1 << 48 and every at, slot in slots {
+    if is_on_the_way(home_of(key, slots.size), at, end) { slot != 0 and slot >> id_bits != key }
+  }
+}
+
+spec fn is_found(slots: [u64], key: u64, at: Int) -> Bool {
+  0 <= at < slots.size
+    and (slots[at] == 0 or slots[at] >> id_bits == key)
+    and has_others_before(slots, key, at)
+}
+
+// Whether the slots have just the pairs that `places` has a slot for, and a search reaches each.
+spec fn is_index(slots: [u64], pairs: [Pair], places: [Int]) -> Bool {
+  places.size <= pairs.size
+    and (every at, slot in slots { slot == 0 or places.get(slot % (1 << id_bits)) == at })
+    and every id, at in places {
+      is_found(slots, key_of(pairs[id]), at) and slots[at] != 0 and slots[at] % (1 << id_bits) == id
+    }
+}
+
+proof fn slot_gives_id(
+  slots: [u64],
+  pairs: [Pair],
+  places: [Int],
+  half_count: Int,
+  pair: Pair,
+  at: Int,
+) {
+  require is_index(slots, pairs, places), are_distinct_pairs(pairs, places.size, half_count)
+  require half_count <= 1 << id_bits, pair.0 < half_count, pair.1 < half_count
+  require is_found(slots, key_of(pair), at)
+
+  spec id = Int(slots[at] % (1 << id_bits))
+
+  claim if slots[at] == 0 {
+    every other in 0..places.size { pairs[other] != pair }
+  } else {
+    id < places.size and pairs[id] == pair
+  }
+
+  prove every other in 0..places.size { slots[at] != 0 or pairs[other] != pair } by {
+    prove is_found(slots, key_of(pairs[other]), places[other]) and slots[places[other]] != 0
+  }
+}
+
+proof fn storing_keeps_index(
+  slots: [u64],
+  pairs: [Pair],
+  places: [Int],
+  half_count: Int,
+  pair: Pair,
+  at: Int,
+  id: Int,
+) {
+  require is_index(slots, pairs, places), places.size < min(pairs.size, 1 << id_bits)
+  require half_count <= 1 << id_bits, pair.0 < half_count, pair.1 < half_count
+  require is_found(slots, key_of(pair), at)
+  require id == if slots[at] == 0 { places.size } else { Int(slots[at] % (1 << id_bits)) }
+
+  spec stored = (key_of(pair) <<% id_bits) | u64(id)
+
+  claim is_index(
+    slots.with_item_at(at, stored),
+    pairs.with_item_at(places.size, pair),
+    if slots[at] == 0 { places + [at] } else { places },
+  )
+
+  prove stored >> id_bits == key_of(pair) and stored % (1 << id_bits) == id and stored != 0
+  prove slots[at] == 0 or stored == slots[at]
+}
+
+proof fn halves_are_parts(
+  blocks: Blocks,
+  finer: [u32],
+  ids: [u32],
+  to: Int,
+  whole: [u32],
+  from: Int,
+) {
+  require 0 <= to < from <= blocks.halves.size, blocks.are_parts(ids, to + 1, whole, from)
+  require finer.size == 2 * ids.size, blocks.has_ids(ids, to + 1)
+  require every at, id in finer { id == half_of(blocks.halves[to], ids[at / 2], at % 2) }
+  claim blocks.are_parts(finer, to, whole, from) and blocks.has_ids(finer, to)
+
+  prove every at, id in finer {
+    id == blocks.part(from, whole.get(at >> (from - to)) else 0, to, at)
+  } by {
+    prove (at / 2) >> (from - to - 1) == at >> (from - to)
+    prove ids[at / 2] == blocks.part(from, whole.get(at >> (from - to)) else 0, to + 1, at / 2)
+  }
+}
+
+// Whether each of the first `done` columns has become a column of left halves and one of right.
+spec fn are_split(finer: [u32], columns: [u32], count: Int, done: Int, halves: [Pair]) -> Bool {
+  finer.size == 2 * columns.size
+    and (every id in finer {
+      id == 0 or any pair in halves { id == pair.0 or id == pair.1 }
+    })
+    and every at in 0..2 * done {
+      every block in 0..count {
+        item_of(finer, count, block, at)
+          == half_of(halves, item_of(columns, count, block, at / 2), at % 2)
+      }
+    }
+}
+
+proof fn one_more_is_split(
+  finer: [u32],
+  before: [u32],
+  columns: [u32],
+  count: Int,
+  column: Int,
+  halves: [Pair],
+) {
+  spec start = column * count
+
+  require count >= 1, column >= 0, start + count <= columns.size, finer.size == before.size
+  require are_split(before, columns, count, column, halves),
+    every id in columns { id < halves.size }
+  require every at, id in finer { 2 * start <= at < 2 * (start + count) or id == before[at] }
+  require every block in 0..count {
+    (finer[2 * start + block], finer[2 * start + count + block]) == halves[columns[start + block]]
+  }
+
+  claim are_split(finer, columns, count, column + 1, halves)
+
+  prove every at in 2 * start..2 * (start + count) {
+    pair = halves[columns[at - start - if at < 2 * start + count { 0 } else { count }]]
+    finer[at] == pair.0 or finer[at] == pair.1
+  }
+
+  prove every at in 0..2 * column + 2 {
+    every block in 0..count {
+      item_of(finer, count, block, at)
+        == half_of(halves, item_of(columns, count, block, at / 2), at % 2)
+    }
+  } by {
+    if at < 2 * column {
+      overlap.column_is_inside(count, 2 * column, at)
+      prove item_of(finer, count, block, at) == item_of(before, count, block, at)
+    } else {
+      prove at / 2 == column and at * count == 2 * start + if at % 2 == 0 { 0 } else { count }
+    }
+  }
+}
+
+proof fn halves_are_columns(blocks: Blocks, finer: [u32], columns: [u32], level: Int, to: Int) {
+  require 0 <= to < level <= blocks.halves.size, blocks.are_columns(columns, level, to + 1)
+  require are_split(
+    finer,
+    columns,
+    blocks.count_at(level),
+    1 << (level - to - 1),
+    blocks.halves[to],
+  )
+  claim blocks.are_columns(finer, level, to)
+
+  prove blocks.halves[to][0].0 < blocks.count_at(to)
+}
