@@ -7,6 +7,7 @@
 
 part proofs/layout
 
+import ./blocks { Blocks }
 import ./format { CodeLimit, RecordWidth, Shift, directory_header_size, max_code_bits }
 import ./overlap { Packing }
 
@@ -18,6 +19,24 @@ pub const max_block_bits = 12
 // less overlap, but the directory above needs fewer bits to say where a block starts.
 pub data Cut { level: Shift, grain: Shift, packing: Packing }
   where grain <= level and 1 << (level - grain) <= packing.size <= 1 << (max_code_bits - grain)
+
+// Whether the packing has room for every distinct block, and they agree wherever they overlap.
+pub spec fn Cut.is_of(self, blocks: Blocks) -> Bool {
+  (starts, block_size) = (@packing.starts, 1 << (@level - @grain))
+  @level < blocks.top_level()
+    and starts.size == blocks.count_at(@level)
+    and (every start in starts { start + block_size <= @packing.size })
+    and every a in 0..starts.size {
+      every b in 0..starts.size {
+        every at in 0..block_size {
+          in_b = starts[a] + at - starts[b]
+          if 0 <= in_b < block_size {
+            blocks.part(@level, a, @grain, at) == blocks.part(@level, b, @grain, in_b)
+          }
+        }
+      }
+    }
+}
 
 // Returns how many bits it takes to say where any of the blocks starts.
 pub fn Cut.pointer_width(self) -> Int { u64(@packing.size - (1 << (@level - @grain))).bit_width() }

@@ -4,8 +4,10 @@
 // and skips a cut if every layout that has it must be larger than one that's known to exist. So
 // `layout.choose` finds the same layout as it would among all the cuts, even in a tie.
 
+part proofs/search
+
 import ./blocks { Blocks }
-import ./format { directory_header_size }
+import ./format { CodeLimit, RecordWidth, Shift, directory_header_size, max_code_bits }
 import ./layout { Cut, max_block_bits }
 import ./overlap
 
@@ -13,14 +15,21 @@ const directory_header_bits = 8 * directory_header_size
 
 // Some stages that take `bits` in all, and leave room for `cuts_left` more cuts. A stage on top of
 // them would have an entry of `width` bits for each 2^shift codes.
-type Stack { cuts_left: Int, bits: Int, shift: Int, width: Int, is_bottom: Bool = false }
+type Stack {
+  cuts_left: Shift,
+  bits: Int,
+  shift: Shift,
+  width: RecordWidth,
+  is_bottom: Bool = false,
+}
 
 // A cut that may not have been packed yet, which takes `size` items of 2^grain codes.
-type Shape { level: Int, grain: Int, size: Int }
+type Shape { level: Shift, grain: Shift, size: Int }
+  where grain <= level and 1 << (level - grain) <= size <= 1 << (max_code_bits + 1 - grain)
 
 type Search {
   blocks: read Blocks,
-  code_limit: Int,
+  code_limit: CodeLimit,
 
   // Some layout takes no more bits than this, once it's padded to a whole byte.
   ceiling: Int,
@@ -35,28 +44,46 @@ type Search {
   // nothing in them overlaps.
   roofs: List<List<Int>>,
 }
+  claim @floors.size == @blocks.top_level()
+    and every floor in @floors { 0 <= floor <= 1 << max_code_bits }
+  claim every stack in @stacks { stack.is_in_range(@blocks) }
+  claim every row in @roofs {
+    row.size == @blocks.top_level() and every roof in row { 0 <= roof <= max_directory_bits }
+  }
 
 // Returns the cuts in order of level, and then from the coarsest grain to the finest.
 pub fn promising_cuts(
   blocks: Blocks,
-  code_limit: Int,
-  record_width: Int,
+  code_limit: CodeLimit,
+  record_width: RecordWidth,
   max_reads: Int,
 ) -> List<Cut> {
   require max_reads >= 1
+  claim never panics
+  claim every cut in result { cut.is_of(blocks) }
 
   var search = Search.new(blocks, code_limit, record_width, min(max_reads - 1, blocks.top_level()))
   var cuts = List<Cut>()
   for level in 0..blocks.top_level() {
+    invariant identical(search.blocks, blocks) and search.has_roofs()
+    invariant every cut in cuts { cut.is_of(blocks) }
+
     level_start = cuts.size
     var columns = List<List<u32>>()
     search.raise_floors(level, blocks.count(level) << level)
 
     // The finest grain goes first, since its floor can rule out the others.
     for grain in max(level - max_block_bits, 0)..=level {
+      invariant identical(search.blocks, blocks) and search.has_roofs()
+      invariant level_start <= cuts.size and every cut in cuts { cut.is_of(blocks) }
+      invariant columns.is_empty() or columns.size > level - grain
+      invariant every at, each in columns { blocks.are_columns(each, level, level - at) }
+
       if not search.is_promising(level, grain) { continue }
       if columns.is_empty() { columns = blocks.columns(level, grain) }
+      proof columns_are_whole(blocks.count(level), level, grain)
       packing = overlap.pack(columns[level - grain], 1 << (level - grain))
+      proof packing_makes_cut(blocks, columns[level - grain], level, grain, packing)
       search.raise_floors(grain, packing.least_size << grain)
       if search.add(Shape { level, grain, size: packing.size }) {
         cuts.insert(level_start, Cut { level, grain, packing })
@@ -67,7 +94,16 @@ pub fn promising_cuts(
   cuts
 }
 
-fn Search.new(blocks: Blocks, code_limit: Int, record_width: Int, max_cuts: Int) -> Search {
+fn Search.new(
+  blocks: Blocks,
+  code_limit: CodeLimit,
+  record_width: RecordWidth,
+  max_cuts: Shift,
+) -> Search {
+  proved require max_cuts <= blocks.top_level()
+  claim never panics
+  claim identical(result.blocks, blocks) and result.has_roofs()
+
   // Every image starts with the default record.
   bottom = Stack {
     cuts_left: max_cuts,
@@ -87,11 +123,10 @@ fn Search.new(blocks: Blocks, code_limit: Int, record_width: Int, max_cuts: Int)
   }
 
   for cuts_left in 0..max_cuts {
-    roofs = List.filled_by(blocks.top_level(), shift => {
-      width = u64(blocks.count(shift) - 1).bit_width()
-      search.without_overlap(Stack { cuts_left, bits: 0, shift, width })
-    })
+    invariant identical(search.blocks, blocks) and search.roofs.size == cuts_left
+    invariant search.stacks == [bottom]
 
+    roofs = List.filled_by(blocks.top_level(), shift => search.roof(cuts_left, shift))
     search.roofs.push(roofs)
   }
 
@@ -99,17 +134,39 @@ fn Search.new(blocks: Blocks, code_limit: Int, record_width: Int, max_cuts: Int)
   search
 }
 
+fn Search.roof(self, cuts_left: Shift, level: Shift) -> Int {
+  proved require cuts_left <= @roofs.size, level < @blocks.top_level()
+  claim never panics
+  claim 0 <= result <= max_directory_bits
+
+  width = u64(@blocks.count(level) - 1).bit_width()
+  @without_overlap(Stack { cuts_left, bits: 0, shift: level, width })
+}
+
 // An array that holds the blocks of one level also holds those of the levels below, and a coarser
 // grain only allows fewer arrays. So a floor holds for every later level and every coarser grain.
 fn Search.raise_floors(edit self, grain: Int, codes: Int) {
+  proved require 0 <= grain <= @floors.size, codes <= 1 << max_code_bits
+  claim never panics
+  claim identical(self, Search { ..old self, floors: @floors })
+
   for edit floor in @floors[grain..] { floor = max(floor, codes) }
 }
 
 fn Search.lower_ceiling(edit self, stack: Stack) {
+  proved require stack.is_in_range(@blocks), stack.cuts_left <= @roofs.size
+  claim never panics
+  claim identical(self, Search { ..old self, ceiling: @ceiling })
+
   @ceiling = min(@ceiling, @without_overlap(stack).round_up(8))
 }
 
 fn Search.is_promising(self, level: Int, grain: Int) -> Bool {
+  proved require 0 <= grain <= level < @blocks.top_level()
+  claim never panics
+
+  proof shape_is_in_range(@blocks.count(level), @floors[grain], level, grain)
+
   // Distinct blocks can't start at the same place.
   staggered = @blocks.count(level) + (1 << (level - grain)) - 1
   shape = Shape { level, grain, size: max(staggered, @floors[grain].ceil_div(1 << grain)) }
@@ -118,8 +175,14 @@ fn Search.is_promising(self, level: Int, grain: Int) -> Bool {
 
 // Puts a packed cut on each stack that it suits, and returns whether any of those could win.
 fn Search.add(edit self, shape: Shape) -> Bool {
+  proved require @has_roofs(), shape.level < @blocks.top_level()
+  claim never panics
+  claim identical(@blocks, old @blocks) and @has_roofs()
+
   var added = List<Stack>()
   for stack in @stacks {
+    invariant every each in added { each.is_in_range(@blocks) and each.cuts_left <= @roofs.size }
+
     if not stack.can_carry(shape.level, shape.grain) { continue }
     taller = stack.carry(shape)
     if not @could_win(taller) or added.any(other => other.is_as_good_as(taller)) { continue }
@@ -127,13 +190,21 @@ fn Search.add(edit self, shape: Shape) -> Bool {
     added.push(taller)
   }
 
-  for stack in added { @lower_ceiling(stack) }
+  for stack in added {
+    invariant identical(self, Search { ..old self, ceiling: @ceiling })
+
+    @lower_ceiling(stack)
+  }
+
   @stacks.extend(added)
   not added.is_empty()
 }
 
 // Whether the stack might still be part of a layout that's within the ceiling.
 fn Search.could_win(self, stack: Stack) -> Bool {
+  proved require stack.is_in_range(@blocks)
+  claim never panics
+
   // However the next stage is cut, it has an entry for each distinct block.
   least_cut = directory_header_bits + @blocks.count(stack.shift) * stack.width
   @finished(stack) <= @ceiling or (stack.cuts_left > 0 and stack.bits + least_cut <= @ceiling)
@@ -141,11 +212,19 @@ fn Search.could_win(self, stack: Stack) -> Bool {
 
 // Returns the bits of the layout that has just the first stage above the stack.
 fn Search.finished(self, stack: Stack) -> Int {
+  proved require stack.is_in_range(@blocks)
+  claim never panics
+  claim stack.bits <= result <= stack.bits + (stack.width << max_code_bits)
+
   stack.bits + ((@code_limit + (1 << stack.shift) - 1) >> stack.shift) * stack.width
 }
 
 // Returns the bits of the smallest layout that has only whole blocks above the stack.
 fn Search.without_overlap(self, stack: Stack) -> Int {
+  proved require stack.is_in_range(@blocks), stack.cuts_left <= @roofs.size
+  claim never panics
+  claim 0 <= result <= @finished(stack)
+
   var fewest = @finished(stack)
   for level in stack.shift..@blocks.top_level() {
     if not stack.can_carry(level, level) { continue }
@@ -165,6 +244,11 @@ fn Stack.can_carry(self, level: Int, grain: Int) -> Bool {
 }
 
 fn Stack.carry(self, shape: Shape) -> Stack {
+  proved require @has_few_bits(), @can_carry(shape.level, shape.grain)
+  claim never panics
+  claim result.has_few_bits()
+
+  proof stage_is_in_range(self, shape)
   Stack {
     cuts_left: @cuts_left - 1,
     bits: @bits + directory_header_bits + (shape.size << (shape.grain - @shift)) * @width,
