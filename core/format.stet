@@ -135,20 +135,65 @@ pub fn Header.image_size(self) -> Int {
 // Returns how many directories an image says that it has.
 pub spec fn directory_count(image: [u8]) -> Int { image.get(16) else 0 }
 
+// Whether these bytes start with this header, as the top of this file describes it.
+pub spec fn Header.is_at_start_of(self, image: [u8]) -> Bool {
+  image.size >= @size() and @is_written_in(image, @fields.size, @directories.size)
+}
+
+// The same, but only for its first few fields and directories.
+spec fn Header.is_written_in(self, image: [u8], field_count: Int, directory_count: Int) -> Bool {
+  image.size >= 17
+    and image[..4] == "CPT1".bytes
+    and number_in(image, 4) == @code_limit
+    and number_in(image, 8) == @record_count
+    and number_in(image, 12) == @fields.size
+    and image[16] == @directories.size
+    and (every at, field in @fields { at >= field_count or field.is_at(image, 17 + 5 * at) })
+    and every at, directory in @directories {
+      at >= directory_count or directory.is_at(image, 17 + 5 * @fields.size + 7 * at)
+    }
+}
+
+spec fn Field.is_at(self, image: [u8], at: Int) -> Bool {
+  0 <= at <= image.size - 5 and number_in(image, at) == u32.wrap(@base) and image[at + 4] == @width
+}
+
+spec fn Directory.is_at(self, image: [u8], at: Int) -> Bool {
+  0 <= at <= image.size - 7
+    and number_in(image, at) == @size
+    and image[at + 4] == @shift
+    and image[at + 5] == @width
+    and image[at + 6] == @alignment
+}
+
+spec fn number_in(image: [u8], at: Int) -> Int {
+  require 0 <= at <= image.size - 4
+
+  image[at]
+    + 0x100 * Int(image[at + 1])
+    + 0x1_0000 * Int(image[at + 2])
+    + 0x100_0000 * Int(image[at + 3])
+}
+
 pub fn Header.encode(self) -> List<u8> {
-  claim result.size >= fixed_header_size and directory_count(result) == @directories.size
+  claim result.size == @size() and @is_at_start_of(result)
 
   var bytes = copy magic.bytes
   bytes.put_le32(u32(@code_limit))
   bytes.put_le32(u32(@record_count))
   bytes.put_le32(u32(@fields.size))
   bytes.push(u8(@directories.size))
-  for field in @fields {
+  for at, field in @fields {
+    invariant bytes.size == 17 + 5 * at and @is_written_in(bytes, at, 0)
+
     bytes.put_le32(u32.wrap(field.base))
     bytes.push(u8(field.width))
   }
 
-  for directory in @directories {
+  for at, directory in @directories {
+    invariant bytes.size == 17 + 5 * @fields.size + 7 * at
+      and @is_written_in(bytes, @fields.size, at)
+
     bytes.put_le32(u32(directory.size))
     bytes.extend([u8(directory.shift), u8(directory.width), u8(directory.alignment)])
   }
@@ -165,6 +210,15 @@ pub fn Header.decode(image: [u8]) -> Header fails BadImage {
   claim if succeeds { result.directories.size == directory_count(image) }
   claim never panics
   claim terminates
+
+  // It reads back any header that an image could have.
+  claim every header: Header {
+    if header.is_at_start_of(image)
+        and header.has_possible_stages()
+        and header.image_size() == image.size {
+      succeeds and result == header
+    }
+  }
 
   if not image.starts_with(magic) { fail :not_an_image }
   if image.size < fixed_header_size { fail :wrong_size }
@@ -184,13 +238,27 @@ pub fn Header.decode(image: [u8]) -> Header fails BadImage {
     }),
   }
 
+  prove header.is_at_start_of(image)
+  prove every other: Header { not other.is_at_start_of(image) or other == header } by {
+    one_header_starts(image, header, other)
+  }
+
   if not header.has_possible_stages() { fail :bad_header }
   if header.image_size() != image.size { fail :wrong_size }
   header
 }
 
+proof fn one_header_starts(image: [u8], a: Header, b: Header) {
+  require a.is_at_start_of(image), b.is_at_start_of(image)
+  claim a == b
+
+  prove every at, field in a.fields { field == b.fields[at] }
+  prove every at, directory in a.directories { directory == b.directories[at] }
+}
+
 fn decode_field(bytes: [u8]) -> Field? {
   require bytes.size >= field_header_size
+  claim if result is some(field) { field.is_at(bytes, 0) } else { bytes[4] > 32 }
 
   Field { base: i32.wrap(bytes.load_le32(0)), width: try FieldWidth.of(bytes[4]) }
 }

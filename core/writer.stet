@@ -1,9 +1,13 @@
 // Writes the image for a layout. format.stet describes the bits.
 
+part proofs/bit_writer
+
+import cursor/low_bits { bit_at, word_matches }
 import ./blocks { Blocks }
 import ./format { Directory, Header, Shift }
 import ./layout { Cut }
-import ./records { Records, WordWidth }
+import ./records { Records, WordWidth, fits }
+import ./word_set { key_in }
 
 // `cuts` has the cut of each stage after the first, in the order that a lookup reads them.
 pub fn write_image(records: Records, blocks: Blocks, cuts: [Cut]) -> List<u8> {
@@ -58,6 +62,7 @@ fn packed_ids(blocks: Blocks, cut: Cut, shift: Int) -> List<u32> {
 }
 
 type BitWriter { bytes: List<u8> = [], cursor: Cursor = Cursor {} }
+  claim @cursor.is_in(@bytes)
 
 // `pending` has the bits that have been put in byte `at` so far.
 type Cursor { at: Size = 0, pending: u64 = 0, pending_bits: BitInByte = 0 }
@@ -65,40 +70,134 @@ type Cursor { at: Size = 0, pending: u64 = 0, pending_bits: BitInByte = 0 }
 type BitInByte = Int where 0 <= it < 8
 
 simd fn BitWriter.put_entries(edit self, ids: [u32], starts: [u32], width: Shift) {
+  spec start = old @cursor.position()
+
+  require ids.size <= 1 << 21,
+    @cursor.at < 1 << 55,
+    ids.all(id => id < starts.size),
+    starts.all(s => s < 1 << width)
+  claim never panics
+  claim @cursor.position() == start + ids.size * width and keeps(@bytes, old @bytes, start)
+  claim has_entries(@bytes, start, ids, ids.size, starts, width)
+
   @make_room(ids.size * width)
+  spec room = @bytes.size
 
   // Each put has to wait for the one before, so it takes two entries at once.
   var cursor = @cursor
   for at in 0..ids.size / 2 {
+    invariant cursor.is_in(@bytes) and cursor.position() == start + 2 * at * width
+    invariant @bytes.size == room and keeps(@bytes, old @bytes, start)
+    invariant has_entries(@bytes, start, ids, 2 * at, starts, width)
+
+    proof item_is_inside(2 * at + 1, ids.size, width)
+    proof pair_has_both(starts[ids[2 * at]], starts[ids[2 * at + 1]], width)
+    spec before = @bytes
     pair = u64(starts[ids[2 * at]]) | (u64(starts[ids[2 * at + 1]]) << width)
     cursor.put(edit @bytes, pair, 2 * width)
+    proof entries_are_kept(@bytes, before, start, ids, 2 * at, starts, width)
+    proof pair_matches(
+      @bytes,
+      start + 2 * at * width,
+      starts[ids[2 * at]],
+      starts[ids[2 * at + 1]],
+      width,
+    )
   }
 
-  if ids.size % 2 == 1 { cursor.put(edit @bytes, starts[ids[ids.size - 1]], width) }
+  if ids.size % 2 == 1 {
+    spec before = @bytes
+    cursor.put(edit @bytes, starts[ids[ids.size - 1]], width)
+    proof entries_are_kept(@bytes, before, start, ids, ids.size - 1, starts, width)
+  }
+
   @cursor = cursor
 }
 
 // `words` has the records end to end.
 simd fn BitWriter.put_records(edit self, ids: [u32], words: [u64], widths: [WordWidth]) {
+  spec start = old @cursor.position()
+  spec width = widths.sum()
+
+  require ids.size <= 1 << 21, @cursor.at < 1 << 55, widths.sum() < 1 << 37
+  require every _, id in ids {
+    (id + 1) * widths.size <= words.size
+      and every at, width in widths { words[id * widths.size + at] >> width == 0 }
+  }
+
+  claim never panics
+  claim @cursor.position() == start + ids.size * width and keeps(@bytes, old @bytes, start)
+  claim has_records(@bytes, start, ids, ids.size, words, widths)
+
   @make_room(ids.size * widths.sum())
+  spec room = @bytes.size
 
   var cursor = @cursor
-  for id in ids {
-    for at, word in words.chunk(id, widths.size) { cursor.put(edit @bytes, word, widths[at]) }
+  for done, id in ids {
+    invariant cursor.is_in(@bytes) and cursor.position() == start + done * width
+    invariant @bytes.size == room and keeps(@bytes, old @bytes, start)
+    invariant has_records(@bytes, start, ids, done, words, widths)
+
+    proof item_is_inside(done, ids.size, width)
+    spec before = @bytes
+    cursor.put_record(edit @bytes, words.chunk(id, widths.size), widths)
+    proof records_are_kept(@bytes, before, start, ids, done, words, widths)
   }
 
   @cursor = cursor
 }
 
+inline fn Cursor.put_record(edit self, edit bytes: [u8], record: [u64], widths: [WordWidth]) {
+  spec start = (old self).position()
+
+  proved require @is_in(bytes), (@position() + widths.sum()) / 8 + 8 <= bytes.size
+  proved require fits(record, widths)
+  claim never panics
+  claim @is_in(bytes) and @position() == start + widths.sum() and keeps(bytes, old bytes, start)
+  claim has_record(bytes, start, record, widths)
+
+  for at, word in record {
+    invariant @is_in(bytes)
+      and @position() == start + widths[..at].sum()
+      and keeps(bytes, old bytes, start)
+    invariant every done in 0..at { has_word(bytes, start, record, widths, done) }
+
+    proof words_are_in_order(widths)
+    @put(edit bytes, word, widths[at])
+  }
+}
+
 // A put always stores eight bytes, so it needs that many to spare.
-fn BitWriter.make_room(edit self, bits: Int) { @bytes.grow_to(@cursor.at + bits / 8 + 9, 0) }
+fn BitWriter.make_room(edit self, bits: Int) {
+  proved require 0 <= bits <= 1 << 58, @cursor.at < 1 << 55
+  claim never panics
+  claim @cursor == old @cursor and keeps(@bytes, old @bytes, @cursor.position())
+  claim (@cursor.position() + bits) / 8 + 8 <= @bytes.size
+
+  @bytes.grow_to(@cursor.at + bits / 8 + 9, 0)
+}
 
 inline fn Cursor.put(edit self, edit bytes: [u8], number: u64, width: WordWidth) {
+  spec start = (old self).position()
+
   require number >> width == 0
+  proved require @is_in(bytes), @at + 8 <= bytes.size
+  claim never panics
+  claim @is_in(bytes) and @position() == start + width and keeps(bytes, old bytes, start)
+  claim word_matches(number, bytes, start, 0, width)
 
   bits = @pending | (number <<% @pending_bits)
   bit_count = @pending_bits + width
   bytes.store_le64(@at, bits)
+  proof low_bits.stored_word_matches(bits, bytes, @at)
+  proof bits_are_added(@pending, @pending_bits, number, width)
+  prove every bit in 0..8 * @at { bit_at(bytes, bit) == bit_at(old bytes, bit) }
+  prove every bit in 8 * @at..start { bit_at(bytes, bit) == Int(has_bit(@pending, bit - 8 * @at)) }
+  prove every bit in 0..width {
+    bit_at(bytes, start + bit) == Int(has_bit(bits, @pending_bits + bit))
+  }
+
+  proof low_bits.right_shift_matches(bits, bytes, 8 * @at, 64, bit_count & 56)
   self = Cursor {
     at: @at + (bit_count >> 3),
     pending: bits >> (bit_count & 56),
@@ -107,6 +206,9 @@ inline fn Cursor.put(edit self, edit bytes: [u8], number: u64, width: WordWidth)
 }
 
 fn BitWriter.finish(take self) -> List<u8> {
+  claim never panics
+  claim result.size == @cursor.position().ceil_div(8) and keeps(result, @bytes, @cursor.position())
+
   @bytes.truncate(@cursor.at + @cursor.pending_bits.ceil_div(8))
   @bytes
 }
