@@ -248,6 +248,11 @@ pub fn Header.decode(image: [u8]) -> Header fails BadImage {
   header
 }
 
+pub proof fn Header.stays_at_start(self, start: [u8], rest: [u8]) {
+  require @is_at_start_of(start)
+  claim @is_at_start_of(start + rest)
+}
+
 proof fn one_header_starts(image: [u8], a: Header, b: Header) {
   require a.is_at_start_of(image), b.is_at_start_of(image)
   claim a == b

@@ -1,29 +1,56 @@
 // Writes the image for a layout. format.stet describes the bits.
 
-part proofs/bit_writer
+part proofs/bit_writer, proofs/writer
 
 import cursor/low_bits { bit_at, word_matches }
 import ./blocks { Blocks }
-import ./format { Directory, Header, Shift }
-import ./layout { Cut }
-import ./records { Records, WordWidth, fits }
+import ./format { CodeLimit, Directory, Header, Shift }
+import ./layout { Cut, bits_of, is_layout, shift_over, size_of, width_over }
+import ./meaning { Image }
+import ./records { Records, WordWidth, fits, id_at }
 import ./word_set { key_in }
 
 // `cuts` has the cut of each stage after the first, in the order that a lookup reads them.
 pub fn write_image(records: Records, blocks: Blocks, cuts: [Cut]) -> List<u8> {
+  spec record_width = format.record_width(records.fields)
+
+  proved require records.is_valid(), blocks.are_of(records)
+  proved require is_layout(cuts), every cut in cuts { cut.is_of(blocks) }
+  claim never panics
   claim format.directory_count(result) == cuts.size
+  claim result.size
+    == 17 + 5 * records.fields.size + size_of(cuts, records.code_limit, record_width)
+  claim Image.parse(result).stays_inside() and has_values(Image.parse(result), records)
 
   var bits = BitWriter {}, directories = List<Directory>()
   bits.put_records([0], records.default, records.word_widths)
+  prove has_record(bits.bytes, 0, records.default, records.word_widths)
 
   // These are the ids of the blocks that the current stage's entries stand for.
-  var ids = blocks.expand([0], blocks.top_level(), shift_above(cuts))
-  ids.truncate(records.code_limit.ceil_div(1 << shift_above(cuts)))
+  var ids = first_ids(blocks, records.code_limit, shift_above(cuts))
+  spec var stages: List<List<u32>> = [ids]
   for at, cut in cuts {
+    invariant directories.size == at and stages.size == at + 1 and stages[at] == ids
+    invariant at + level_at(cuts, at) <= 21 or (at == cuts.size and at <= 22)
+    invariant ids.size <= 1 << 21 and blocks.has_ids(ids, level_at(cuts, at))
+    invariant are_first_ids(stages[0], blocks, records.code_limit, shift_over(cuts))
+    invariant bits.cursor.position() == record_width + format.directory_bits(directories)
+    invariant record_width <= bits.cursor.position() <= record_width + (at << 26)
+    invariant has_record(bits.bytes, 0, records.default, records.word_widths)
+    invariant are_directories(directories, stages, blocks, cuts)
+    invariant has_directories(bits.bytes, record_width, directories, stages, cuts)
+    invariant format.directory_bits(directories)
+        + 56 * at
+        + bits_from(ids.size, cuts[at..], record_width)
+      == bits_from(stages[0].size, cuts, record_width)
+
+    spec (before, earlier) = (bits.bytes, directories)
     width = cut.pointer_width()
+    proof starts_fit_pointers(cut, blocks)
     bits.put_entries(ids, cut.packing.starts, width)
 
     shift = shift_above(cuts[at + 1..])
+    prove shift == level_at(cuts, at + 1) and shift <= cut.grain
     directories.push(Directory {
       size: ids.size,
       shift: cut.level,
@@ -31,9 +58,17 @@ pub fn write_image(records: Records, blocks: Blocks, cuts: [Cut]) -> List<u8> {
       alignment: cut.grain - shift,
     })
 
+    proof bits_are_counted(ids.size, cuts, at, record_width)
     ids = packed_ids(blocks, cut, shift)
+    proof record_is_kept(bits.bytes, before, records.default, records.word_widths)
+    proof directories_are_kept(bits.bytes, before, record_width, earlier, stages, cuts)
+    proof directory_is_added(bits.bytes, record_width, earlier, directories[at], stages, ids, cuts)
+    spec stages = stages + [ids]
   }
 
+  spec before = bits.bytes
+  spec start = bits.cursor.position()
+  proof records_fit(records, ids)
   bits.put_records(ids, records.words, records.word_widths)
 
   header = Header {
@@ -43,7 +78,44 @@ pub fn write_image(records: Records, blocks: Blocks, cuts: [Cut]) -> List<u8> {
     directories,
   }
 
-  header.encode() + bits.finish()
+  spec written = bits.bytes
+  body = bits.finish()
+  spec parsed = Image { header, body }
+  prove keeps(body, before, start) and body.size == header.body_bits().ceil_div(8)
+  proof record_is_kept(body, before, records.default, records.word_widths)
+  proof directories_are_kept(body, before, record_width, header.directories, stages, cuts)
+  proof records_are_kept(body, written, start, ids, ids.size, records.words, records.word_widths)
+  proof Draft { image: parsed, records, blocks, cuts, stages }.is_right()
+  image = header.encode() + body
+  proof header.stays_at_start(header.encode(), parsed.body)
+  prove image[header.size()..] == parsed.body
+  prove Header.decode(image) == header
+  prove identical(Image.parse(image), parsed)
+  image
+}
+
+// Whether an image has just these records' properties, and gives each code their values.
+pub spec fn has_values(image: Image, records: Records) -> Bool {
+  image.header.fields.size == records.fields.size and every property in 0..records.fields.size {
+    every code: Int {
+      image.value(code, property) == records.value_of(code, property)
+    }
+  }
+}
+
+// Returns the entries of the first stage, as the ids of blocks of 2^shift codes.
+fn first_ids(blocks: Blocks, code_limit: CodeLimit, shift: Int) -> List<u32> {
+  proved require 0 <= shift <= blocks.top_level(), code_limit <= 1 << blocks.top_level()
+  proved require code_limit == 0 or blocks.count_at(blocks.top_level()) > 0
+  claim never panics
+  claim are_first_ids(result, blocks, code_limit, shift) and blocks.has_ids(result, shift)
+  claim result.size <= 1 << 21
+
+  var ids = blocks.expand([0], blocks.top_level(), shift)
+  proof slots_fit(code_limit, blocks.top_level(), shift)
+  proof parts_are_chunks(blocks, ids, shift, [0], blocks.top_level(), 0)
+  ids.truncate(code_limit.ceil_div(1 << shift))
+  ids
 }
 
 // Returns the shift of the stage that's read just before these.
@@ -51,14 +123,33 @@ fn shift_above(cuts: [Cut]) -> Int { cuts.first()?.level else 0 }
 
 // Returns the entries of a cut's stage, as the ids of blocks of 2^shift codes.
 fn packed_ids(blocks: Blocks, cut: Cut, shift: Int) -> List<u32> {
+  proved require cut.is_of(blocks), 0 <= shift <= cut.grain
+  claim never panics
+  claim holds_blocks(result, blocks, cut, shift) and blocks.has_ids(result, shift)
+  claim result.size <= 1 << 21
+
   block_size = 1 << (cut.level - cut.grain)
-  items = blocks.expand(blocks.ids(cut.level), cut.level, cut.grain)
+  ids = blocks.ids(cut.level)
+  spec whole = ids
+  items = blocks.expand(ids, cut.level, cut.grain)
   var packed = List.filled(cut.packing.size, u32(0))
+  prove blocks.count(cut.grain) >= 1
   for id, start in cut.packing.starts {
+    invariant are_copied(packed, blocks, cut, id)
+
+    proof parts_are_chunks(blocks, items, cut.grain, whole, cut.level, id)
+    spec before = packed
     packed[start..start + block_size].copy_from(items.chunk(id, block_size))
+    proof copying_keeps_blocks(packed, before, blocks, cut, id)
   }
 
-  blocks.expand(packed, cut.grain, shift)
+  spec copied = packed
+  entries = blocks.expand(packed, cut.grain, shift)
+  prove every id in 0..cut.packing.starts.size { holds_block(entries, blocks, cut, shift, id) } by {
+    expanding_keeps_block(entries, copied, blocks, cut, shift, id)
+  }
+
+  entries
 }
 
 type BitWriter { bytes: List<u8> = [], cursor: Cursor = Cursor {} }

@@ -346,3 +346,24 @@ proof fn halves_are_columns(blocks: Blocks, finer: [u32], columns: [u32], level:
 
   prove blocks.halves[to][0].0 < blocks.count_at(to)
 }
+
+// A block's part is a part of one of its larger parts.
+pub proof fn Blocks.part_splits(
+  self,
+  level: Int,
+  id: Int,
+  middle: Int,
+  to: Int,
+  high: Int,
+  low: Int,
+) {
+  require 0 <= to <= middle <= level <= max_code_bits, high >= 0, 0 <= low < 1 << (middle - to)
+  decreases middle - to
+  claim @part(level, id, to, high * (1 << (middle - to)) + low)
+    == @part(middle, @part(level, id, middle, high), to, low)
+
+  if to < middle {
+    prove high * (1 << (middle - to)) == 2 * (high * (1 << (middle - to - 1)))
+    @part_splits(level, id, middle, to + 1, high, low / 2)
+  }
+}
