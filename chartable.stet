@@ -35,6 +35,14 @@ TooFewReads is Shown {
 // reads. `Table.load` reads it, and numbers the properties from 0 in the order that they have here.
 pub fn build(properties: [Property], max_reads: Int) -> List<u8>
     fails TooFewReads | BadRange | Contradiction {
+  require properties.size < 1 << 32  // An image has four bytes for their number.
+  claim never panics
+
+  // The image loads, and every code gives back what it was given, or else the default.
+  claim if succeeds {
+    gives(Table.load(result), properties) and gives(Table.load_packed(result), properties)
+  }
+
   // It refuses just what's wrong, and what it says is wrong really is.
   claim succeeds
     == (max_reads >= 1 and every property in properties { ranges.is_consistent(property.ranges) })
@@ -58,6 +66,9 @@ pub fn build(properties: [Property], max_reads: Int) -> List<u8>
 
   // The image keeps to the read limit.
   claim if succeeds { format.directory_count(result) < max_reads }
+  claim if succeeds {
+    Table.load(result).reads() <= max_reads and Table.load_packed(result).reads() <= max_reads
+  }
 
   if max_reads < 1 { fail TooFewReads { max_reads } }
 
@@ -67,4 +78,14 @@ pub fn build(properties: [Property], max_reads: Int) -> List<u8>
   cuts = search.promising_cuts(blocks, merged.code_limit, record_width, max_reads)
   chosen = layout.choose(cuts, merged.code_limit, record_width, max_reads)
   writer.write_image(merged, blocks, chosen.cuts.reversed().map(index => cuts[index]))
+}
+
+// Whether a table has just these properties, for any number that it's asked about.
+pub spec fn gives(table: Table, properties: [Property]) -> Bool {
+  table.property_count() == properties.size and every at, property in properties {
+    every code: Int {
+      table.get(code, at) == property.given(code)
+        and table.record(code).get(at) == property.given(code)
+    }
+  }
 }

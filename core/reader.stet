@@ -97,6 +97,7 @@ spec fn Table.has_record_at(self, start: Int) -> Bool {
 // 0x10000, which takes up to 384 KB more, and makes them several times quicker to look up.
 pub fn Table.load(image: [u8]) -> Table fails BadImage {
   claim never panics
+  claim terminates
   claim if succeeds { result.reads() == format.directory_count(image) + 1 }
   claim succeeds == (Image.parse(image) returns parsed and parsed.stays_inside())
   claim if succeeds { identical(result.image, Image.parse(image)) }
@@ -109,6 +110,7 @@ pub fn Table.load(image: [u8]) -> Table fails BadImage {
 // Like `load`, but it unpacks nothing, so the table is hardly larger than its image.
 pub fn Table.load_packed(image: [u8]) -> Table fails BadImage {
   claim never panics
+  claim terminates
   claim if succeeds { result.reads() == format.directory_count(image) + 1 }
   claim succeeds == (Image.parse(image) returns parsed and parsed.stays_inside())
   claim if succeeds { identical(result.image, Image.parse(image)) }

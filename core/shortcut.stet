@@ -55,6 +55,7 @@ simd fn Shortcut.new(table: Table) -> Shortcut {
     invariant identical(unpacker.table, table)
     invariant unpacker.is_full() or covers_rest(pending, table.image, unpacker.done)
     invariant if pending.last() is some(next) { unpacker.is_ready_for(next) }
+    decreases pending.sum(waiting => waiting.work())
 
     if span.depth == table.steps.size {
       unpacker.unpack_records(span)
@@ -119,6 +120,7 @@ inline fn Unpacker.copy_seen_blocks(edit self, span: Span) -> (Span, Span)? {
   claim never panics
   claim identical(@table, old @table)
   claim if result is some((block, rest)) { block.is_inside(@table) and rest.is_inside(@table) }
+  claim if result is some((block, rest)) { block.work() + rest.work() < span.work() }
   claim if result is some((block, rest)) {
     not (old self).is_full()
       and @is_ready_for(block)

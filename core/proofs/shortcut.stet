@@ -190,3 +190,17 @@ proof fn same_bits_are_same_record(table: Table, a: Int, b: Int) {
     )
   }
 }
+
+// Returns a limit on the spans that unpacking this one leads to. It only has to show that it ends.
+spec fn Span.work(self) -> Int {
+  claim result >= 1
+
+  1 + max(@end - @start, 0) * work_of_entry(256 - @depth)
+}
+
+spec fn work_of_entry(stages_left: Int) -> Int {
+  decreases stages_left
+  claim result >= 0
+
+  if stages_left <= 0 { 0 } else { 2 + (1 << 32) * work_of_entry(stages_left - 1) }
+}
