@@ -11,7 +11,7 @@ part proofs/blocks
 
 import ./format { max_code_bits }
 import ./overlap { item_of }
-import ./records { Records, Run, are_runs, id_at, start_of }
+import ./records { Records, Run, are_runs, id_at, start_of, use_all_ids }
 
 // The ids of a block's two halves.
 type Pair = (u32, u32)
@@ -23,6 +23,9 @@ pub type Blocks { record_count: Int, halves: List<List<Pair>> }
     1 <= pairs.size <= 1 << (max_code_bits - level - 1)
       and are_distinct_pairs(pairs, pairs.size, @count_at(level))
   }
+
+  // No block is kept that the codes don't need.
+  claim every level, pairs in @halves { use_all_halves(pairs, @count_at(level)) }
 
 pub spec fn Blocks.count_at(self, level: Int) -> Int {
   @halves.get(level - 1)?.size else @record_count
@@ -73,6 +76,7 @@ pub fn Blocks.new(records: Records) -> Blocks {
       slot_count(records.code_limit, blocks.halves.size),
       blocks.count_at(blocks.halves.size),
     )
+    invariant use_all_ids(runs, runs.size, blocks.count_at(blocks.halves.size))
     invariant blocks.count_at(blocks.halves.size)
       <= slot_count(records.code_limit, blocks.halves.size)
     invariant every level, pairs in blocks.halves {
@@ -85,6 +89,13 @@ pub fn Blocks.new(records: Records) -> Blocks {
     prove are_halves(
       levels[blocks.halves.size],
       slot_count(records.code_limit, blocks.halves.size),
+      pairs,
+      runs,
+    )
+    proof halves_are_used(
+      levels[blocks.halves.size],
+      slot_count(records.code_limit, blocks.halves.size),
+      blocks.count_at(blocks.halves.size),
       pairs,
       runs,
     )
@@ -157,7 +168,7 @@ fn number_pairs(paired: [PairRun], half_count: Int, edit runs: List<Run>) -> Lis
   proved require are_pair_runs(paired, paired.size, size, half_count)
   claim never panics
   claim 1 <= result.size <= size and are_distinct_pairs(result, result.size, half_count)
-  claim are_runs(runs, size, result.size)
+  claim are_runs(runs, size, result.size) and use_all_ids(runs, runs.size, result.size)
   claim every slot in 0..size { result.get(id_at(runs, slot)) == pair_at(paired, slot) }
 
   proof pair_runs_rise(paired, size, half_count)
@@ -177,6 +188,7 @@ fn number_pairs(paired: [PairRun], half_count: Int, edit runs: List<Run>) -> Lis
     invariant places.size == pair_count and is_index(slots, pairs, places)
     invariant previous_id == if run_count == 0 { -1 } else { Int(runs[run_count - 1].id) }
     invariant are_numbered(runs, run_count, pairs, pair_count, paired, end_before(paired, done))
+    invariant use_all_ids(runs, run_count, pair_count)
 
     key = key_of(pair)
     at = find_slot(slots, key)

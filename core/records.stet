@@ -26,6 +26,13 @@ pub spec fn are_runs(runs: [Run], size: Int, id_count: Int) -> Bool {
     and every at, run in runs { start_of(runs, at) < run.end and run.id < id_count }
 }
 
+// Whether each id below `id_count` is that of one of the first `count` runs.
+pub spec fn use_all_ids(runs: [Run], count: Int, id_count: Int) -> Bool {
+  every id in 0..id_count {
+    any at, run in runs { at < count and run.id == id }
+  }
+}
+
 // A record's bits are kept in words, which each hold some whole fields. This many bits can be
 // written with one store, wherever they start.
 pub const max_word_bits = 56
@@ -86,6 +93,7 @@ pub spec fn Records.is_valid(self) -> Bool {
   @has_places()
     and @count <= @code_limit
     and are_runs(@runs, @code_limit, @count)
+    and use_all_ids(@runs, @runs.size, @count)
     and @words.size == @count * @word_widths.size
     and fits(@default, @word_widths)
     and every id in 0..@count { fits(@record(id), @word_widths) }
@@ -464,6 +472,14 @@ inline fn start_run(
 
   if edit runs.last() is some(last) { last.end = u32(code) }
   runs.push(Run { end: u32(code_limit), id: distinct.add(record) })
+  prove every at in 0..old runs.size {
+    runs[at].id == (old runs)[at].id
+      and distinct.key(runs[at].id) == (old distinct).key(runs[at].id)
+      and start_of(runs, at) == start_of(old runs, at)
+      and runs[at].end == min((old runs)[at].end, code)
+  } by {
+    if code > 0 { runs_rise(old runs, code_limit, old distinct.size) }
+  }
 }
 
 // Passes the changes in start..end, and returns the code of the next one.

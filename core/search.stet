@@ -4,7 +4,7 @@
 // and skips a cut if every layout that has it must be larger than one that's known to exist. So
 // `layout.choose` finds the same layout as it would among all the cuts, even in a tie.
 
-part proofs/search
+part proofs/floors, proofs/search
 
 import ./blocks { Blocks }
 import ./format { CodeLimit, RecordWidth, Shift, directory_header_size, max_code_bits }

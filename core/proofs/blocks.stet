@@ -30,6 +30,31 @@ spec fn are_halves(lower: [Run], size: Int, pairs: [Pair], upper: [Run]) -> Bool
   }
 }
 
+spec fn use_all_halves(pairs: [Pair], half_count: Int) -> Bool {
+  opaque
+  every id in 0..half_count {
+    any pair in pairs { pair.0 == id or pair.1 == id }
+  }
+}
+
+proof fn halves_are_used(lower: [Run], size: Int, id_count: Int, pairs: [Pair], upper: [Run]) {
+  require are_runs(lower, size, id_count), use_all_ids(lower, lower.size, id_count)
+  require are_runs(upper, (size + 1) / 2, pairs.size), are_halves(lower, size, pairs, upper)
+  claim use_all_halves(pairs, id_count)
+
+  runs_have_ids(lower, size, id_count)
+  records.runs_rise(lower, size, id_count)
+  prove every id in 0..id_count {
+    any pair in pairs { pair.0 == id or pair.1 == id }
+  } by {
+    if lower.find_where(run => run.id == id) is some(at) {
+      slot = start_of(lower, at)
+      prove id_at(lower, slot) == id and 0 <= records.run_at(upper, slot / 2) < upper.size
+      prove id == half_of(pairs, id_at(upper, slot / 2), slot % 2)
+    }
+  }
+}
+
 proof fn ids_follow_levels(
   blocks: Blocks,
   levels: [List<Run>],
@@ -366,4 +391,37 @@ pub proof fn Blocks.part_splits(
     prove high * (1 << (middle - to)) == 2 * (high * (1 << (middle - to - 1)))
     @part_splits(level, id, middle, to + 1, high, low / 2)
   }
+}
+
+// Returns the id of a block of a higher level that has this one, and which of its parts it is.
+pub spec fn Blocks.place_in(self, level: Int, to: Int, id: Int) -> (Int, Int) {
+  opaque
+
+  require 0 <= to <= level <= @halves.size, 0 <= id < @count_at(to)
+  decreases level - to
+  claim 0 <= result.0 < @count_at(level) and 0 <= result.1 < 1 << (level - to)
+  claim @part(level, result.0, to, result.1) == id
+
+  if to == level { return (id, 0) }
+  pairs = @halves[to]
+  parent = pairs.find_where(pair => pair.0 == id or pair.1 == id) else 0
+  (whole, index) = @place_in(level, to + 1, parent)
+  (whole, 2 * index + if pairs[parent].0 == id { 0 } else { 1 })
+}
+
+// Returns a part in which two blocks of a level differ.
+pub spec fn Blocks.difference(self, level: Int, a: Int, b: Int, to: Int) -> Int {
+  opaque
+
+  require 0 <= to <= level <= @halves.size
+  require 0 <= a < @count_at(level), 0 <= b < @count_at(level), a != b
+  decreases level - to
+  claim 0 <= result < 1 << (level - to)
+  claim 0 <= @part(level, a, to, result) < @count_at(to)
+  claim 0 <= @part(level, b, to, result) < @count_at(to)
+  claim @part(level, a, to, result) != @part(level, b, to, result)
+
+  if to == level { return 0 }
+  index = @difference(level, a, b, to + 1)
+  2 * index + if @part(level, a, to, 2 * index) != @part(level, b, to, 2 * index) { 0 } else { 1 }
 }

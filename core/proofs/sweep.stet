@@ -71,6 +71,7 @@ spec fn Plan.has_flips(self, flips: [u64], start: Int, from: Int, to: Int) -> Bo
 spec fn Plan.has_runs(self, runs: [Run], distinct: WordSet, code_limit: Int, done: Int) -> Bool {
   distinct.key_size == @word_count
     and distinct.size <= done
+    and use_all_ids(runs, runs.size, distinct.size)
     and (if done == 0 {
       runs.is_empty()
     } else {
