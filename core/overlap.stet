@@ -5,7 +5,7 @@
 // hashes find the candidates, which makes the time linear in the number of items. They never
 // decide the result, since the items are compared before two blocks are joined.
 
-part proofs/overlap
+part proofs/hashes, proofs/overlap
 
 // No table has more items in a stage, or in a block.
 const max_items = 1 << 21
@@ -64,12 +64,17 @@ pub simd fn pack(columns: [u32], block_size: Int) -> Packing {
   }
 
   var packer = Packer.new(columns, count, block_size), power: u32 = 1
-  for _ in 0..block_size { power *%= multiplier }
+  for exponent in 0..block_size {
+    invariant power == power_of(exponent)
+
+    power *%= multiplier
+  }
 
   for overlap in reverse 1..block_size {
     invariant packer.is_for(columns, count, block_size) and packer.has_chains()
     invariant packer.index.base == (block_size - overlap) * count and packer.index.is_below(count)
     invariant 0 <= packer.ring_overlap <= (block_size - overlap) << 33
+    invariant packer.has_hashes(overlap) and power == power_of(overlap)
 
     if packer.chain_count <= 1 {
       packer.ring_overlap += overlap
@@ -90,6 +95,8 @@ pub simd fn pack(columns: [u32], block_size: Int) -> Packing {
 
     packer.index.refill(packer.firsts.slots)
     proof same_ends_keep_chains(unrolled, packer)
+    proof rolling_keeps_hashes(unrolled, packer, overlap)
+    proof hashes_find_overlaps(packer, overlap)
     found = packer.index.find(packer.lasts.slots, edit packer.candidates)
     spec before = packer
     for at in 0..found {
@@ -98,6 +105,7 @@ pub simd fn pack(columns: [u32], block_size: Int) -> Packing {
       invariant packer.candidates == before.candidates
       invariant every later in at..found { packer.is_last(packer.candidates[later]) }
       invariant 0 <= packer.ring_overlap <= before.ring_overlap + (at << 12)
+      invariant packer.has_hashes(overlap) and packer.can_find(overlap)
 
       packer.try_join(packer.candidates[at], overlap)
     }
@@ -118,13 +126,19 @@ fn each_block(count: BlockCount) -> List<u32> {
 inline fn hash_blocks(columns: [u32], count: Int, block_size: Int) -> List<u32> {
   proved require count >= 0, block_size >= 1, columns.size == count * block_size
   claim never panics
-  claim result.size == count
+  claim result.size == count and are_hashes(result, columns, 0, block_size)
 
   var hashes = List.filled(count, u32(0))
   for at in 0..block_size {
+    invariant every block, hash in hashes { hash == hash_of(columns, count, block, 0, at) }
+
     proof column_is_inside(count, block_size, at)
     column = columns.chunk(at, count)
     for block in 0..count {
+      invariant every other, hash in hashes {
+        hash == hash_of(columns, count, other, 0, if other < block { at + 1 } else { at })
+      }
+
       hashes[block] = (hashes[block] +% column[block]) *% multiplier
     }
   }
@@ -139,13 +153,19 @@ type Ends { hashes: List<u32>, slots: List<u32>, shift: HashShift, closed_slot: 
 
 type HashShift = Int where 0 <= it < 32
 
-inline fn Ends.roll(edit self, column: [u32], shorten: fn(u32, u32) -> u32) {
+inline fn Ends.roll(edit self, column: [u32], shorten: pure fn(u32, u32) -> u32) {
   require column.size == @hashes.size
   proved require @is_in_range()
-  claim @is_like(old self)
+  claim @is_like(old self) and @has_slots()
+  claim every block, hash in @hashes { hash == shorten((old @hashes)[block], column[block]) }
 
   for block in 0..column.size {
     invariant @is_like(old self)
+    invariant every later in block..column.size { @hashes[later] == (old @hashes)[later] }
+    invariant every done in 0..block {
+      @hashes[done] == shorten((old @hashes)[done], column[done])
+        and (@slots[done] == @closed_slot or @slots[done] == @hashes[done] >> @shift)
+    }
 
     hash = shorten(@hashes[block], column[block])
     @hashes[block] = hash
@@ -175,6 +195,7 @@ inline fn Packer.new(columns: [u32], count: BlockCount, block_size: Size) -> Pac
   claim never panics
   claim result.is_for(columns, count, block_size) and result.has_chains()
   claim result.index.base == 0 and result.index.is_below(count) and result.ring_overlap == 0
+  claim result.has_hashes(block_size)
 
   // Spare slots make false candidates rare, but only pay while the index fits in a near cache.
   count_bits = u64(count).bit_width()
@@ -207,6 +228,7 @@ inline fn Packer.new(columns: [u32], count: BlockCount, block_size: Size) -> Pac
 inline fn Packer.try_join(edit self, last: u32, overlap: Int) {
   proved require @is_sized(), @has_chains(), @is_indexed(), last < @links.size, @is_last(last)
   proved require 1 <= overlap < @block_size <= max_block_size, 0 <= @ring_overlap < 1 << 60
+  proved require @can_find(overlap)
   claim never panics
   claim @is_for(old @columns, old @links.size, old @block_size) and @has_chains() and @is_indexed()
   claim @index.base == old @index.base and @candidates == old @candidates
@@ -215,9 +237,23 @@ inline fn Packer.try_join(edit self, last: u32, overlap: Int) {
   }
 
   claim old @ring_overlap <= @ring_overlap <= old @ring_overlap + overlap
+  claim @firsts.hashes == old @firsts.hashes
+    and @lasts.hashes == old @lasts.hashes
+    and @can_find(overlap)
+
+  // The only overlap that it passes over is one that would close a ring.
+  claim every first in 0..@links.size { not @can_join(last, first, overlap) }
 
   slot = @lasts.slots[last]
   hash = @lasts.hashes[last]
+  prove every first in 0..@links.size {
+    if @is_first(first) and do_overlap(@columns, @links.size, @block_size, last, first, overlap) {
+      @firsts.hashes[first] == hash and @firsts.slots[first] == slot
+    }
+  } by {
+    unfold @can_find(overlap)
+  }
+
   var previous = no_block, entry = @index.heads[slot], is_ring = false
   while entry >= @index.base {
     invariant identical(self, old self)
@@ -227,6 +263,14 @@ inline fn Packer.try_join(edit self, last: u32, overlap: Int) {
       previous < @links.size
         and @firsts.slots[previous] == slot
         and entry == @index.following[previous]
+    }
+
+    invariant every first in 0..@links.size {
+      if (entry < @index.base or first < entry - @index.base)
+          and @is_first(first)
+          and do_overlap(@columns, @links.size, @block_size, last, first, overlap) {
+        is_ring and first == @links[last].far_end
+      }
     }
 
     first = entry - @index.base
@@ -261,9 +305,7 @@ inline fn Packer.try_join(edit self, last: u32, overlap: Int) {
 inline fn Packer.overlaps(self, last: u32, first: u32, overlap: Int) -> Bool {
   proved require @is_sized(), last < @links.size, first < @links.size, 0 <= overlap <= @block_size
   claim never panics
-  claim if result {
-    do_overlap(@columns, @links.size, @block_size, last, first, overlap)
-  }
+  claim result == do_overlap(@columns, @links.size, @block_size, last, first, overlap)
 
   count = @links.size
   var in_last = (@block_size - overlap) * count + last, in_first = Int(first)
@@ -276,6 +318,9 @@ inline fn Packer.overlaps(self, last: u32, first: u32, overlap: Int) -> Bool {
         == item_of(@columns, count, first, at)
     }
 
+    prove done < overlap
+      and @columns[in_last] == @item(last, @block_size - overlap + done)
+      and @columns[in_first] == @item(first, done)
     if @columns[in_last] != @columns[in_first] { return false }
     in_last += count
     in_first += count
@@ -294,6 +339,7 @@ inline fn Packer.join(edit self, last: u32, first: u32, overlap: Int) {
   claim @lasts.slots == (old @lasts.slots).with_item_at(last, @lasts.closed_slot)
   claim @firsts.closed_slot == old @firsts.closed_slot and identical(@index, old @index)
   claim @candidates == old @candidates and @ring_overlap == old @ring_overlap
+  claim @firsts.hashes == old @firsts.hashes and @lasts.hashes == old @lasts.hashes
 
   @links[last].next = first
   @links[last].overlap = u32(overlap)
