@@ -5,7 +5,7 @@
 // hashes find the candidates, which makes the time linear in the number of items. They never
 // decide the result, since the items are compared before two blocks are joined.
 
-part proofs/hashes, proofs/overlap
+part proofs/greedy, proofs/hashes, proofs/overlap
 
 // No table has more items in a stage, or in a block.
 const max_items = 1 << 21
@@ -41,6 +41,9 @@ pub spec fn Packing.holds(self, columns: [u32], count: Int, block_size: Int) -> 
       }
     }
 }
+
+// Whether no two blocks start at the same place, which distinct ones can't.
+pub spec fn Packing.is_staggered(self) -> Bool { @starts.all_distinct(start => Int(start)) }
 
 const no_block = u32.max_value()
 const multiplier: u32 = 0x9E37_79B1
