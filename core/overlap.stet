@@ -5,7 +5,7 @@
 // hashes find the candidates, which makes the time linear in the number of items. They never
 // decide the result, since the items are compared before two blocks are joined.
 
-part proofs/greedy, proofs/hashes, proofs/overlap
+part proofs/greedy, proofs/hashes, proofs/history, proofs/overlap
 
 // No table has more items in a stage, or in a block.
 const max_items = 1 << 21
@@ -59,10 +59,31 @@ pub simd fn pack(columns: [u32], block_size: Int) -> Packing {
   claim never panics
   claim result.holds(columns, columns.size / block_size, block_size)
   claim 0 <= result.least_size <= result.size <= columns.size
-  claim if block_size == 1 { result.size == columns.size }
+  claim if block_size == 1 {
+    result.size == columns.size
+      and result.least_size == columns.size
+      and every block, start in result.starts { start == block }
+  }
+
+  claim every other: Packing {
+    if columns.size > 0
+        and other.holds(columns, columns.size / block_size, block_size)
+        and other.is_staggered() {
+      result.least_size <= other.size
+    }
+  }
 
   count: BlockCount = columns.size / block_size
   if block_size == 1 {
+    prove every other: Packing {
+      if count > 0 and other.holds(columns, count, 1) and other.is_staggered() {
+        count <= other.size
+      }
+    } by {
+      prove other.starts[0] < other.size
+      pigeonhole_in_range(other.starts, start => Int(start), 0, other.size)
+    }
+
     return Packing { starts: each_block(count), size: count, least_size: count }
   }
 
@@ -73,13 +94,19 @@ pub simd fn pack(columns: [u32], block_size: Int) -> Packing {
     power *%= multiplier
   }
 
+  spec items = packer.items()
+  spec var history = History { joins: [], rings: [] }
+  proof history_starts(packer)
   for overlap in reverse 1..block_size {
     invariant packer.is_for(columns, count, block_size) and packer.has_chains()
     invariant packer.index.base == (block_size - overlap) * count and packer.index.is_below(count)
     invariant 0 <= packer.ring_overlap <= (block_size - overlap) << 33
     invariant packer.has_hashes(overlap) and power == power_of(overlap)
+    invariant history.is_of(packer, overlap) and history.explains_all(items, overlap)
+    invariant overlap > 1 or items.overlap_at_most(packer.joined_overlap() + packer.ring_overlap)
 
     if packer.chain_count <= 1 {
+      proof rounds_are_over(history, packer, overlap)
       packer.ring_overlap += overlap
       break
     }
@@ -98,9 +125,10 @@ pub simd fn pack(columns: [u32], block_size: Int) -> Packing {
 
     packer.index.refill(packer.firsts.slots)
     proof same_ends_keep_chains(unrolled, packer)
+    found = packer.index.find(packer.lasts.slots, edit packer.candidates)
     proof rolling_keeps_hashes(unrolled, packer, overlap)
     proof hashes_find_overlaps(packer, overlap)
-    found = packer.index.find(packer.lasts.slots, edit packer.candidates)
+    proof round_starts(history, unrolled, packer, overlap, found)
     spec before = packer
     for at in 0..found {
       invariant packer.is_for(columns, count, block_size) and packer.has_chains()
@@ -109,9 +137,23 @@ pub simd fn pack(columns: [u32], block_size: Int) -> Packing {
       invariant every later in at..found { packer.is_last(packer.candidates[later]) }
       invariant 0 <= packer.ring_overlap <= before.ring_overlap + (at << 12)
       invariant packer.has_hashes(overlap) and packer.can_find(overlap)
+      invariant history.is_of(packer, overlap)
+      invariant history.explains_tried(items, overlap, packer.candidates, at, found)
 
+      spec untried = packer
       packer.try_join(packer.candidates[at], overlap)
+      proof candidate_is_explained(history, untried, packer, overlap, at, found)
+      spec history = history.after_try(untried, packer, untried.candidates[at], overlap)
     }
+
+    prove if overlap == 1 {
+      items.overlap_at_most(packer.joined_overlap() + packer.ring_overlap)
+    } by {
+      round_ends(history, items, overlap, packer.candidates, found)
+      rounds_are_over(history, packer, 0)
+    }
+
+    proof round_ends(history, items, overlap, packer.candidates, found)
   }
 
   packer.lay_out()
@@ -198,7 +240,7 @@ inline fn Packer.new(columns: [u32], count: BlockCount, block_size: Size) -> Pac
   claim never panics
   claim result.is_for(columns, count, block_size) and result.has_chains()
   claim result.index.base == 0 and result.index.is_below(count) and result.ring_overlap == 0
-  claim result.has_hashes(block_size)
+  claim result.has_hashes(block_size) and result.is_apart()
 
   // Spare slots make false candidates rare, but only pay while the index fits in a near cache.
   count_bits = u64(count).bit_width()
@@ -246,6 +288,7 @@ inline fn Packer.try_join(edit self, last: u32, overlap: Int) {
 
   // The only overlap that it passes over is one that would close a ring.
   claim every first in 0..@links.size { not @can_join(last, first, overlap) }
+  claim @has_tried(old self, last, overlap)
 
   slot = @lasts.slots[last]
   hash = @lasts.hashes[last]
@@ -343,6 +386,14 @@ inline fn Packer.join(edit self, last: u32, first: u32, overlap: Int) {
   claim @firsts.closed_slot == old @firsts.closed_slot and identical(@index, old @index)
   claim @candidates == old @candidates and @ring_overlap == old @ring_overlap
   claim @firsts.hashes == old @firsts.hashes and @lasts.hashes == old @lasts.hashes
+  claim @has_tried(old self, last, overlap)
+
+  prove @is_linked(last) and @is_linked(@links[last].far_end) by { unfold @is_linked(last) }
+  prove @links[last].overlap == 0
+      and (@links[last].far_end == last or not @is_last(@links[last].far_end)) by {
+    unfold @is_linked(last)
+    unfold @is_linked(@links[last].far_end)
+  }
 
   @links[last].next = first
   @links[last].overlap = u32(overlap)
@@ -364,10 +415,13 @@ fn Packer.lay_out(self) -> Packing {
   claim never panics
   claim result.holds(@columns, @links.size, @block_size)
   claim 0 <= result.least_size <= result.size <= @columns.size
+  claim result.least_size == max(@columns.size - @joined_overlap() - @ring_overlap, 0)
 
   var starts = List.filled(@links.size, u32(0)), size = 0
   spec var array = Array { items: [], is_placed: range_list(0, @links.size).map(_ => false) }
+  spec var steps = range_list(0, @links.size).map(_ => 0)
   for first, slot in @firsts.slots {
+    invariant size == steps.sum() and array.has_steps(self, steps)
     invariant array.has_blocks(self, starts) and array.items.size == size
     invariant array.has_reached(self, first, no_block)
     invariant size <= array.is_placed.count(placed => placed) * @block_size
@@ -377,10 +431,12 @@ fn Packer.lay_out(self) -> Packing {
     while block != no_block {
       invariant array.has_blocks(self, starts) and array.has_reached(self, first + 1, block)
       invariant array.is_ready_for(self, block, size)
+      invariant size == steps.sum() and array.has_steps(self, steps)
       invariant size <= array.is_placed.count(placed => placed) * @block_size
 
       proof placing_keeps_array(array, self, starts, first + 1, block, size)
       spec array = array.with_block(self, block, size)
+      spec steps = steps.with_item_at(block, @block_size - @links[block].overlap)
       starts[block] = u32(size)
       size += @block_size - @links[block].overlap
       block = @links[block].next
@@ -389,6 +445,7 @@ fn Packer.lay_out(self) -> Packing {
 
   proof every_block_is_placed(array, self)
   proof array_makes_packing(array, self, starts)
+  proof steps_add_up(steps, @links, @block_size)
   Packing { starts, size, least_size: max(size - @ring_overlap, 0) }
 }
 
@@ -423,10 +480,12 @@ fn Index.find(self, slots: [u32], edit found: [u32]) -> Int {
   proved require every slot in slots { slot < @heads.size }
   claim never panics
   claim 0 <= result <= slots.size and @has_found(slots, found, result, slots.size)
+  claim @has_missed_none(slots, found, result, slots.size)
 
   var count = 0
   for at, slot in slots {
     invariant 0 <= count <= at and @has_found(slots, found, count, at)
+    invariant @has_missed_none(slots, found, count, at)
 
     found[count] = u32(at)
     count += Int(@heads[slot] >= @base)

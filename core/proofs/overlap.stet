@@ -277,6 +277,12 @@ spec fn Index.has_found(self, slots: [u32], found: [u32], count: Int, end: Int) 
   }
 }
 
+spec fn Index.has_missed_none(self, slots: [u32], found: [u32], count: Int, end: Int) -> Bool {
+  every at, slot in slots {
+    if at < end and (@heads.get(slot) else 0) >= @base { is_among(at, found, 0, count) }
+  }
+}
+
 // The array that `lay_out` would make if it kept the items, and which blocks it has so far.
 spec data Array { items: List<u32>, is_placed: List<Bool> }
 
@@ -293,6 +299,21 @@ spec fn Array.has_blocks(self, packer: Packer, starts: [u32]) -> Bool {
           and every at in 0..packer.block_size { @items[start + at] == packer.item(block, at) }
       }
     }
+}
+
+// Whether `steps` says how many items each block has added.
+spec fn Array.has_steps(self, packer: Packer, steps: [Int]) -> Bool {
+  steps.size == packer.links.size and every block, step in steps {
+    step == if @has(block) { packer.block_size - packer.links[block].overlap } else { 0 }
+  }
+}
+
+proof fn steps_add_up(steps: [Int], links: [Link], block_size: Int) {
+  require steps.size == links.size,
+    every block, step in steps { step == block_size - links[block].overlap }
+  claim steps.sum() == links.size * block_size - links.sum(link => link.overlap)
+
+  if steps.size > 0 { steps_add_up(steps[1..], links[1..], block_size) }
 }
 
 // Whether it has the chains that start before `end`, except for the rest of one from `next` on.
