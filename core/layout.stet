@@ -38,6 +38,19 @@ pub spec fn Cut.is_of(self, blocks: Blocks) -> Bool {
     }
 }
 
+// Whether this is the cut that packing gives, for its level and grain.
+pub spec fn Cut.is_tried(self, blocks: Blocks) -> Bool {
+  opaque
+
+  claim if result { @is_of(blocks) }
+
+  @is_of(blocks) and @level - @grain <= 12 and every columns: List<u32> {
+    if blocks.are_columns(columns, @level, @grain) {
+      if overlap.pack(columns, 1 << (@level - @grain)) returns packing { packing == @packing }
+    }
+  }
+}
+
 // Returns how many bits it takes to say where any of the blocks starts.
 pub fn Cut.pointer_width(self) -> Int { u64(@packing.size - (1 << (@level - @grain))).bit_width() }
 

@@ -4,11 +4,11 @@
 // and skips a cut if every layout that has it must be larger than one that's known to exist. So
 // `layout.choose` finds the same layout as it would among all the cuts, even in a tie.
 
-part proofs/floors, proofs/search
+part proofs/ceiling, proofs/floors, proofs/search
 
 import ./blocks { Blocks }
 import ./format { CodeLimit, RecordWidth, Shift, directory_header_size, max_code_bits }
-import ./layout { Cut, max_block_bits }
+import ./layout { Cut, bits_of, is_layout, max_block_bits, shift_over, width_over }
 import ./overlap
 
 const directory_header_bits = 8 * directory_header_size
@@ -60,13 +60,14 @@ pub fn promising_cuts(
 ) -> List<Cut> {
   require max_reads >= 1
   claim never panics
-  claim every cut in result { cut.is_of(blocks) }
+  claim every cut in result { cut.is_tried(blocks) }
 
   var search = Search.new(blocks, code_limit, record_width, min(max_reads - 1, blocks.top_level()))
   var cuts = List<Cut>()
+  spec goal = search.goal()
   for level in 0..blocks.top_level() {
-    invariant identical(search.blocks, blocks) and search.has_roofs()
-    invariant every cut in cuts { cut.is_of(blocks) }
+    invariant identical(search.goal(), goal) and search.is_sound() and search.has_ceiling()
+    invariant every cut in cuts { cut.is_tried(blocks) }
 
     level_start = cuts.size
     var columns = List<List<u32>>()
@@ -74,24 +75,39 @@ pub fn promising_cuts(
 
     // The finest grain goes first, since its floor can rule out the others.
     for grain in max(level - max_block_bits, 0)..=level {
-      invariant identical(search.blocks, blocks) and search.has_roofs()
-      invariant level_start <= cuts.size and every cut in cuts { cut.is_of(blocks) }
+      invariant identical(search.goal(), goal) and search.is_sound() and search.has_ceiling()
+      invariant level_start <= cuts.size and every cut in cuts { cut.is_tried(blocks) }
       invariant columns.is_empty() or columns.size > level - grain
       invariant every at, each in columns { blocks.are_columns(each, level, level - at) }
 
       if not search.is_promising(level, grain) { continue }
       if columns.is_empty() { columns = blocks.columns(level, grain) }
-      proof columns_are_whole(blocks.count(level), level, grain)
-      packing = overlap.pack(columns[level - grain], 1 << (level - grain))
-      proof packing_makes_cut(blocks, columns[level - grain], level, grain, packing)
-      search.raise_floors(grain, packing.least_size << grain)
-      if search.add(Shape { level, grain, size: packing.size }) {
-        cuts.insert(level_start, Cut { level, grain, packing })
-      }
+      cut = pack_cut(columns[level - grain], level, grain, proof_only(blocks))
+      search.raise_floors(grain, cut.packing.least_size << grain)
+      if search.add(cut) { cuts.insert(level_start, cut) }
     }
   }
 
   cuts
+}
+
+fn pack_cut(columns: [u32], level: Shift, grain: Shift, blocks: ProofOnly<Blocks>) -> Cut {
+  proved require level < blocks.top_level(), level - grain <= max_block_bits
+  proved require blocks.are_columns(columns, level, grain)
+  claim never panics
+  claim result.level == level and result.grain == grain and result.is_tried(blocks)
+  claim 0 <= result.packing.least_size << grain <= 1 << max_code_bits
+
+  proof columns_are_whole(blocks.count(level), level, grain)
+  packing = overlap.pack(columns, 1 << (level - grain))
+  proof packing_makes_cut(blocks, columns, level, grain, packing)
+  prove every other: List<u32> {
+    if blocks.are_columns(other, level, grain) { other == columns }
+  } by {
+    columns_are_unique(blocks, level, grain, other, columns)
+  }
+
+  Cut { level, grain, packing }
 }
 
 fn Search.new(
@@ -100,9 +116,11 @@ fn Search.new(
   record_width: RecordWidth,
   max_cuts: Shift,
 ) -> Search {
+  spec goal = Goal { blocks, code_limit, record_width, max_cuts }
+
   proved require max_cuts <= blocks.top_level()
   claim never panics
-  claim identical(result.blocks, blocks) and result.has_roofs()
+  claim identical(result.goal(), goal) and result.is_sound() and result.has_ceiling()
 
   // Every image starts with the default record.
   bottom = Stack {
@@ -113,6 +131,8 @@ fn Search.new(
     is_bottom: true,
   }
 
+  prove goal.allows([]) and goal.summary([]) == bottom.summary()
+  prove goal.can_build(bottom.summary())
   var search = Search {
     blocks,
     code_limit,
@@ -123,8 +143,8 @@ fn Search.new(
   }
 
   for cuts_left in 0..max_cuts {
-    invariant identical(search.blocks, blocks) and search.roofs.size == cuts_left
-    invariant search.stacks == [bottom]
+    invariant identical(search.goal(), goal) and search.roofs.size == cuts_left
+    invariant search.stacks == [bottom] and search.has_roofs() and search.ceiling == Int.max_value()
 
     roofs = List.filled_by(blocks.top_level(), shift => search.roof(cuts_left, shift))
     search.roofs.push(roofs)
@@ -135,9 +155,9 @@ fn Search.new(
 }
 
 fn Search.roof(self, cuts_left: Shift, level: Shift) -> Int {
-  proved require cuts_left <= @roofs.size, level < @blocks.top_level()
+  proved require @has_roofs(), cuts_left <= @roofs.size, level < @blocks.top_level()
   claim never panics
-  claim 0 <= result <= max_directory_bits
+  claim 0 <= result <= max_directory_bits and @goal().is_roof(result, cuts_left, level)
 
   width = u64(@blocks.count(level) - 1).bit_width()
   @without_overlap(Stack { cuts_left, bits: 0, shift: level, width })
@@ -149,16 +169,23 @@ fn Search.raise_floors(edit self, grain: Int, codes: Int) {
   proved require 0 <= grain <= @floors.size, codes <= 1 << max_code_bits
   claim never panics
   claim identical(self, Search { ..old self, floors: @floors })
+  claim every at, floor in @floors {
+    floor == (old @floors)[at] or (at >= grain and floor == codes)
+  }
 
   for edit floor in @floors[grain..] { floor = max(floor, codes) }
 }
 
 fn Search.lower_ceiling(edit self, stack: Stack) {
-  proved require stack.is_in_range(@blocks), stack.cuts_left <= @roofs.size
+  proved require @has_roofs(), stack.is_in_range(@blocks), stack.cuts_left <= @roofs.size
+  proved require @goal().can_build(stack.summary()), @has_ceiling() or @ceiling == Int.max_value()
   claim never panics
+  claim @has_ceiling() and @ceiling <= old @ceiling
   claim identical(self, Search { ..old self, ceiling: @ceiling })
 
-  @ceiling = min(@ceiling, @without_overlap(stack).round_up(8))
+  bits = @without_overlap(stack)
+  proof stack_is_finished(@goal(), stack.summary(), bits, bits.round_up(8))
+  @ceiling = min(@ceiling, bits.round_up(8))
 }
 
 fn Search.is_promising(self, level: Int, grain: Int) -> Bool {
@@ -174,17 +201,21 @@ fn Search.is_promising(self, level: Int, grain: Int) -> Bool {
 }
 
 // Puts a packed cut on each stack that it suits, and returns whether any of those could win.
-fn Search.add(edit self, shape: Shape) -> Bool {
-  proved require @has_roofs(), shape.level < @blocks.top_level()
+fn Search.add(edit self, cut: Cut) -> Bool {
+  proved require @is_sound(), @has_ceiling(), cut.is_tried(@blocks)
   claim never panics
-  claim identical(@blocks, old @blocks) and @has_roofs()
+  claim identical(@goal(), old @goal()) and @is_sound() and @floors == old @floors
+  claim @has_ceiling() and @ceiling <= old @ceiling
 
+  shape = Shape { level: cut.level, grain: cut.grain, size: cut.packing.size }
   var added = List<Stack>()
   for stack in @stacks {
     invariant every each in added { each.is_in_range(@blocks) and each.cuts_left <= @roofs.size }
+    invariant every each in added { @goal().can_build(each.summary()) }
 
     if not stack.can_carry(shape.level, shape.grain) { continue }
     taller = stack.carry(shape)
+    proof cut_is_carried(@goal(), stack.summary(), cut)
     if not @could_win(taller) or added.any(other => other.is_as_good_as(taller)) { continue }
     added.retain(other => not taller.is_as_good_as(other))
     added.push(taller)
@@ -192,6 +223,7 @@ fn Search.add(edit self, shape: Shape) -> Bool {
 
   for stack in added {
     invariant identical(self, Search { ..old self, ceiling: @ceiling })
+    invariant @has_ceiling() and @ceiling <= old @ceiling
 
     @lower_ceiling(stack)
   }
@@ -215,20 +247,27 @@ fn Search.finished(self, stack: Stack) -> Int {
   proved require stack.is_in_range(@blocks)
   claim never panics
   claim stack.bits <= result <= stack.bits + (stack.width << max_code_bits)
+  claim result == @goal().finished(stack.summary())
 
+  proof shifting_rounds_up(@code_limit, stack.shift)
   stack.bits + ((@code_limit + (1 << stack.shift) - 1) >> stack.shift) * stack.width
 }
 
 // Returns the bits of the smallest layout that has only whole blocks above the stack.
 fn Search.without_overlap(self, stack: Stack) -> Int {
-  proved require stack.is_in_range(@blocks), stack.cuts_left <= @roofs.size
+  proved require @has_roofs(), stack.is_in_range(@blocks), stack.cuts_left <= @roofs.size
   claim never panics
   claim 0 <= result <= @finished(stack)
+  claim @goal().can_finish(stack.summary(), result - stack.bits)
 
   var fewest = @finished(stack)
+  proof first_stage_finishes(@goal(), stack.summary())
   for level in stack.shift..@blocks.top_level() {
+    invariant @goal().can_finish(stack.summary(), fewest - stack.bits)
+
     if not stack.can_carry(level, level) { continue }
     taller = stack.carry(Shape { level, grain: level, size: @blocks.count(level) })
+    proof roof_finishes(@goal(), stack.summary(), level, @roofs[taller.cuts_left][level])
     fewest = min(fewest, taller.bits + @roofs[taller.cuts_left][level])
   }
 
@@ -246,7 +285,7 @@ fn Stack.can_carry(self, level: Int, grain: Int) -> Bool {
 fn Stack.carry(self, shape: Shape) -> Stack {
   proved require @has_few_bits(), @can_carry(shape.level, shape.grain)
   claim never panics
-  claim result.has_few_bits()
+  claim result.has_few_bits() and result.summary() == @summary().carry(shape)
 
   proof stage_is_in_range(self, shape)
   Stack {

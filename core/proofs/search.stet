@@ -18,10 +18,6 @@ spec fn Stack.is_in_range(self, blocks: Blocks) -> Bool {
   @has_few_bits() and @shift <= blocks.top_level()
 }
 
-spec fn Search.has_roofs(self) -> Bool {
-  every stack in @stacks { stack.cuts_left <= @roofs.size }
-}
-
 proof fn stage_is_in_range(stack: Stack, shape: Shape) {
   require stack.shift <= shape.grain
 
@@ -62,4 +58,24 @@ proof fn packing_makes_cut(
   claim packing.least_size << grain <= 1 << max_code_bits
 
   prove packing.starts[0] + (1 << (level - grain)) <= packing.size
+}
+
+proof fn shifting_rounds_up(code_limit: CodeLimit, shift: Shift) {
+  claim (code_limit + (1 << shift) - 1) >> shift == code_limit.ceil_div(1 << shift) by {
+    cases shift
+  }
+}
+
+proof fn columns_are_unique(blocks: Blocks, level: Shift, grain: Shift, a: [u32], b: [u32]) {
+  require blocks.are_columns(a, level, grain),
+    blocks.are_columns(b, level, grain),
+    level < blocks.top_level()
+  claim a == b
+
+  count = blocks.count(level)
+  prove every at, item in a { item == b[at] } by {
+    prove 0 <= at / count < 1 << (level - grain) and at == at / count * count + at % count
+    prove overlap.item_of(a, count, at % count, at / count)
+      == overlap.item_of(b, count, at % count, at / count)
+  }
 }
