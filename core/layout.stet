@@ -106,6 +106,11 @@ pub spec fn is_made_of(stages: [Cut], cuts: [Cut]) -> Bool {
   is_layout(stages) and every cut in stages { cuts.has(cut) }
 }
 
+// Whether the stages are one of the layouts that the builder chooses from, for this read limit.
+pub spec fn is_tried(stages: [Cut], blocks: Blocks, max_reads: Int) -> Bool {
+  is_layout(stages) and stages.size < max_reads and every cut in stages { cut.is_tried(blocks) }
+}
+
 // Whether no layout of these cuts that keeps to the limit is smaller, or as small with fewer reads.
 pub spec fn is_smallest(
   stages: [Cut],

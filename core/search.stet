@@ -4,11 +4,13 @@
 // and skips a cut if every layout that has it must be larger than one that's known to exist. So
 // `layout.choose` finds the same layout as it would among all the cuts, even in a tie.
 
-part proofs/ceiling, proofs/floors, proofs/search
+part proofs/ceiling, proofs/floors, proofs/pruning, proofs/search
 
 import ./blocks { Blocks }
 import ./format { CodeLimit, RecordWidth, Shift, directory_header_size, max_code_bits }
-import ./layout { Cut, bits_of, is_layout, max_block_bits, shift_over, width_over }
+import ./layout {
+  Cut, bits_of, is_layout, is_made_of, is_tried, max_block_bits, shift_over, size_of, width_over,
+}
 import ./overlap
 
 const directory_header_bits = 8 * directory_header_size
@@ -51,6 +53,25 @@ type Search {
     row.size == @blocks.top_level() and every roof in row { 0 <= roof <= max_directory_bits }
   }
 
+// Whether some layout takes at most `size` bytes, and every one that does is made of these cuts.
+pub spec fn are_enough(
+  cuts: [Cut],
+  blocks: Blocks,
+  code_limit: Int,
+  record_width: Int,
+  max_reads: Int,
+  size: Int,
+) -> Bool {
+  (any stages: List<Cut> {
+    is_tried(stages, blocks, max_reads) and size_of(stages, code_limit, record_width) <= size
+  })
+    and every stages: List<Cut> {
+      if is_tried(stages, blocks, max_reads) and size_of(stages, code_limit, record_width) <= size {
+        is_made_of(stages, cuts)
+      }
+    }
+}
+
 // Returns the cuts in order of level, and then from the coarsest grain to the finest.
 pub fn promising_cuts(
   blocks: Blocks,
@@ -61,6 +82,9 @@ pub fn promising_cuts(
   require max_reads >= 1
   claim never panics
   claim every cut in result { cut.is_tried(blocks) }
+  claim any size: Int {
+    are_enough(result, blocks, code_limit, record_width, max_reads, size)
+  }
 
   var search = Search.new(blocks, code_limit, record_width, min(max_reads - 1, blocks.top_level()))
   var cuts = List<Cut>()
@@ -68,26 +92,48 @@ pub fn promising_cuts(
   for level in 0..blocks.top_level() {
     invariant identical(search.goal(), goal) and search.is_sound() and search.has_ceiling()
     invariant every cut in cuts { cut.is_tried(blocks) }
+    invariant are_floors(search.floors, blocks, level)
+    invariant search.has_passed(cuts, level, max(level - max_block_bits, 0))
 
     level_start = cuts.size
     var columns = List<List<u32>>()
+    proof whole_blocks_are_floor(blocks, level)
+    proof floor_holds_for_coarser(blocks.count(level) << level, blocks, level, level)
     search.raise_floors(level, blocks.count(level) << level)
 
     // The finest grain goes first, since its floor can rule out the others.
-    for grain in max(level - max_block_bits, 0)..=level {
+    for grain in max(level - max_block_bits, 0)..level + 1 {
       invariant identical(search.goal(), goal) and search.is_sound() and search.has_ceiling()
       invariant level_start <= cuts.size and every cut in cuts { cut.is_tried(blocks) }
       invariant columns.is_empty() or columns.size > level - grain
       invariant every at, each in columns { blocks.are_columns(each, level, level - at) }
+      invariant are_floors(search.floors, blocks, level) and search.has_passed(cuts, level, grain)
 
-      if not search.is_promising(level, grain) { continue }
+      if not search.is_promising(level, grain) {
+        proof cut_is_skipped(goal, search.stacks, cuts, search.ceiling, level, grain)
+        continue
+      }
+
       if columns.is_empty() { columns = blocks.columns(level, grain) }
       cut = pack_cut(columns[level - grain], level, grain, proof_only(blocks))
+      proof floor_holds_for_coarser(cut.packing.least_size << grain, blocks, level, grain)
       search.raise_floors(grain, cut.packing.least_size << grain)
+      spec (before, packed, ceiling) = (cuts, cut, search.ceiling)
       if search.add(cut) { cuts.insert(level_start, cut) }
+      proof cut_is_kept(goal, before, cuts, packed, ceiling, search.ceiling)
     }
+
+    proof floors_stay_true(search.floors, blocks, level)
+    proof level_ends(goal, search.stacks, cuts, search.ceiling, level)
   }
 
+  proof search_ends(
+    goal,
+    cuts,
+    search.ceiling,
+    max(blocks.top_level() - max_block_bits, 0),
+    max_reads,
+  )
   cuts
 }
 
@@ -97,6 +143,8 @@ fn pack_cut(columns: [u32], level: Shift, grain: Shift, blocks: ProofOnly<Blocks
   claim never panics
   claim result.level == level and result.grain == grain and result.is_tried(blocks)
   claim 0 <= result.packing.least_size << grain <= 1 << max_code_bits
+  claim is_only_one(result, blocks)
+    and is_floor(result.packing.least_size << grain, blocks, level, grain)
 
   proof columns_are_whole(blocks.count(level), level, grain)
   packing = overlap.pack(columns, 1 << (level - grain))
@@ -107,6 +155,23 @@ fn pack_cut(columns: [u32], level: Shift, grain: Shift, blocks: ProofOnly<Blocks
     columns_are_unique(blocks, level, grain, other, columns)
   }
 
+  prove every other: Cut {
+    if other.is_tried(blocks) and other.level == level and other.grain == grain {
+      other.packing == packing
+    }
+  } by {
+    unfold other.is_tried(blocks)
+  }
+
+  prove every other: Cut {
+    if other.is_of(blocks) and other.level == level and other.grain == grain {
+      packing.least_size <= other.packing.size
+    }
+  } by {
+    cut_is_a_rival(other, blocks, columns)
+  }
+
+  proof least_size_is_floor(packing.least_size, blocks, level, grain)
   Cut { level, grain, packing }
 }
 
@@ -121,6 +186,7 @@ fn Search.new(
   proved require max_cuts <= blocks.top_level()
   claim never panics
   claim identical(result.goal(), goal) and result.is_sound() and result.has_ceiling()
+  claim are_floors(result.floors, blocks, 0) and result.has_passed([], 0, 0)
 
   // Every image starts with the default record.
   bottom = Stack {
@@ -144,6 +210,7 @@ fn Search.new(
 
   for cuts_left in 0..max_cuts {
     invariant identical(search.goal(), goal) and search.roofs.size == cuts_left
+    invariant every floor in search.floors { floor == 0 }
     invariant search.stacks == [bottom] and search.has_roofs() and search.ceiling == Int.max_value()
 
     roofs = List.filled_by(blocks.top_level(), shift => search.roof(cuts_left, shift))
@@ -151,6 +218,8 @@ fn Search.new(
   }
 
   search.lower_ceiling(bottom)
+  proof search_starts(goal, search.stacks, search.ceiling)
+  proof floor_holds_for_coarser(0, blocks, 0, 0)
   search
 }
 
@@ -190,26 +259,44 @@ fn Search.lower_ceiling(edit self, stack: Stack) {
 
 fn Search.is_promising(self, level: Int, grain: Int) -> Bool {
   proved require 0 <= grain <= level < @blocks.top_level()
+  proved require are_floors(@floors, @blocks, level),
+    @goal().has_stacks(@stacks, @ceiling, level, grain)
   claim never panics
+  claim result or @goal().is_hopeless(@ceiling, level, grain)
 
   proof shape_is_in_range(@blocks.count(level), @floors[grain], level, grain)
 
   // Distinct blocks can't start at the same place.
   staggered = @blocks.count(level) + (1 << (level - grain)) - 1
   shape = Shape { level, grain, size: max(staggered, @floors[grain].ceil_div(1 << grain)) }
+  prove if @goal().has_added([], @stacks, shape, @ceiling) {
+    @goal().is_hopeless(@ceiling, level, grain)
+  } by {
+    least_shape_rules_out(@goal(), @stacks, shape, @floors[grain], @ceiling)
+  }
+
   @stacks.any(stack => stack.can_carry(level, grain) and @could_win(stack.carry(shape)))
 }
 
 // Puts a packed cut on each stack that it suits, and returns whether any of those could win.
 fn Search.add(edit self, cut: Cut) -> Bool {
   proved require @is_sound(), @has_ceiling(), cut.is_tried(@blocks)
+  proved require is_only_one(cut, @blocks),
+    @goal().has_stacks(@stacks, @ceiling, cut.level, cut.grain)
   claim never panics
+  claim @goal().has_stacks(@stacks, @ceiling, cut.level, cut.grain + 1)
+  claim result or @goal().is_hopeless(old @ceiling, cut.level, cut.grain)
   claim identical(@goal(), old @goal()) and @is_sound() and @floors == old @floors
   claim @has_ceiling() and @ceiling <= old @ceiling
 
   shape = Shape { level: cut.level, grain: cut.grain, size: cut.packing.size }
   var added = List<Stack>()
-  for stack in @stacks {
+  for at, stack in @stacks {
+    invariant @goal().has_added(added, @stacks[..at], shape, @ceiling)
+    invariant every each in added {
+      each.shift == cut.level and each.width == cut.pointer_width() and not each.is_bottom
+    }
+
     invariant every each in added { each.is_in_range(@blocks) and each.cuts_left <= @roofs.size }
     invariant every each in added { @goal().can_build(each.summary()) }
 
@@ -217,8 +304,11 @@ fn Search.add(edit self, cut: Cut) -> Bool {
     taller = stack.carry(shape)
     proof cut_is_carried(@goal(), stack.summary(), cut)
     if not @could_win(taller) or added.any(other => other.is_as_good_as(taller)) { continue }
+    spec before = added
     added.retain(other => not taller.is_as_good_as(other))
     added.push(taller)
+    prove added[added.size - 1] == taller
+    prove every other in before { has_as_good(added, other.summary()) }
   }
 
   for stack in added {
@@ -228,6 +318,7 @@ fn Search.add(edit self, cut: Cut) -> Bool {
     @lower_ceiling(stack)
   }
 
+  proof stacks_are_added(@goal(), @stacks, added, cut, old @ceiling, @ceiling)
   @stacks.extend(added)
   not added.is_empty()
 }
@@ -236,6 +327,7 @@ fn Search.add(edit self, cut: Cut) -> Bool {
 fn Search.could_win(self, stack: Stack) -> Bool {
   proved require stack.is_in_range(@blocks)
   claim never panics
+  claim result == @goal().could_win(stack.summary(), @ceiling)
 
   // However the next stage is cut, it has an entry for each distinct block.
   least_cut = directory_header_bits + @blocks.count(stack.shift) * stack.width

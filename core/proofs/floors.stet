@@ -186,7 +186,7 @@ proof fn least_size_is_floor(size: Int, blocks: Blocks, level: Shift, grain: Shi
   }
 }
 
-pub proof fn whole_blocks_are_floor(blocks: Blocks, level: Shift) {
+proof fn whole_blocks_are_floor(blocks: Blocks, level: Shift) {
   require level <= blocks.top_level()
   claim is_floor(blocks.count(level) << level, blocks, level, level)
 

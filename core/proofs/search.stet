@@ -79,3 +79,11 @@ proof fn columns_are_unique(blocks: Blocks, level: Shift, grain: Shift, a: [u32]
       == overlap.item_of(b, count, at % count, at / count)
   }
 }
+
+proof fn cut_is_a_rival(cut: Cut, blocks: Blocks, columns: [u32]) {
+  require cut.is_of(blocks), blocks.are_columns(columns, cut.level, cut.grain)
+  claim cut.packing.holds(columns, blocks.count_at(cut.level), 1 << (cut.level - cut.grain))
+  claim cut.packing.is_staggered()
+
+  blocks_are_staggered(cut, blocks)
+}
