@@ -70,6 +70,12 @@ pub fn build(properties: [Property], max_reads: Int) -> List<u8>
     Table.load(result).reads() <= max_reads and Table.load_packed(result).reads() <= max_reads
   }
 
+  // No layout that keeps to the limit is smaller, or as small with fewer reads. That includes the
+  // ones that the search rules out without packing them.
+  claim if succeeds {
+    is_smallest(result, records.merge(properties), Blocks.new(records.merge(properties)), max_reads)
+  }
+
   if max_reads < 1 { fail TooFewReads { max_reads } }
 
   merged = records.merge(properties)
@@ -77,7 +83,9 @@ pub fn build(properties: [Property], max_reads: Int) -> List<u8>
   record_width = format.record_width(merged.fields)
   cuts = search.promising_cuts(blocks, merged.code_limit, record_width, max_reads)
   chosen = layout.choose(cuts, merged.code_limit, record_width, max_reads)
-  writer.write_image(merged, blocks, chosen.cuts.reversed().map(index => cuts[index]))
+  stages = chosen.cuts.reversed().map(index => cuts[index])
+  prove identical(stages, layout.picked(cuts, chosen.cuts))
+  writer.write_image(merged, blocks, stages)
 }
 
 // Whether a table has just these properties, for any number that it's asked about.
@@ -86,6 +94,15 @@ pub spec fn gives(table: Table, properties: [Property]) -> Bool {
     every code: Int {
       table.get(code, at) == property.given(code)
         and table.record(code).get(at) == property.given(code)
+    }
+  }
+}
+
+// Whether none of the layouts of these blocks would make a better image.
+spec fn is_smallest(image: [u8], merged: records.Records, blocks: Blocks, max_reads: Int) -> Bool {
+  every other: List<layout.Cut> {
+    if layout.is_tried(other, blocks, max_reads) {
+      (image.size, format.directory_count(image)) <= (writer.image_size(merged, other), other.size)
     }
   }
 }

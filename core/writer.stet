@@ -18,8 +18,7 @@ pub fn write_image(records: Records, blocks: Blocks, cuts: [Cut]) -> List<u8> {
   proved require is_layout(cuts), every cut in cuts { cut.is_of(blocks) }
   claim never panics
   claim format.directory_count(result) == cuts.size
-  claim result.size
-    == 17 + 5 * records.fields.size + size_of(cuts, records.code_limit, record_width)
+  claim result.size == image_size(records, cuts)
   claim Image.parse(result).stays_inside() and has_values(Image.parse(result), records)
 
   var bits = BitWriter {}, directories = List<Directory>()
@@ -92,6 +91,11 @@ pub fn write_image(records: Records, blocks: Blocks, cuts: [Cut]) -> List<u8> {
   prove Header.decode(image) == header
   prove identical(Image.parse(image), parsed)
   image
+}
+
+pub spec fn image_size(records: Records, cuts: [Cut]) -> Int {
+  record_width = records.fields.sum(field => field.width)
+  17 + 5 * records.fields.size + size_of(cuts, records.code_limit, record_width)
 }
 
 // Whether an image has just these records' properties, and gives each code their values.
