@@ -1,5 +1,6 @@
 import random
-import ./core/samples { Sketches, given, property }
+import ./core/plain
+import ./core/samples { Sketches, given, property, repetitive_property }
 
 type MaxReads = Int where 1 <= it <= 6
 
@@ -129,4 +130,33 @@ test "of several problems, the one that NOTES.md names is reported" {
   expect build([malformed, clashing], 0) fails TooFewReads { max_reads: 0 }
   expect build([malformed, clashing], 1) fails BadRange { property: "malformed", .. }
   expect build([clashing, malformed], 1) fails Contradiction { property: "clashing", code: 5, .. }
+}
+
+fn size_and_reads(properties: [Property], max_reads: Int) -> (Int, Int) {
+  image = build(properties, max_reads)
+  (image.size, Table.load_packed(image).reads())
+}
+
+test "the image is as small as the plain version's best" (sketches: Sketches, max_reads: MaxReads) {
+  set_time_limit(120s)
+  properties = sketches.map(sketch => sketch.property())
+  expect size_and_reads(properties, max_reads) == plain.best_image(properties, max_reads)
+}
+
+test "so it is for several properties of thousands of codes" {
+  set_time_limit(120s)
+  var rng = random.new(each(1, 2))
+  properties = [3000, 2000, 500].map(size => repetitive_property(edit rng, size))
+  expect size_and_reads(properties, 4) == plain.best_image(properties, 4)
+}
+
+test "so it is when five reads pay" {
+  set_time_limit(120s)
+  properties = [
+    property(0, [(700, 702, 1 << 30), (9000, 9100, 5)]),
+    property(1, [(16000, 16383, 9), (4444, 4444, 7)]),
+  ]
+  best = plain.best_image(properties, 5)
+  expect size_and_reads(properties, 5) == best
+  expect best.1 == 5
 }

@@ -1,5 +1,7 @@
 // Slow and obvious versions of the builder's work. They call none of its code.
 
+import ./ranges { Property }
+
 // Overlaps blocks greedily, and returns the array with where each block starts in it.
 pub fn overlapped(blocks: [List<Int>], alignment: Int = 0) -> (List<Int>, List<Int>) {
   block_size = blocks.first()?.size else return ([], [])
@@ -100,4 +102,31 @@ pub fn all_costs(
   }
 
   costs
+}
+
+// Returns the bytes and the reads of the best image of some properties, by building every layout.
+pub fn best_image(properties: [Property], max_reads: Int) -> (Int, Int) {
+  defaults = properties.map(property => property.default)
+  var rows = List<List<i32>>(), width = 0
+  for at, property in properties {
+    var lowest = property.default, highest = property.default
+    for range in property.ranges {
+      rows.grow_to(range.last + 1, defaults)
+      for code in range.first..=range.last { rows[code][at] = range.value }
+      (lowest, highest) = (min(lowest, range.value), max(highest, range.value))
+    }
+
+    width += u64(Int(highest) - lowest).bit_width()
+  }
+
+  while rows.last() == defaults { _ = rows.pop() }
+  var ids = Map<List<i32>, Int>()
+  codes = rows.map(row => ids.get_or_insert(row, ids.size))
+  all_costs(padded(codes), codes.size, width, max_reads)
+      .map(cost => {
+        header = 17 + 5 * properties.size + 7 * (cost.reads - 1)
+        (header + (width + cost.bits).ceil_div(8), cost.reads)
+      })
+      .min()
+    else panic("one read is always possible")
 }

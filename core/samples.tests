@@ -1,5 +1,6 @@
 // Inputs that several modules' tests share, and the plain meaning of a list of properties.
 
+import random
 import ./ranges { Property, Range }
 
 pub fn property(default: i32, ranges: [(Int, Int, i32)]) -> Property {
@@ -38,4 +39,24 @@ pub fn Sketch.property(self) -> Property {
   }
 
   Property { name: "sketch", default: @values[0], ranges }
+}
+
+// Copies of earlier stretches, at any distance, make blocks that are equal or overlap at many
+// sizes.
+pub fn repetitive_property(edit rng: random.Rng, size: Int) -> Property {
+  kinds = 2 + rng.below(6)
+  var values: List<i32> = [1]
+  while values.size < size {
+    length = 1 + rng.below(1 << rng.below(9))
+    if rng.below(2) == 0 {
+      values.grow_by(length, i32(rng.below(kinds)))
+    } else {
+      start = rng.below(values.size)
+      for at in start..start + length { values.push(values[at]) }
+    }
+  }
+
+  ranges =
+    List.filled_by(values.size, code => Range { first: code, last: code, value: values[code] })
+  Property { name: "repetitive", ranges }
 }

@@ -1,9 +1,9 @@
 import random
 import ../demo/unicode_data
 import ./every_cut { all_cuts }
-import ./ranges { Property, Range }
+import ./ranges { Property }
 import ./records
-import ./samples { Sketch }
+import ./samples { Sketch, repetitive_property }
 
 // Checks that skipping cuts never changes the layout, whatever the records' width or the limit.
 fn expect_same_layouts(properties: [Property], record_widths: [Int]) {
@@ -24,31 +24,15 @@ test "the layout is the one that all the cuts would give" (sketch: Sketch, width
   expect_same_layouts([sketch.property()], [1, width])
 }
 
-// Copies of earlier stretches, at any distance, make blocks that are equal or overlap at many
-// sizes.
-fn repetitive_property(edit rng: random.Rng) -> Property {
+fn any_repetitive(edit rng: random.Rng) -> Property {
   size = 1 << (6 + rng.below(7))
-  kinds = 2 + rng.below(6)
-  var values: List<i32> = [1]
-  while values.size < size {
-    length = 1 + rng.below(1 << rng.below(9))
-    if rng.below(2) == 0 {
-      values.grow_by(length, i32(rng.below(kinds)))
-    } else {
-      start = rng.below(values.size)
-      for at in start..start + length { values.push(values[at]) }
-    }
-  }
-
-  ranges =
-    List.filled_by(values.size, code => Range { first: code, last: code, value: values[code] })
-  Property { name: "repetitive", ranges }
+  repetitive_property(edit rng, size)
 }
 
 test "so it is for thousands of codes that repeat themselves" (seed: u64, width: u8) {
   set_time_limit(120s)
   var rng = random.new(seed)
-  expect_same_layouts([repetitive_property(edit rng)], [3, width])
+  expect_same_layouts([any_repetitive(edit rng)], [3, width])
 }
 
 test "so it is for real properties" {
@@ -59,7 +43,7 @@ test "so it is for real properties" {
 test "no cut is smaller than the floor that a finer one gave" (seed: u64) {
   set_time_limit(120s)
   var rng = random.new(seed)
-  cuts = all_cuts(Blocks.new(records.merge([repetitive_property(edit rng)])))
+  cuts = all_cuts(Blocks.new(records.merge([any_repetitive(edit rng)])))
   for lower in cuts {
     for cut in cuts.filter(cut => cut.level >= lower.level and cut.grain >= lower.grain) {
       expect cut.packing.size << cut.grain >= lower.packing.least_size << lower.grain
