@@ -44,6 +44,41 @@ test "the order and splitting of ranges don't change the image" (sketches: Sketc
   expect build(reworded, 3) == build(properties, 3)
 }
 
+// Ranges anywhere among the codes, of very different lengths. Some touch, and some state the
+// default.
+fn scattered_property(edit rng: random.Rng) -> Property {
+  var ranges = List<Range>(), first = rng.below(3)
+  while first <= max_code and ranges.size < 60 {
+    last = min(first + rng.below(1 << rng.below(19)), max_code)
+    ranges.push(Range { first, last, value: i32(rng.below(4) - 1) << (10 * rng.below(3)) })
+    first = last + 1 + rng.below(1 << rng.below(19))
+  }
+
+  Property { name: "scattered", ranges }
+}
+
+// Says the same in pieces that overlap, contain and repeat each other, in any order.
+fn in_overlapping_pieces(original: Property, edit rng: random.Rng) -> Property {
+  var pieces = List<Range>()
+  for range in original.ranges {
+    from = range.first + rng.below(range.last - range.first + 1)
+    to = from + rng.below(range.last - from + 1)
+    pieces.extend([Range { ..range, last: to }, Range { ..range, first: from }])
+    pieces.grow_by(rng.below(3), Range { ..range, first: from, last: to })
+  }
+
+  rng.shuffle(edit pieces)
+  Property { ..original, ranges: pieces }
+}
+
+test "nor do overlapping pieces, among all the codes" (seed: u64, max_reads: MaxReads) {
+  set_time_limit(120s)
+  var rng = random.new(seed)
+  properties = List.filled_by(3, _ => scattered_property(edit rng))
+  reworded = properties.map(original => in_overlapping_pieces(original, edit rng))
+  expect build(reworded, max_reads) == build(properties, max_reads)
+}
+
 test "the first and last codes, and the most extreme values" {
   set_time_limit(120s)
   (low, high) = (i32.min_value(), i32.max_value())
