@@ -68,20 +68,13 @@ pub fn Blocks.new(records: Records) -> Blocks {
   var blocks = Blocks { record_count: records.count, halves: [] }, runs = records.runs
   spec var levels: List<List<Run>> = [runs]
   while 1 << blocks.top_level() < records.code_limit {
-    invariant blocks.record_count == records.count and levels.size == blocks.halves.size + 1
     invariant levels[0] == records.runs and levels[blocks.halves.size] == runs
-    invariant blocks.halves.is_empty() or records.code_limit > 0
     invariant are_runs(
       runs,
       slot_count(records.code_limit, blocks.halves.size),
       blocks.count_at(blocks.halves.size),
     )
     invariant use_all_ids(runs, runs.size, blocks.count_at(blocks.halves.size))
-    invariant blocks.count_at(blocks.halves.size)
-      <= slot_count(records.code_limit, blocks.halves.size)
-    invariant every level, pairs in blocks.halves {
-      are_halves(levels[level], slot_count(records.code_limit, level), pairs, levels[level + 1])
-    }
 
     proof slots_halve(records.code_limit, blocks.halves.size)
     paired = pair_up(runs, proof_only(blocks.count_at(blocks.halves.size)))
@@ -128,12 +121,10 @@ fn pair_up(runs: [Run], id_count: ProofOnly<Int>) -> List<PairRun> {
   claim every slot in 0..(size + 1) / 2 { pair_at(result, slot) == pair_in(runs, size, slot) }
 
   proof records.runs_rise(runs, size, id_count)
-  proof runs_have_ids(runs, size, id_count)
   last = runs[runs.size - 1]
   var paired = List.filled(min(2 * runs.size, last.end / 2) + 2, PairRun { end: 0, pair: (0, 0) })
   var count = 0, previous = Run { end: 0, id: 0 }
   for at, run in runs {
-    invariant paired.size == min(2 * runs.size, size / 2) + 2
     invariant previous.end == start_of(runs, at) and (at == 0 or previous == runs[at - 1])
     invariant 0 <= count <= min(2 * at, previous.end / 2)
     invariant are_pair_runs(paired, count, previous.end / 2, id_count)
@@ -143,7 +134,6 @@ fn pair_up(runs: [Run], id_count: ProofOnly<Int>) -> List<PairRun> {
     start = previous.end - previous.end / 2
     paired[count] = PairRun { end: start, pair: (previous.id, run.id) }
     count += previous.end % 2
-    prove are_pair_runs(paired, count, start, id_count) and are_pairs_of(paired, count, runs, size)
 
     paired[count] = PairRun { end: run.end / 2, pair: (run.id, run.id) }
     count += Int(run.end / 2 > start)
@@ -152,8 +142,6 @@ fn pair_up(runs: [Run], id_count: ProofOnly<Int>) -> List<PairRun> {
 
   paired[count] = PairRun { end: last.end / 2 + 1, pair: (last.id, last.id) }
   paired.truncate(count + last.end % 2)
-  prove are_pairs_of(paired, paired.size, runs, size)
-  proof pairs_are_found(paired, runs, size, id_count)
   paired
 }
 
@@ -298,12 +286,7 @@ pub fn Blocks.expand(self, take ids: List<u32>, from: Int, to: Int) -> List<u32>
 
     halves = @halves[level]
     var finer = List.filled(2 * ids.size, u32(0))
-    for at, id in ids {
-      invariant finer.size == 2 * ids.size
-      invariant every done in 0..2 * at { finer[done] == half_of(halves, ids[done / 2], done % 2) }
-
-      (finer[2 * at], finer[2 * at + 1]) = halves[id]
-    }
+    for at, id in ids { (finer[2 * at], finer[2 * at + 1]) = halves[id] }
 
     proof halves_are_parts(self, finer, ids, level, whole, from)
     ids = finer
@@ -342,14 +325,9 @@ simd fn split_columns(columns: [u32], count: Int, column_count: Int, halves: [Pa
 
   var finer = List.filled(2 * columns.size, u32(0))
   for column in 0..column_count {
-    invariant are_split(finer, columns, count, column, halves)
-
-    proof overlap.column_is_inside(count, column_count, column)
     start = column * count
-    spec before = finer
     edit pair = finer[2 * start..2 * (start + count)]
     split(columns[start..start + count], halves, edit pair[..count], edit pair[count..])
-    proof one_more_is_split(finer, before, columns, count, column, halves)
   }
 
   finer
@@ -364,8 +342,6 @@ inline fn split(ids: [u32], halves: [Pair], edit lefts: [u32], edit rights: [u32
   // Storing eight at a time is quicker than switching between the two lists for each.
   var at = 0
   while at + 8 <= ids.size {
-    invariant every done in 0..at { (lefts[done], rights[done]) == halves[ids[done]] }
-
     var left = [u32(0); 8], right = [u32(0); 8]
     for k in 0..8 { (left[k], right[k]) = halves[ids[at + k]] }
     for k in 0..8 { lefts[at + k] = left[k] }

@@ -239,9 +239,7 @@ pub fn Header.decode(image: [u8]) -> Header fails BadImage {
   }
 
   prove header.is_at_start_of(image)
-  prove every other: Header { not other.is_at_start_of(image) or other == header } by {
-    one_header_starts(image, header, other)
-  }
+  prove every other: Header { not other.is_at_start_of(image) or other == header }
 
   if not header.has_possible_stages() { fail :bad_header }
   if header.image_size() != image.size { fail :wrong_size }
@@ -251,14 +249,6 @@ pub fn Header.decode(image: [u8]) -> Header fails BadImage {
 pub proof fn Header.stays_at_start(self, start: [u8], rest: [u8]) {
   require @is_at_start_of(start)
   claim @is_at_start_of(start + rest)
-}
-
-proof fn one_header_starts(image: [u8], a: Header, b: Header) {
-  require a.is_at_start_of(image), b.is_at_start_of(image)
-  claim a == b
-
-  prove every at, field in a.fields { field == b.fields[at] }
-  prove every at, directory in a.directories { directory == b.directories[at] }
 }
 
 fn decode_field(bytes: [u8]) -> Field? {

@@ -194,8 +194,6 @@ fn add_stage(stacks: [Stack], cuts: [Cut]) -> List<Stack> {
 
   var taller = List<Stack>()
   for index, cut in cuts {
-    invariant are_all_added(taller, stacks, cuts) and has_best_for(taller, stacks, cuts, index)
-
     var best: (Int, Int)? = none
     for at, stack in stacks {
       invariant if best is some((found, fewest)) {

@@ -80,7 +80,6 @@ pub simd fn pack(columns: [u32], block_size: Int) -> Packing {
         count <= other.size
       }
     } by {
-      prove other.starts[0] < other.size
       pigeonhole_in_range(other.starts, start => Int(start), 0, other.size)
     }
 
@@ -96,12 +95,13 @@ pub simd fn pack(columns: [u32], block_size: Int) -> Packing {
 
   spec items = packer.items()
   spec var history = History { joins: [], rings: [] }
-  proof history_starts(packer)
   for overlap in reverse 1..block_size {
     invariant packer.is_for(columns, count, block_size) and packer.has_chains()
     invariant packer.index.base == (block_size - overlap) * count and packer.index.is_below(count)
     invariant 0 <= packer.ring_overlap <= (block_size - overlap) << 33
     invariant packer.has_hashes(overlap) and power == power_of(overlap)
+
+    // Each longer overlap was made, or lost one of its ends to a join, or would have closed a ring.
     invariant history.is_of(packer, overlap) and history.explains_all(items, overlap)
     invariant overlap > 1 or items.overlap_at_most(packer.joined_overlap() + packer.ring_overlap)
 
@@ -112,8 +112,6 @@ pub simd fn pack(columns: [u32], block_size: Int) -> Packing {
     }
 
     spec unrolled = packer
-    proof column_is_inside(count, block_size, overlap)
-    proof column_is_inside(count, block_size, block_size - overlap - 1)
 
     // Each hash loses the one item that no longer fits in the overlap.
     packer.firsts.roll(columns.chunk(overlap, count), (hash, item) => hash *% inverse -% item)
@@ -133,10 +131,8 @@ pub simd fn pack(columns: [u32], block_size: Int) -> Packing {
     for at in 0..found {
       invariant packer.is_for(columns, count, block_size) and packer.has_chains()
       invariant packer.is_indexed() and packer.index.base == before.index.base
-      invariant packer.candidates == before.candidates
       invariant every later in at..found { packer.is_last(packer.candidates[later]) }
       invariant 0 <= packer.ring_overlap <= before.ring_overlap + (at << 12)
-      invariant packer.has_hashes(overlap) and packer.can_find(overlap)
       invariant history.is_of(packer, overlap)
       invariant history.explains_tried(items, overlap, packer.candidates, at, found)
 
@@ -149,11 +145,8 @@ pub simd fn pack(columns: [u32], block_size: Int) -> Packing {
     prove if overlap == 1 {
       items.overlap_at_most(packer.joined_overlap() + packer.ring_overlap)
     } by {
-      round_ends(history, items, overlap, packer.candidates, found)
       rounds_are_over(history, packer, 0)
     }
-
-    proof round_ends(history, items, overlap, packer.candidates, found)
   }
 
   packer.lay_out()
@@ -175,15 +168,8 @@ inline fn hash_blocks(columns: [u32], count: Int, block_size: Int) -> List<u32> 
 
   var hashes = List.filled(count, u32(0))
   for at in 0..block_size {
-    invariant every block, hash in hashes { hash == hash_of(columns, count, block, 0, at) }
-
-    proof column_is_inside(count, block_size, at)
     column = columns.chunk(at, count)
     for block in 0..count {
-      invariant every other, hash in hashes {
-        hash == hash_of(columns, count, other, 0, if other < block { at + 1 } else { at })
-      }
-
       hashes[block] = (hashes[block] +% column[block]) *% multiplier
     }
   }
@@ -206,11 +192,6 @@ inline fn Ends.roll(edit self, column: [u32], shorten: pure fn(u32, u32) -> u32)
 
   for block in 0..column.size {
     invariant @is_like(old self)
-    invariant every later in block..column.size { @hashes[later] == (old @hashes)[later] }
-    invariant every done in 0..block {
-      @hashes[done] == shorten((old @hashes)[done], column[done])
-        and (@slots[done] == @closed_slot or @slots[done] == @hashes[done] >> @shift)
-    }
 
     hash = shorten(@hashes[block], column[block])
     @hashes[block] = hash
@@ -292,17 +273,9 @@ inline fn Packer.try_join(edit self, last: u32, overlap: Int) {
 
   slot = @lasts.slots[last]
   hash = @lasts.hashes[last]
-  prove every first in 0..@links.size {
-    if @is_first(first) and do_overlap(@columns, @links.size, @block_size, last, first, overlap) {
-      @firsts.hashes[first] == hash and @firsts.slots[first] == slot
-    }
-  } by {
-    unfold @can_find(overlap)
-  }
 
   var previous = no_block, entry = @index.heads[slot], is_ring = false
   while entry >= @index.base {
-    invariant identical(self, old self)
     invariant if previous == no_block {
       entry == @index.heads[slot]
     } else {
@@ -320,7 +293,6 @@ inline fn Packer.try_join(edit self, last: u32, overlap: Int) {
     }
 
     first = entry - @index.base
-    prove first < @links.size and @firsts.slots[first] == slot
     entry = @index.following[first]
     if @firsts.hashes[first] == hash {
       if first == @links[last].far_end {
@@ -332,7 +304,6 @@ inline fn Packer.try_join(edit self, last: u32, overlap: Int) {
           @index.following[previous] = entry
         }
 
-        proof unlinking_keeps_index(old @index, @index, @firsts, previous, first)
         proof same_ends_keep_chains(old self, self)
         return @join(last, first, overlap)
       }
@@ -344,7 +315,6 @@ inline fn Packer.try_join(edit self, last: u32, overlap: Int) {
   if is_ring and not @links[last].has_ring {
     @links[last].has_ring = true
     @ring_overlap += overlap
-    proof same_ends_keep_chains(old self, self)
   }
 }
 
@@ -364,9 +334,6 @@ inline fn Packer.overlaps(self, last: u32, first: u32, overlap: Int) -> Bool {
         == item_of(@columns, count, first, at)
     }
 
-    prove done < overlap
-      and @columns[in_last] == @item(last, @block_size - overlap + done)
-      and @columns[in_first] == @item(first, done)
     if @columns[in_last] != @columns[in_first] { return false }
     in_last += count
     in_first += count
@@ -388,12 +355,7 @@ inline fn Packer.join(edit self, last: u32, first: u32, overlap: Int) {
   claim @firsts.hashes == old @firsts.hashes and @lasts.hashes == old @lasts.hashes
   claim @has_tried(old self, last, overlap)
 
-  prove @is_linked(last) and @is_linked(@links[last].far_end) by { unfold @is_linked(last) }
-  prove @links[last].overlap == 0
-      and (@links[last].far_end == last or not @is_last(@links[last].far_end)) by {
-    unfold @is_linked(last)
-    unfold @is_linked(@links[last].far_end)
-  }
+  prove @is_linked(last) and @is_linked(@links[last].far_end)
 
   @links[last].next = first
   @links[last].overlap = u32(overlap)
@@ -429,10 +391,9 @@ fn Packer.lay_out(self) -> Packing {
     if slot == @firsts.closed_slot { continue }
     var block = u32(first)
     while block != no_block {
-      invariant array.has_blocks(self, starts) and array.has_reached(self, first + 1, block)
-      invariant array.is_ready_for(self, block, size)
+      // The blocks so far are whole, and the items from `size` on are the start of this one.
+      invariant array.has_blocks(self, starts) and array.is_ready_for(self, block, size)
       invariant size == steps.sum() and array.has_steps(self, steps)
-      invariant size <= array.is_placed.count(placed => placed) * @block_size
 
       proof placing_keeps_array(array, self, starts, first + 1, block, size)
       spec array = array.with_block(self, block, size)
@@ -444,7 +405,6 @@ fn Packer.lay_out(self) -> Packing {
   }
 
   proof every_block_is_placed(array, self)
-  proof array_makes_packing(array, self, starts)
   proof steps_add_up(steps, @links, @block_size)
   Packing { starts, size, least_size: max(size - @ring_overlap, 0) }
 }
@@ -464,9 +424,6 @@ fn Index.refill(edit self, slots: [u32]) {
 
   base = @base + u32(slots.size)
   for block, slot in reverse slots {
-    invariant @heads.size == old @heads.size and @following.size == slots.size
-    invariant lists(@heads, @following, base, slots, block, -1)
-
     @following[block] = @heads[slot]
     @heads[slot] = base + u32(block)
   }
@@ -484,9 +441,6 @@ fn Index.find(self, slots: [u32], edit found: [u32]) -> Int {
 
   var count = 0
   for at, slot in slots {
-    invariant 0 <= count <= at and @has_found(slots, found, count, at)
-    invariant @has_missed_none(slots, found, count, at)
-
     found[count] = u32(at)
     count += Int(@heads[slot] >= @base)
   }

@@ -215,7 +215,6 @@ fn columns(header: Header) -> List<Column> {
   var located = List<Column>(), offset = 0
   for at, field in header.fields {
     invariant offset == header.fields[..at].sum(done => done.width)
-    invariant located.size == at and every k, column in located { column.is_column_of(header, k) }
 
     located.push(Column { offset, mask: low_bits(field.width), base: field.base })
     offset += field.width

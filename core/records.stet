@@ -228,7 +228,6 @@ inline fn Column.bits_of(self, value: i32) -> u64 {
   claim never panics
   claim result == u64(u32.wrap(value -% @field.base)) <<% @shift
 
-  prove u32.wrap(value -% @field.base) == value - @field.base
   u64(u32.wrap(value -% @field.base)) << @shift
 }
 
@@ -245,11 +244,7 @@ fn place_fields(edit columns: [Column]) -> List<WordWidth> {
   var widths = List<WordWidth>(), used = 0
   spec fields = fields_of(columns)
   for at, edit column in columns {
-    invariant 0 <= used <= max_word_bits and widths.size <= at
     invariant widths.sum() + used == format.offset(fields, at)
-    invariant every k, done in columns {
-      identical(done, Column { ..(old columns)[k], word: done.word, shift: done.shift })
-    }
 
     invariant every k in 0..at {
       done = columns[k]
@@ -383,16 +378,8 @@ inline fn note_window(
   var next_change = Int(never_reached.code)
   for at, edit column in columns {
     invariant plan.has_columns(columns) and end <= next_change < 1 << 32
-    invariant every k, other in columns {
-      if k < at {
-        other.is_at(end) and next_change <= other.changes[other.passed].code
-      } else {
-        other.is_at(start)
-      }
-    }
 
     invariant plan.has_flips_of(at, flips, start, start, end)
-    invariant start > 0 or at == 0 or has_change[0]
     invariant every offset in 0..window_size {
       if has_change[offset] {
         start + offset < end
@@ -442,7 +429,6 @@ inline fn apply_flips(
       bits == plan.record(if k < word { code } else { code - 1 })[k]
     }
 
-    invariant flipped != 0 or record == old record
     invariant every at, flip in flips {
       flip
         == if at % window_size == offset and at / window_size < word { 0 } else { (old flips)[at] }
@@ -505,7 +491,6 @@ inline fn Column.note_flips(
   while @changes[passed].code < end {
     invariant start <= done <= end and Column { ..self, passed, value }.is_at(done)
     invariant @has_noted(flips, old flips, has_change, old has_change, start, done)
-    invariant done == start or start > 0 or has_change[0]
 
     change = @changes[passed]
     proof value_lasts(Column { ..self, passed, value }, done)
@@ -520,16 +505,12 @@ inline fn Column.note_flips(
       done,
       change.code,
     )
-    spec before = flips
     flips[change.code - start] ^= @bits_of(value) ^ @bits_of(change.value)
     has_change[change.code - start] = true
-    prove flips[change.code - start]
-      == before[change.code - start] ^ (@bits_at(change.code - 1) ^ @bits_at(change.code))
     (passed, value) = (passed + 1, change.value)
     spec done = change.code + 1
   }
 
-  proof value_lasts(Column { ..self, passed, value }, done)
   proof steady_codes_are_noted(self, flips, old flips, has_change, old has_change, start, done, end)
   (@passed, @value) = (passed, value)
   @changes[passed].code

@@ -91,7 +91,6 @@ pub fn promising_cuts(
   spec goal = search.goal()
   for level in 0..blocks.top_level() {
     invariant identical(search.goal(), goal) and search.is_sound() and search.has_ceiling()
-    invariant every cut in cuts { cut.is_tried(blocks) }
     invariant are_floors(search.floors, blocks, level)
     invariant search.has_passed(cuts, level, max(level - max_block_bits, 0))
 
@@ -104,15 +103,11 @@ pub fn promising_cuts(
     // The finest grain goes first, since its floor can rule out the others.
     for grain in max(level - max_block_bits, 0)..level + 1 {
       invariant identical(search.goal(), goal) and search.is_sound() and search.has_ceiling()
-      invariant level_start <= cuts.size and every cut in cuts { cut.is_tried(blocks) }
       invariant columns.is_empty() or columns.size > level - grain
       invariant every at, each in columns { blocks.are_columns(each, level, level - at) }
       invariant are_floors(search.floors, blocks, level) and search.has_passed(cuts, level, grain)
 
-      if not search.is_promising(level, grain) {
-        proof cut_is_skipped(goal, search.stacks, cuts, search.ceiling, level, grain)
-        continue
-      }
+      if not search.is_promising(level, grain) { continue }
 
       if columns.is_empty() { columns = blocks.columns(level, grain) }
       cut = pack_cut(columns[level - grain], level, grain, proof_only(blocks))
@@ -159,8 +154,6 @@ fn pack_cut(columns: [u32], level: Shift, grain: Shift, blocks: ProofOnly<Blocks
     if other.is_tried(blocks) and other.level == level and other.grain == grain {
       other.packing == packing
     }
-  } by {
-    unfold other.is_tried(blocks)
   }
 
   prove every other: Cut {
@@ -253,7 +246,6 @@ fn Search.lower_ceiling(edit self, stack: Stack) {
   claim identical(self, Search { ..old self, ceiling: @ceiling })
 
   bits = @without_overlap(stack)
-  proof stack_is_finished(@goal(), stack.summary(), bits, bits.round_up(8))
   @ceiling = min(@ceiling, bits.round_up(8))
 }
 
@@ -304,19 +296,11 @@ fn Search.add(edit self, cut: Cut) -> Bool {
     taller = stack.carry(shape)
     proof cut_is_carried(@goal(), stack.summary(), cut)
     if not @could_win(taller) or added.any(other => other.is_as_good_as(taller)) { continue }
-    spec before = added
     added.retain(other => not taller.is_as_good_as(other))
     added.push(taller)
-    prove added[added.size - 1] == taller
-    prove every other in before { has_as_good(added, other.summary()) }
   }
 
-  for stack in added {
-    invariant identical(self, Search { ..old self, ceiling: @ceiling })
-    invariant @has_ceiling() and @ceiling <= old @ceiling
-
-    @lower_ceiling(stack)
-  }
+  for stack in added { @lower_ceiling(stack) }
 
   proof stacks_are_added(@goal(), @stacks, added, cut, old @ceiling, @ceiling)
   @stacks.extend(added)
@@ -341,7 +325,6 @@ fn Search.finished(self, stack: Stack) -> Int {
   claim stack.bits <= result <= stack.bits + (stack.width << max_code_bits)
   claim result == @goal().finished(stack.summary())
 
-  proof shifting_rounds_up(@code_limit, stack.shift)
   stack.bits + ((@code_limit + (1 << stack.shift) - 1) >> stack.shift) * stack.width
 }
 
@@ -355,8 +338,6 @@ fn Search.without_overlap(self, stack: Stack) -> Int {
   var fewest = @finished(stack)
   proof first_stage_finishes(@goal(), stack.summary())
   for level in stack.shift..@blocks.top_level() {
-    invariant @goal().can_finish(stack.summary(), fewest - stack.bits)
-
     if not stack.can_carry(level, level) { continue }
     taller = stack.carry(Shape { level, grain: level, size: @blocks.count(level) })
     proof roof_finishes(@goal(), stack.summary(), level, @roofs[taller.cuts_left][level])

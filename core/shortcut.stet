@@ -49,10 +49,8 @@ simd fn Shortcut.new(table: Table) -> Shortcut {
   }
 
   var pending: List<Span> = [Span { depth: 0, start: 0, end: table.first.size }]
-  proof first_stage_covers_codes(table)
   while pending.pop() is some(span) {
     invariant every waiting in pending { waiting.is_inside(table) }
-    invariant identical(unpacker.table, table)
     invariant unpacker.is_full() or covers_rest(pending, table.image, unpacker.done)
     invariant if pending.last() is some(next) { unpacker.is_ready_for(next) }
     decreases pending.sum(waiting => waiting.work())
@@ -217,7 +215,6 @@ inline fn Unpacker.row_for(edit self, position: Int, width: RecordWidth) -> u16?
   spec before = @values
   for at, column in @table.columns {
     invariant @values.size == row + at and @values[..row] == before
-    invariant every done in 0..at { @values[row + done] == @table.image.field_at(position, done) }
 
     proof column_is_field(@table, position, at)
     @values.push(column.read(bits, position))

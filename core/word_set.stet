@@ -43,7 +43,6 @@ pub inline fn WordSet.add(edit self, key: [u64]) -> u32 {
 
   var at = @home(key)
   while @slots[at] != empty {
-    proof key_is_inside(@slots[at], @size, @key_size)
     if are_equal(@words.chunk(@slots[at], key.size), key) { return @slots[at] }
     at = (at + 1) & (@slots.size - 1)
   }
@@ -52,10 +51,6 @@ pub inline fn WordSet.add(edit self, key: [u64]) -> u32 {
   @slots[at] = id
   for word in key { @words.push(word) }
   @size += 1
-  prove @words == old @words + key
-  prove every earlier in 0..id { @key(earlier) == (old self).key(earlier) } by {
-    key_is_inside(earlier, id, @key_size)
-  }
 
   if 2 * @size > @slots.size { @grow() }
   id
@@ -77,7 +72,6 @@ fn WordSet.grow(edit self) {
   // Growing eightfold saves most of the rehashing, but would waste memory in a large set.
   @slots = List.filled(@slots.size * if @size < 1 << 12 { 8 } else { 2 }, empty)
   for id in 0..@size {
-    proof key_is_inside(id, @size, @key_size)
     var at = @home(@words.chunk(id, @key_size))
     while @slots[at] != empty { at = (at + 1) & (@slots.size - 1) }
     @slots[at] = u32(id)

@@ -139,12 +139,11 @@ fn packed_ids(blocks: Blocks, cut: Cut, shift: Int) -> List<u32> {
   var packed = List.filled(cut.packing.size, u32(0))
   prove blocks.count(cut.grain) >= 1
   for id, start in cut.packing.starts {
+    // Blocks agree where they overlap, so a copy doesn't spoil the earlier ones.
     invariant are_copied(packed, blocks, cut, id)
 
     proof parts_are_chunks(blocks, items, cut.grain, whole, cut.level, id)
-    spec before = packed
     packed[start..start + block_size].copy_from(items.chunk(id, block_size))
-    proof copying_keeps_blocks(packed, before, blocks, cut, id)
   }
 
   spec copied = packed
@@ -176,13 +175,11 @@ simd fn BitWriter.put_entries(edit self, ids: [u32], starts: [u32], width: Shift
   claim has_entries(@bytes, start, ids, ids.size, starts, width)
 
   @make_room(ids.size * width)
-  spec room = @bytes.size
 
   // Each put has to wait for the one before, so it takes two entries at once.
   var cursor = @cursor
   for at in 0..ids.size / 2 {
     invariant cursor.is_in(@bytes) and cursor.position() == start + 2 * at * width
-    invariant @bytes.size == room and keeps(@bytes, old @bytes, start)
     invariant has_entries(@bytes, start, ids, 2 * at, starts, width)
 
     proof item_is_inside(2 * at + 1, ids.size, width)
@@ -191,13 +188,6 @@ simd fn BitWriter.put_entries(edit self, ids: [u32], starts: [u32], width: Shift
     pair = u64(starts[ids[2 * at]]) | (u64(starts[ids[2 * at + 1]]) << width)
     cursor.put(edit @bytes, pair, 2 * width)
     proof entries_are_kept(@bytes, before, start, ids, 2 * at, starts, width)
-    proof pair_matches(
-      @bytes,
-      start + 2 * at * width,
-      starts[ids[2 * at]],
-      starts[ids[2 * at + 1]],
-      width,
-    )
   }
 
   if ids.size % 2 == 1 {
@@ -257,7 +247,6 @@ inline fn Cursor.put_record(edit self, edit bytes: [u8], record: [u64], widths: 
       and keeps(bytes, old bytes, start)
     invariant every done in 0..at { has_word(bytes, start, record, widths, done) }
 
-    proof words_are_in_order(widths)
     @put(edit bytes, word, widths[at])
   }
 }
@@ -286,13 +275,7 @@ inline fn Cursor.put(edit self, edit bytes: [u8], number: u64, width: WordWidth)
   bytes.store_le64(@at, bits)
   proof low_bits.stored_word_matches(bits, bytes, @at)
   proof bits_are_added(@pending, @pending_bits, number, width)
-  prove every bit in 0..8 * @at { bit_at(bytes, bit) == bit_at(old bytes, bit) }
-  prove every bit in 8 * @at..start { bit_at(bytes, bit) == Int(has_bit(@pending, bit - 8 * @at)) }
-  prove every bit in 0..width {
-    bit_at(bytes, start + bit) == Int(has_bit(bits, @pending_bits + bit))
-  }
 
-  proof low_bits.right_shift_matches(bits, bytes, 8 * @at, 64, bit_count & 56)
   self = Cursor {
     at: @at + (bit_count >> 3),
     pending: bits >> (bit_count & 56),

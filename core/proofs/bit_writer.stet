@@ -59,18 +59,6 @@ proof fn item_is_inside(at: Int, count: Int, width: Int) {
   claim 0 <= at * width and at * width + width <= count * width
 }
 
-proof fn words_are_in_order(widths: [WordWidth]) {
-  claim every at, width in widths {
-    0 <= widths[..at].sum() and widths[..at].sum() + width <= widths.sum()
-  }
-
-  claim every at in 0..widths.size {
-    every earlier in 0..at {
-      widths[..earlier].sum() + widths[earlier] <= widths[..at].sum()
-    }
-  }
-}
-
 proof fn bits_are_added(pending: u64, count: BitInByte, number: u64, width: WordWidth) {
   require pending >> count == 0, number >> width == 0
 
@@ -92,15 +80,6 @@ proof fn pair_has_both(first: u32, second: u32, width: Shift) {
   }
 }
 
-proof fn pair_matches(bytes: [u8], start: Int, first: u32, second: u32, width: Shift) {
-  require first < 1 << width, second < 1 << width
-  require word_matches(u64(first) | (u64(second) <<% width), bytes, start, 0, 2 * width)
-  claim word_matches(first, bytes, start, 0, width)
-    and word_matches(second, bytes, start + width, 0, width)
-
-  pair_has_both(first, second, width)
-}
-
 proof fn entries_are_kept(
   bytes: [u8],
   before: [u8],
@@ -113,14 +92,6 @@ proof fn entries_are_kept(
   require start >= 0, width >= 0, has_entries(before, start, ids, count, starts, width)
   require keeps(bytes, before, start + count * width)
   claim has_entries(bytes, start, ids, count, starts, width)
-
-  prove every at, id in ids {
-    if at < count {
-      word_matches(starts.get(id) else 0, bytes, start + at * width, 0, width)
-    }
-  } by {
-    item_is_inside(at, count, width)
-  }
 }
 
 proof fn records_are_kept(
@@ -135,13 +106,4 @@ proof fn records_are_kept(
   require start >= 0, has_records(before, start, ids, count, words, widths)
   require keeps(bytes, before, start + count * widths.sum())
   claim has_records(bytes, start, ids, count, words, widths)
-
-  words_are_in_order(widths)
-  prove every at, id in ids {
-    if at < count {
-      has_record(bytes, start + at * widths.sum(), key_in(words, id, widths.size), widths)
-    }
-  } by {
-    item_is_inside(at, count, widths.sum())
-  }
 }

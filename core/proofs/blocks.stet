@@ -16,10 +16,8 @@ pub proof fn slots_halve(code_limit: Int, level: Int) {
 
   spec slots = slot_count(code_limit, level)
 
-  claim slot_count(code_limit, level + 1) == (slots + 1) / 2 by { cases level }
-  claim slots <= 1 << (max_code_bits - level) and (slots <= 1) == (code_limit <= 1 << level) by {
-    cases level
-  }
+  claim slot_count(code_limit, level + 1) == (slots + 1) / 2
+  claim slots <= 1 << (max_code_bits - level) and (slots <= 1) == (code_limit <= 1 << level)
 
   claim slot_count(code_limit, 0) == code_limit and (slots > 0) == (code_limit > 0)
 }
@@ -42,7 +40,6 @@ proof fn halves_are_used(lower: [Run], size: Int, id_count: Int, pairs: [Pair], 
   require are_runs(upper, (size + 1) / 2, pairs.size), are_halves(lower, size, pairs, upper)
   claim use_all_halves(pairs, id_count)
 
-  runs_have_ids(lower, size, id_count)
   records.runs_rise(lower, size, id_count)
   prove every id in 0..id_count {
     any pair in pairs { pair.0 == id or pair.1 == id }
@@ -50,7 +47,6 @@ proof fn halves_are_used(lower: [Run], size: Int, id_count: Int, pairs: [Pair], 
     if lower.find_where(run => run.id == id) is some(at) {
       slot = start_of(lower, at)
       prove id_at(lower, slot) == id and 0 <= records.run_at(upper, slot / 2) < upper.size
-      prove id == half_of(pairs, id_at(upper, slot / 2), slot % 2)
     }
   }
 }
@@ -79,20 +75,7 @@ proof fn ids_follow_levels(
   slots_halve(code_limit, level)
   if level < top {
     ids_follow_levels(blocks, levels, code_limit, level + 1, slot / 2)
-  } else {
-    prove 0 <= records.run_at(levels[top], slot)
   }
-}
-
-proof fn runs_have_ids(runs: [Run], size: Int, id_count: Int) {
-  require are_runs(runs, size, id_count)
-  claim every at, run in runs {
-    every slot in start_of(runs, at)..run.end { id_at(runs, slot) == run.id }
-  } by {
-    prove records.run_at(runs, slot) == at
-  }
-
-  records.runs_rise(runs, size, id_count)
 }
 
 spec fn end_before(paired: [PairRun], at: Int) -> Int { paired.get(at - 1)?.end else 0 }
@@ -128,23 +111,6 @@ proof fn pair_runs_rise(paired: [PairRun], size: Int, id_count: Int) {
   claim paired.size <= size
   claim every at, run in paired {
     every slot in end_before(paired, at)..run.end { pair_at(paired, slot) == run.pair }
-  } by {
-    prove paired.find_where(each => slot < each.end) == at
-  }
-
-  prove every at, run in paired { at < run.end }
-  prove every at in 0..paired.size {
-    every earlier in 0..at { paired[earlier].end <= end_before(paired, at) }
-  }
-}
-
-proof fn pairs_are_found(paired: [PairRun], runs: [Run], size: Int, id_count: Int) {
-  require are_pair_runs(paired, paired.size, (size + 1) / 2, id_count)
-  require are_pairs_of(paired, paired.size, runs, size)
-  claim every slot in 0..(size + 1) / 2 { pair_at(paired, slot) == pair_in(runs, size, slot) } by {
-    if paired.find_where(each => slot < each.end) is some(at) {
-      prove paired[at].pair == pair_in(runs, size, slot)
-    }
   }
 }
 
@@ -160,23 +126,6 @@ spec fn are_distinct_pairs(pairs: [Pair], count: Int, half_count: Int) -> Bool {
 proof fn few_pairs_are_distinct(pairs: [Pair], count: Int, half_count: Int) {
   require are_distinct_pairs(pairs, count, half_count), half_count >= 0
   claim count <= half_count * half_count
-
-  prove every id in 0..count {
-    every other in 0..count {
-      pairs[id].0 * half_count + pairs[id].1 < half_count * half_count
-        and (pairs[id] == pairs[other]
-          or pairs[id].0 * half_count + pairs[id].1 != pairs[other].0 * half_count + pairs[other].1)
-    }
-  } by {
-    overlap.column_is_inside(half_count, half_count, pairs[id].0)
-    if pairs[id].0 < pairs[other].0 {
-      overlap.column_is_inside(half_count, pairs[other].0, pairs[id].0)
-    }
-
-    if pairs[other].0 < pairs[id].0 {
-      overlap.column_is_inside(half_count, pairs[id].0, pairs[other].0)
-    }
-  }
 
   pigeonhole_in_range(
     pairs[..count],
@@ -251,10 +200,6 @@ proof fn slot_gives_id(
   } else {
     id < places.size and pairs[id] == pair
   }
-
-  prove every other in 0..places.size { slots[at] != 0 or pairs[other] != pair } by {
-    prove is_found(slots, key_of(pairs[other]), places[other]) and slots[places[other]] != 0
-  }
 }
 
 proof fn storing_keeps_index(
@@ -280,7 +225,6 @@ proof fn storing_keeps_index(
   )
 
   prove stored >> id_bits == key_of(pair) and stored % (1 << id_bits) == id and stored != 0
-  prove slots[at] == 0 or stored == slots[at]
 }
 
 proof fn halves_are_parts(
@@ -295,13 +239,6 @@ proof fn halves_are_parts(
   require finer.size == 2 * ids.size, blocks.has_ids(ids, to + 1)
   require every at, id in finer { id == half_of(blocks.halves[to], ids[at / 2], at % 2) }
   claim blocks.are_parts(finer, to, whole, from) and blocks.has_ids(finer, to)
-
-  prove every at, id in finer {
-    id == blocks.part(from, whole.get(at >> (from - to)) else 0, to, at)
-  } by {
-    prove (at / 2) >> (from - to - 1) == at >> (from - to)
-    prove ids[at / 2] == blocks.part(from, whole.get(at >> (from - to)) else 0, to + 1, at / 2)
-  }
 }
 
 // Whether each of the first `done` columns has become a column of left halves and one of right.
@@ -318,46 +255,6 @@ spec fn are_split(finer: [u32], columns: [u32], count: Int, done: Int, halves: [
     }
 }
 
-proof fn one_more_is_split(
-  finer: [u32],
-  before: [u32],
-  columns: [u32],
-  count: Int,
-  column: Int,
-  halves: [Pair],
-) {
-  spec start = column * count
-
-  require count >= 1, column >= 0, start + count <= columns.size, finer.size == before.size
-  require are_split(before, columns, count, column, halves),
-    every id in columns { id < halves.size }
-  require every at, id in finer { 2 * start <= at < 2 * (start + count) or id == before[at] }
-  require every block in 0..count {
-    (finer[2 * start + block], finer[2 * start + count + block]) == halves[columns[start + block]]
-  }
-
-  claim are_split(finer, columns, count, column + 1, halves)
-
-  prove every at in 2 * start..2 * (start + count) {
-    pair = halves[columns[at - start - if at < 2 * start + count { 0 } else { count }]]
-    finer[at] == pair.0 or finer[at] == pair.1
-  }
-
-  prove every at in 0..2 * column + 2 {
-    every block in 0..count {
-      item_of(finer, count, block, at)
-        == half_of(halves, item_of(columns, count, block, at / 2), at % 2)
-    }
-  } by {
-    if at < 2 * column {
-      overlap.column_is_inside(count, 2 * column, at)
-      prove item_of(finer, count, block, at) == item_of(before, count, block, at)
-    } else {
-      prove at / 2 == column and at * count == 2 * start + if at % 2 == 0 { 0 } else { count }
-    }
-  }
-}
-
 proof fn halves_are_columns(blocks: Blocks, finer: [u32], columns: [u32], level: Int, to: Int) {
   require 0 <= to < level <= blocks.halves.size, blocks.are_columns(columns, level, to + 1)
   require are_split(
@@ -368,8 +265,6 @@ proof fn halves_are_columns(blocks: Blocks, finer: [u32], columns: [u32], level:
     blocks.halves[to],
   )
   claim blocks.are_columns(finer, level, to)
-
-  prove blocks.halves[to][0].0 < blocks.count_at(to)
 }
 
 // A block's part is a part of one of its larger parts.
@@ -387,10 +282,7 @@ pub proof fn Blocks.part_splits(
   claim @part(level, id, to, high * (1 << (middle - to)) + low)
     == @part(middle, @part(level, id, middle, high), to, low)
 
-  if to < middle {
-    prove high * (1 << (middle - to)) == 2 * (high * (1 << (middle - to - 1)))
-    @part_splits(level, id, middle, to + 1, high, low / 2)
-  }
+  if to < middle { @part_splits(level, id, middle, to + 1, high, low / 2) }
 }
 
 // Returns the id of a block of a higher level that has this one, and which of its parts it is.

@@ -126,25 +126,6 @@ spec fn Search.has_ceiling(self) -> Bool { @ceiling % 8 == 0 and @goal().can_rea
 
 proof fn first_stage_finishes(goal: Goal, top: Summary) {
   claim goal.can_finish(top, goal.finished(top) - top.bits)
-
-  prove every other: Summary {
-    if goal.can_build(other) { goal.can_reach(goal.finished(other)) }
-  } by {
-    unfold goal.can_build(other)
-    unfold goal.can_reach(goal.finished(other))
-  }
-
-  unfold goal.can_finish(top, goal.finished(top) - top.bits)
-}
-
-proof fn stack_is_finished(goal: Goal, top: Summary, bits: Int, ceiling: Int) {
-  require goal.can_build(top), goal.can_finish(top, bits - top.bits), bits <= ceiling
-  claim goal.can_reach(ceiling)
-
-  unfold goal.can_finish(top, bits - top.bits)
-  prove goal.can_reach(bits)
-  unfold goal.can_reach(bits)
-  unfold goal.can_reach(ceiling)
 }
 
 spec fn Summary.can_carry(self, level: Int, grain: Int) -> Bool {
@@ -162,12 +143,8 @@ proof fn cut_is_carried(goal: Goal, top: Summary, cut: Cut) {
     }
   } by {
     taller = [cut] + stages
-    prove identical(taller[1..], stages)
     prove goal.allows(taller) and goal.summary(taller) == top.carry(shape_of(cut))
-    unfold goal.can_build(top.carry(shape_of(cut)))
   }
-
-  unfold goal.can_build(top)
 }
 
 // Returns the cut in which a level's blocks don't overlap.
@@ -208,9 +185,5 @@ proof fn roof_finishes(goal: Goal, top: Summary, level: Shift, roof: Int) {
     }
   } by {
     cut_is_carried(goal, other, cut)
-    unfold goal.can_finish(Summary { ..top.carry(shape_of(cut)), bits: 0 }, roof)
-    prove goal.can_reach(other.carry(shape_of(cut)).bits + roof)
   }
-
-  unfold goal.can_finish(top, more)
 }

@@ -70,10 +70,6 @@ proof fn changes_bound_values(changes: [Change], property: Property, lowest: Int
   require are_changes_of(changes, changes.size, property, lowest, highest)
   claim every code in 0..changes[changes.size - 1].code {
     lowest <= property.given(code) <= highest
-  } by {
-    if changes.find_where(change => code < change.code) is some(after) {
-      prove property.given(code) == changes[after - 1].value
-    }
   }
 }
 

@@ -39,8 +39,6 @@ proof fn items_are_parts(cut: Cut, blocks: Blocks, id: Int, at: Int) {
     0 <= at < 1 << (cut.level - cut.grain)
   claim item_at(cut, blocks, cut.packing.starts[id] + at)
     == blocks.part(cut.level, id, cut.grain, at)
-
-  unfold item_at(cut, blocks, cut.packing.starts[id] + at)
 }
 
 // The same array, in smaller items of 2^grain codes.
@@ -60,12 +58,9 @@ proof fn finer_items_are_parts(cut: Cut, blocks: Blocks, grain: Shift, id: Int, 
   claim finer_item_at(cut, blocks, grain, position) == blocks.part(cut.level, id, grain, at)
 
   (high, low) = (at / scale, at % scale)
-  prove 1 << (cut.level - grain) == (1 << (cut.level - cut.grain)) * scale
   prove 0 <= high < 1 << (cut.level - cut.grain) and at == high * scale + low
   prove position / scale == cut.packing.starts[id] + high and position % scale == low
-  items_are_parts(cut, blocks, id, high)
   blocks.part_splits(cut.level, id, cut.grain, grain, high, low)
-  unfold finer_item_at(cut, blocks, grain, position)
 }
 
 // Returns where a block of a lower level starts in that array.
@@ -101,11 +96,8 @@ proof fn finer_block_is_there(
   (scale, items) = (1 << (cut.grain - grain), 1 << (cut.level - cut.grain))
   prove 1 << (cut.level - grain) == items * scale
   prove 1 << (cut.level - grain) == (1 << (cut.level - level)) * size
-  overlap.column_is_inside(size, 1 << (cut.level - level), index)
   overlap.column_is_inside(scale, cut.packing.size, cut.packing.starts[whole] + items - 1)
   finer_size_is_in_range(cut, grain)
-  unfold finer_start(cut, blocks, level, grain, id)
-  prove start == cut.packing.starts[whole] * scale + index * size
   finer_items_are_parts(cut, blocks, grain, whole, index * size + at)
   blocks.part_splits(cut.level, whole, level, grain, index, at)
 }
@@ -182,7 +174,6 @@ proof fn least_size_is_floor(size: Int, blocks: Blocks, level: Shift, grain: Shi
   } by {
     finer_cut_is_no_larger(cut, blocks, level, grain)
     finer_size_is_in_range(cut, grain)
-    prove size <= cut.packing.size << (cut.grain - grain)
   }
 }
 

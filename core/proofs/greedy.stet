@@ -79,8 +79,6 @@ proof fn rival_is_no_better(history: History, items: Items, rival: [Overlap]) {
     rest = after_join(items, rival, join)
     join_is_spent(history, items, rival, rest)
     rival_is_no_better(later, items, rest)
-  } else {
-    prove total(rival) <= 0 and total(history.rings) >= 0
   }
 }
 
@@ -110,16 +108,10 @@ proof fn ring_is_spent(history: History, items: Items, rival: [Overlap], at: Int
 
   claim fewer.is_greedy(items) and items.allow_all(rest) and fewer.explains_ends(items, rest)
 
-  prove every k, other in history.rings {
-    k == ring or fewer.rings[if k < ring { k } else { k - 1 }] == other
-  }
-
   prove every a in rest {
     every b in rest { fewer.explains_pair(items, a.last, b.first) }
   } by {
     prove a.last != rival[at].last and history.explains_pair(items, a.last, b.first)
-    unfold history.explains_pair(items, a.last, b.first)
-    unfold fewer.explains_pair(items, a.last, b.first)
   }
 }
 
@@ -155,7 +147,8 @@ spec fn after_join(items: Items, rival: [Overlap], join: Overlap) -> [Overlap] {
     .without(from)
 }
 
-// This is known as the Monge condition.
+// One freed end matches the start of the join's items, and the other matches their end. So they
+// match each other where those two stretches meet. This is known as the Monge condition.
 proof fn freed_ends_overlap(items: Items, join: Overlap, from: Overlap, to: Overlap) {
   require items.allow(join.last, join.first, join.size)
   require items.allow(join.last, from.first, from.size), from.size <= join.size
@@ -164,22 +157,6 @@ proof fn freed_ends_overlap(items: Items, join: Overlap, from: Overlap, to: Over
   spec size = max(from.size + to.size - join.size, 0)
 
   claim items.allow(to.last, from.first, size)
-
-  Items { columns, count, block_size } = items
-  unfold do_overlap(columns, count, block_size, join.last, join.first, join.size)
-  unfold do_overlap(columns, count, block_size, join.last, from.first, from.size)
-  unfold do_overlap(columns, count, block_size, to.last, join.first, to.size)
-  prove every at in 0..size {
-    item_of(columns, count, to.last, block_size - size + at)
-      == item_of(columns, count, from.first, at)
-  } by {
-    in_join = join.size - from.size + at
-    item = item_of(columns, count, join.first, in_join)
-    prove item_of(columns, count, to.last, block_size - to.size + in_join) == item
-    prove item_of(columns, count, join.last, block_size - join.size + in_join) == item
-    prove item_of(columns, count, join.last, block_size - from.size + at)
-      == item_of(columns, count, from.first, at)
-  }
 }
 
 proof fn join_is_spent(history: History, items: Items, rival: [Overlap], rest: [Overlap]) {
@@ -189,15 +166,6 @@ proof fn join_is_spent(history: History, items: Items, rival: [Overlap], rest: [
   spec later = History { ..history, joins: history.joins[1..] }
 
   claim later.is_greedy(items) and later.explains_ends(items, rest)
-
-  prove every k in 1..history.joins.size { history.joins[k] == later.joins[k - 1] }
-  prove every a in rest {
-    every b in rest { later.explains_pair(items, a.last, b.first) }
-  } by {
-    prove history.explains_pair(items, a.last, b.first)
-    unfold history.explains_pair(items, a.last, b.first)
-    unfold later.explains_pair(items, a.last, b.first)
-  }
 }
 
 // A packing's blocks, in the order that they start, are such a rival.
@@ -265,6 +233,4 @@ proof fn neighbors_overlap(items: Items, packing: Packing, last: Int, first: Int
   spec size = max(items.block_size + packing.starts[last] - packing.starts[first], 0)
 
   claim items.allow(last, first, size)
-
-  unfold do_overlap(items.columns, items.count, items.block_size, last, first, size)
 }

@@ -46,10 +46,6 @@ spec fn Packer.can_find(self, overlap: Int) -> Bool {
   }
 }
 
-proof fn last_item_goes(hash: u32, item: u32) {
-  claim (hash +% item) *% multiplier *% inverse -% item == hash
-}
-
 proof fn terms_multiply(hash: u32, first: u32, power: u32, item: u32) {
   claim (hash -% first *% power +% item) *% multiplier
     == (hash +% item) *% multiplier -% first *% (power *% multiplier)
@@ -86,17 +82,10 @@ proof fn rolling_keeps_hashes(before: Packer, after: Packer, overlap: Int) {
   claim after.has_hashes(overlap)
 
   (columns, count) = (after.columns, after.links.size)
-  prove every block, hash in after.firsts.hashes {
-    hash == hash_of(columns, count, block, 0, overlap)
-  } by {
-    prove before.firsts.hashes[block] == hash_of(columns, count, block, 0, overlap + 1)
-    last_item_goes(hash_of(columns, count, block, 0, overlap), before.item(block, overlap))
-  }
 
   prove every block, hash in after.lasts.hashes {
     hash == hash_of(columns, count, block, from + 1, overlap)
   } by {
-    prove before.lasts.hashes[block] == hash_of(columns, count, block, from, overlap + 1)
     first_item_goes(columns, count, block, from, overlap)
   }
 }
@@ -136,7 +125,6 @@ proof fn hashes_find_overlaps(packer: Packer, overlap: Int) {
       }
     }
   } by {
-    unfold do_overlap(columns, count, packer.block_size, last, first, overlap)
     same_items_have_same_hash(columns, count, last, first, from, overlap)
   }
 }

@@ -102,24 +102,6 @@ spec fn Packer.is_apart(self) -> Bool {
   }
 }
 
-proof fn history_starts(packer: Packer) {
-  require packer.is_apart(), packer.ring_overlap == 0
-
-  spec history = History { joins: [], rings: [] }
-
-  claim history.is_of(packer, packer.block_size)
-    and history.explains_all(packer.items(), packer.block_size)
-
-  prove every block in 0..packer.links.size { history.has_ends(packer, block) }
-}
-
-proof fn round_ends(history: History, items: Items, overlap: Int, candidates: [u32], found: Int) {
-  require history.explains_tried(items, overlap, candidates, found, found)
-  claim history.explains_all(items, overlap)
-
-  unfold history.explains_tried(items, overlap, candidates, found, found)
-}
-
 proof fn round_starts(history: History, before: Packer, after: Packer, overlap: Int, found: Int) {
   require after.has_blocks_of(before), after.links == before.links
   require after.firsts.is_like(before.firsts), after.lasts.is_like(before.lasts)
@@ -130,21 +112,11 @@ proof fn round_starts(history: History, before: Packer, after: Packer, overlap: 
   claim history.is_of(after, overlap)
   claim history.explains_tried(after.items(), overlap, after.candidates, 0, found)
 
-  unfold history.is_of(before, overlap + 1)
-  prove every block in 0..after.links.size { history.has_ends(after, block) } by {
-    prove history.has_ends(before, block)
-    unfold history.has_ends(before, block)
-    unfold history.has_ends(after, block)
-  }
-
-  prove history.is_of(after, overlap)
   prove every last in 0..after.links.size {
     if not is_among(last, after.candidates, 0, found) {
       history.explains_end(after.items(), last, overlap)
     }
   } by {
-    prove after.index.heads[after.lasts.slots[last]] < after.index.base
-    unfold after.can_find(overlap)
     end_is_explained(history, after, last, overlap)
   }
 }
@@ -162,17 +134,9 @@ proof fn end_is_explained(history: History, packer: Packer, last: Int, overlap: 
 
   claim history.explains_end(packer.items(), last, overlap)
 
-  unfold history.is_of(packer, overlap)
   prove every first in 0..packer.links.size {
     if packer.items().allow(last, first, overlap) { history.explains(last, first, overlap) }
-  } by {
-    prove history.has_ends(packer, last) and history.has_ends(packer, first)
-    unfold history.has_ends(packer, last)
-    unfold history.has_ends(packer, first)
   }
-
-  unfold history.explains_end(packer.items(), last, overlap + 1)
-  unfold history.explains_end(packer.items(), last, overlap)
 }
 
 spec fn History.extends(self, earlier: History) -> Bool {
@@ -196,40 +160,10 @@ spec fn History.after_try(self, before: Packer, after: Packer, last: Int, size: 
   }
 }
 
-proof fn trying_keeps_history(
-  history: History,
-  before: Packer,
-  after: Packer,
-  last: Int,
-  overlap: Int,
-) {
-  require after.items() == before.items(),
-    before.is_last(last),
-    after.has_tried(before, last, overlap)
-  require history.is_of(before, overlap), overlap >= 1
-
-  spec longer = history.after_try(before, after, last, overlap)
-
-  claim longer.is_of(after, overlap)
-
-  unfold history.is_of(before, overlap)
-  unfold history.after_try(before, after, last, overlap)
-  prove every block in 0..after.links.size { longer.has_ends(after, block) } by {
-    prove history.has_ends(before, block)
-    unfold history.has_ends(before, block)
-    unfold longer.has_ends(after, block)
-  }
-
-  unfold longer.is_of(after, overlap)
-}
-
 proof fn explanations_last(history: History, longer: History, items: Items, least: Int) {
   require longer.extends(history)
   claim every last in 0..items.count {
     if history.explains_end(items, last, least) { longer.explains_end(items, last, least) }
-  } by {
-    unfold history.explains_end(items, last, least)
-    unfold longer.explains_end(items, last, least)
   }
 }
 
@@ -254,12 +188,9 @@ proof fn candidate_is_explained(
   claim longer.is_of(after, overlap)
   claim longer.explains_tried(items, overlap, before.candidates, at + 1, found)
 
-  trying_keeps_history(history, before, after, last, overlap)
-  unfold history.explains_tried(items, overlap, before.candidates, at, found)
   explanations_last(history, longer, items, overlap)
   explanations_last(history, longer, items, overlap + 1)
   end_is_explained(longer, after, last, overlap)
-  unfold longer.explains_tried(items, overlap, before.candidates, at + 1, found)
 }
 
 // Whether no packing of the blocks overlaps them by more than this in all.
@@ -279,14 +210,6 @@ proof fn history_limits_overlap(history: History, items: Items) {
     items.count >= 0
   claim items.overlap_at_most(total(history.joins) + total(history.rings))
 
-  prove every last in 0..items.count {
-    every first in 0..items.count { history.explains_pair(items, last, first) }
-  } by {
-    prove history.explains_end(items, last, 1)
-    unfold history.explains_end(items, last, 1)
-    unfold history.explains_pair(items, last, first)
-  }
-
   prove every other: Packing {
     if items.count > 0
         and other.holds(items.columns, items.count, items.block_size)
@@ -296,8 +219,6 @@ proof fn history_limits_overlap(history: History, items: Items) {
   } by {
     no_packing_is_smaller(history, items, other)
   }
-
-  unfold items.overlap_at_most(total(history.joins) + total(history.rings))
 }
 
 // If one chain is left, the only overlaps that later rounds could find are its ring.
@@ -314,24 +235,12 @@ proof fn rounds_are_over(history: History, packer: Packer, overlap: Int) {
   ring = Overlap { last: end, first: packer.chains.first(end), size: overlap }
   whole = History { ..history, rings: history.rings + [ring] }
   unfold history.is_of(packer, overlap + 1)
-  explanations_last(history, whole, items, overlap + 1)
   prove every last in 0..items.count { whole.explains_end(items, last, 1) } by {
     prove every first in 0..items.count {
       every size in 1..overlap + 1 { whole.explains(last, first, size) }
     } by {
-      if packer.is_last(last) and packer.is_first(first) {
-        one_chain_is_left(packer, last, first)
-        prove whole.rings[history.rings.size] == Overlap { last, first, size: overlap }
-      } else {
-        prove history.has_ends(packer, last) and history.has_ends(packer, first)
-        unfold history.has_ends(packer, last)
-        unfold history.has_ends(packer, first)
-      }
+      if packer.is_last(last) and packer.is_first(first) { one_chain_is_left(packer, last, first) }
     }
-
-    prove whole.explains_end(items, last, overlap + 1)
-    unfold whole.explains_end(items, last, overlap + 1)
-    unfold whole.explains_end(items, last, 1)
   }
 
   history_limits_overlap(whole, items)
@@ -343,11 +252,5 @@ proof fn one_chain_is_left(packer: Packer, last: Int, first: Int) {
   claim packer.links.find_where(link => link.next == no_block) == last
   claim packer.chains.first(last) == first
 
-  end = Int(packer.links[first].far_end)
-  prove packer.is_linked(last) and packer.is_linked(first)
-  unfold packer.is_linked(last)
-  unfold packer.is_linked(first)
-  prove packer.is_linked(end)
-  unfold packer.is_linked(end)
   prove every block, link in packer.links { block == last or link.next != no_block }
 }

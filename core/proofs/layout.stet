@@ -145,8 +145,6 @@ proof fn best_stacks_grow(
       has_as_good(taller, other, record_width)
     }
   } by {
-    lower_stages_are_layout(other, cuts, 1)
-    prove has_as_good(stacks, other[1..], record_width)
     one_is_as_good(stacks, taller, cuts, record_width, other)
   }
 }

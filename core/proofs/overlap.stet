@@ -154,12 +154,6 @@ proof fn same_ends_keep_chains(before: Packer, after: Packer) {
   }
 
   claim after.has_chains()
-
-  prove every block in 0..after.links.size { after.is_linked(block) } by {
-    prove before.is_linked(block)
-    unfold before.is_linked(block)
-    unfold after.is_linked(block)
-  }
 }
 
 spec fn Packer.can_join(self, last: Int, first: Int, overlap: Int) -> Bool {
@@ -229,42 +223,6 @@ spec fn lists(
 
 spec fn Packer.is_indexed(self) -> Bool {
   lists(@index.heads, @index.following, @index.base, @firsts.slots, 0, @firsts.closed_slot)
-}
-
-// Taking a block out of its slot's list leaves the index as it should be once that block is closed.
-proof fn unlinking_keeps_index(
-  before: Index,
-  after: Index,
-  firsts: Ends,
-  previous: u32,
-  first: Int,
-) {
-  require lists(before.heads, before.following, before.base, firsts.slots, 0, firsts.closed_slot)
-  require 0 <= first < firsts.slots.size, firsts.slots[first] != firsts.closed_slot
-
-  spec slot = firsts.slots[first]
-  spec next = before.following[first]
-
-  require if previous == no_block {
-    before.heads[slot] == before.base + first
-      and after.heads == before.heads.with_item_at(slot, next)
-      and after.following == before.following
-  } else {
-    previous < firsts.slots.size
-      and firsts.slots[previous] == slot
-      and before.following[previous] == before.base + first
-      and after.following == before.following.with_item_at(previous, next)
-      and after.heads == before.heads
-  }
-
-  claim lists(
-    after.heads,
-    after.following,
-    before.base,
-    firsts.slots.with_item_at(first, firsts.closed_slot),
-    0,
-    firsts.closed_slot,
-  )
 }
 
 // Whether the first `count` that were found are rising positions before `end`, whose slots are
@@ -366,19 +324,6 @@ proof fn placing_keeps_array(
   claim after.has_reached(packer, end, link.next)
   claim after.is_ready_for(packer, link.next, size + packer.block_size - link.overlap)
   claim size + packer.block_size <= after.is_placed.count(placed => placed) * packer.block_size
-
-  prove packer.is_linked(block)
-  unfold packer.is_linked(block)
-  unfold do_overlap(
-    packer.columns, packer.links.size, packer.block_size, block, link.next, link.overlap,
-  )
-  prove every at in 0..array.items.size { after.items[at] == array.items[at] }
-  prove after.is_placed.count(placed => placed) == array.is_placed.count(placed => placed) + 1
-  prove every other in 0..packer.links.size {
-    packer.is_first(other) or (packer.chains.before(other) == block) == (other == link.next)
-  } by {
-    unfold packer.is_linked(other)
-  }
 }
 
 proof fn every_block_is_placed(array: Array, packer: Packer) {
@@ -401,25 +346,6 @@ proof fn block_is_placed(array: Array, packer: Packer, block: Int) {
 
   if not packer.is_first(block) {
     before = packer.chains.before(block)
-    unfold packer.is_linked(block)
-    prove packer.is_linked(before)
-    unfold packer.is_linked(before)
     block_is_placed(array, packer, before)
-  }
-}
-
-proof fn array_makes_packing(array: Array, packer: Packer, starts: [u32]) {
-  require array.has_blocks(packer, starts), every block in 0..starts.size { array.has(block) }
-  claim every a in 0..starts.size {
-    every b in 0..starts.size {
-      every at in 0..packer.block_size {
-        in_b = starts[a] + at - starts[b]
-        if 0 <= in_b < packer.block_size { packer.item(a, at) == packer.item(b, in_b) }
-      }
-    }
-  } by {
-    prove array.items[starts[a] + at] == packer.item(a, at)
-    prove array.items[starts[b] + (starts[a] + at - starts[b])]
-      == packer.item(b, starts[a] + at - starts[b])
   }
 }

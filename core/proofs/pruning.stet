@@ -61,20 +61,11 @@ spec fn are_floors(floors: [Int], blocks: Blocks, level: Int) -> Bool {
 proof fn floors_stay_true(floors: [Int], blocks: Blocks, level: Int) {
   require are_floors(floors, blocks, level)
   claim are_floors(floors, blocks, level + 1)
-
-  prove every grain, floor in floors { is_floor(floor, blocks, level + 1, grain) } by {
-    prove is_floor(floor, blocks, level, grain)
-    unfold is_floor(floor, blocks, level, grain)
-    unfold is_floor(floor, blocks, level + 1, grain)
-  }
 }
 
 proof fn floor_holds_for_coarser(codes: Int, blocks: Blocks, level: Int, grain: Int) {
   require is_floor(codes, blocks, level, grain)
-  claim every coarser in grain..blocks.top_level() { is_floor(codes, blocks, level, coarser) } by {
-    unfold is_floor(codes, blocks, level, grain)
-    unfold is_floor(codes, blocks, level, coarser)
-  }
+  claim every coarser in grain..blocks.top_level() { is_floor(codes, blocks, level, coarser) }
 }
 
 proof fn search_starts(goal: Goal, stacks: [Stack], ceiling: Int) {
@@ -92,18 +83,6 @@ proof fn level_ends(goal: Goal, stacks: [Stack], cuts: [Cut], ceiling: Int, leve
 
   claim goal.has_stacks(stacks, ceiling, level + 1, grain)
     and goal.has_cuts(cuts, ceiling, level + 1, grain)
-
-  prove every stages: List<Cut> {
-    if goal.is_hopeful(stages, ceiling) and is_before(stages, level + 1, grain) {
-      is_before(stages, level, level + 1)
-    }
-  } by {
-    unfold goal.is_hopeful(stages, ceiling)
-    if stages.size > 0 { unfold stages[0].is_tried(goal.blocks) }
-  }
-
-  unfold goal.has_stacks(stacks, ceiling, level, level + 1)
-  unfold goal.has_cuts(cuts, ceiling, level, level + 1)
 }
 
 // However the stage above is cut, it has an entry for each distinct block.
@@ -122,10 +101,8 @@ proof fn lower_stages_are_hopeful(goal: Goal, stages: [Cut], ceiling: Int) {
     and cut.is_tried(goal.blocks)
     and below.can_carry(cut.level, cut.grain)
   stage_has_every_block(cut, goal.blocks, below.shift)
-  prove goal.blocks.count(cut.level) >= 0 and goal.summary(stages).bits <= ceiling
   prove goal.blocks.count_at(below.shift) * below.width
     <= (cut.packing.size << (cut.grain - below.shift)) * below.width
-  unfold goal.is_hopeful(stages[1..], ceiling)
 }
 
 proof fn stage_has_every_block(cut: Cut, blocks: Blocks, shift: Shift) {
@@ -133,7 +110,6 @@ proof fn stage_has_every_block(cut: Cut, blocks: Blocks, shift: Shift) {
   claim blocks.count_at(shift) <= cut.packing.size << (cut.grain - shift)
 
   whole_blocks_are_floor(blocks, shift)
-  unfold is_floor(blocks.count(shift) << shift, blocks, shift, shift)
   finer_size_is_in_range(cut, shift)
 }
 
@@ -152,9 +128,7 @@ proof fn better_stack_could_win(
 
   (better, worse) = (a.carry(least), b.carry(shape))
   (slots, count) = (goal.code_limit.ceil_div(1 << shape.level), goal.blocks.count(shape.level))
-  prove least.size << max(shape.grain - b.shift, 0) <= shape.size << max(shape.grain - b.shift, 0)
   prove better.bits <= worse.bits
-  prove better.width <= worse.width
   prove slots * better.width <= slots * worse.width and count * better.width <= count * worse.width
 }
 
@@ -205,8 +179,6 @@ proof fn least_shape_rules_out(
     if goal.is_hopeful(stages, ceiling) { not is_at(stages, level, grain) }
   } by {
     if is_at(stages, level, grain) {
-      prove stages.size <= max_code_bits by { unfold goal.is_hopeful(stages, ceiling) }
-      lower_stages_are_hopeful(goal, stages, ceiling)
       cut_is_above_floor(stages[0], goal.blocks, floor)
       stack = stacks[goal.stack_under(stacks, stages, ceiling)]
       better_stack_could_win(
@@ -219,8 +191,6 @@ proof fn least_shape_rules_out(
       )
     }
   }
-
-  unfold goal.is_hopeless(ceiling, level, grain)
 }
 
 proof fn cut_is_above_floor(cut: Cut, blocks: Blocks, floor: Int) {
@@ -229,8 +199,6 @@ proof fn cut_is_above_floor(cut: Cut, blocks: Blocks, floor: Int) {
   claim blocks.count_at(cut.level) + (1 << (cut.level - cut.grain)) - 1 <= cut.packing.size
 
   blocks_are_staggered(cut, blocks)
-  unfold is_floor(floor, blocks, cut.level, cut.grain)
-  prove floor <= cut.packing.size << cut.grain
 }
 
 proof fn stacks_are_added(
@@ -253,35 +221,19 @@ proof fn stacks_are_added(
       has_as_good(added, goal.summary(stages))
     }
   } by {
-    prove stages.size <= max_code_bits by { unfold goal.is_hopeful(stages, ceiling) }
     lower_stages_are_hopeful(goal, stages, ceiling)
-    prove stages[0] == cut by { unfold is_only_one(cut, goal.blocks) }
+    prove stages[0] == cut
     below = stacks[goal.stack_under(stacks, stages, ceiling)].summary()
-    better_stack_could_win(
-      goal,
-      below,
-      goal.summary(stages[1..]),
-      shape_of(cut),
-      shape_of(cut),
-      ceiling,
-    )
     prove has_as_good(added, below.carry(shape_of(cut)))
   }
 
   fewer_are_hopeful(goal, ceiling, lower)
-  prove every at, stack in stacks { (stacks + added)[at] == stack }
-  prove every at, stack in added { (stacks + added)[stacks.size + at] == stack }
-  unfold goal.has_stacks(stacks, ceiling, cut.level, cut.grain)
-  unfold goal.has_stacks(stacks + added, lower, cut.level, cut.grain + 1)
 }
 
 proof fn fewer_are_hopeful(goal: Goal, ceiling: Int, lower: Int) {
   require lower <= ceiling
   claim every stages: List<Cut> {
     if goal.is_hopeful(stages, lower) { goal.is_hopeful(stages, ceiling) }
-  } by {
-    unfold goal.is_hopeful(stages, lower)
-    unfold goal.is_hopeful(stages, ceiling)
   }
 }
 
@@ -295,43 +247,11 @@ spec fn is_only_one(cut: Cut, blocks: Blocks) -> Bool {
   }
 }
 
-proof fn cut_is_skipped(
-  goal: Goal,
-  stacks: [Stack],
-  cuts: [Cut],
-  ceiling: Int,
-  level: Int,
-  grain: Int,
-) {
-  require goal.has_stacks(stacks, ceiling, level, grain), goal.has_cuts(cuts, ceiling, level, grain)
-  require goal.is_hopeless(ceiling, level, grain)
-  claim goal.has_stacks(stacks, ceiling, level, grain + 1)
-    and goal.has_cuts(cuts, ceiling, level, grain + 1)
-
-  unfold goal.is_hopeless(ceiling, level, grain)
-  unfold goal.has_stacks(stacks, ceiling, level, grain)
-  unfold goal.has_cuts(cuts, ceiling, level, grain)
-}
-
 proof fn cut_is_kept(goal: Goal, before: [Cut], cuts: [Cut], cut: Cut, ceiling: Int, lower: Int) {
   require goal.has_cuts(before, ceiling, cut.level, cut.grain), is_only_one(cut, goal.blocks)
   require cuts.has(cut) or goal.is_hopeless(ceiling, cut.level, cut.grain)
   require lower <= ceiling, every earlier in before { cuts.has(earlier) }
   claim goal.has_cuts(cuts, lower, cut.level, cut.grain + 1)
-
-  fewer_are_hopeful(goal, ceiling, lower)
-  prove every stages: List<Cut> {
-    if goal.is_hopeful(stages, ceiling) and is_at(stages, cut.level, cut.grain) {
-      cuts.has(stages[0])
-    }
-  } by {
-    lower_stages_are_hopeful(goal, stages, ceiling)
-    prove stages[0] == cut by { unfold is_only_one(cut, goal.blocks) }
-    unfold goal.is_hopeless(ceiling, cut.level, cut.grain)
-  }
-
-  unfold goal.has_cuts(before, ceiling, cut.level, cut.grain)
-  unfold goal.has_cuts(cuts, lower, cut.level, cut.grain + 1)
 }
 
 proof fn hopeful_cuts_are_kept(goal: Goal, cuts: [Cut], stages: [Cut], ceiling: Int, grain: Int) {
@@ -343,11 +263,6 @@ proof fn hopeful_cuts_are_kept(goal: Goal, cuts: [Cut], stages: [Cut], ceiling: 
   if stages.size > 0 {
     lower_stages_are_hopeful(goal, stages, ceiling)
     hopeful_cuts_are_kept(goal, cuts, stages[1..], ceiling, grain)
-    prove cuts.has(stages[0]) by {
-      unfold goal.has_cuts(cuts, ceiling, goal.blocks.top_level(), grain)
-    }
-
-    prove every at in 1..stages.size { stages[at] == stages[1..][at - 1] }
   }
 }
 

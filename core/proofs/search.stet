@@ -56,14 +56,6 @@ proof fn packing_makes_cut(
   claim 1 << (level - grain) <= packing.size
   claim Cut { level, grain, packing }.is_of(blocks)
   claim packing.least_size << grain <= 1 << max_code_bits
-
-  prove packing.starts[0] + (1 << (level - grain)) <= packing.size
-}
-
-proof fn shifting_rounds_up(code_limit: CodeLimit, shift: Shift) {
-  claim (code_limit + (1 << shift) - 1) >> shift == code_limit.ceil_div(1 << shift) by {
-    cases shift
-  }
 }
 
 proof fn columns_are_unique(blocks: Blocks, level: Shift, grain: Shift, a: [u32], b: [u32]) {
@@ -74,7 +66,6 @@ proof fn columns_are_unique(blocks: Blocks, level: Shift, grain: Shift, a: [u32]
 
   count = blocks.count(level)
   prove every at, item in a { item == b[at] } by {
-    prove 0 <= at / count < 1 << (level - grain) and at == at / count * count + at % count
     prove overlap.item_of(a, count, at % count, at / count)
       == overlap.item_of(b, count, at % count, at / count)
   }

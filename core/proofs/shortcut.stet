@@ -49,10 +49,6 @@ spec fn SeenBlock.is_true_of(self, image: Image) -> Bool {
     and @start == image.block_start(@depth - 1, image.index(@depth - 1, Int(@code) >> shift))
 }
 
-proof fn first_stage_covers_codes(table: Table) {
-  claim covers_rest([Span { depth: 0, start: 0, end: table.first.size }], table.image, 0)
-}
-
 proof fn columns_are_record(table: Table, start: Int) {
   require table.has_record_at(start)
   claim every property, column in table.columns {
@@ -82,7 +78,6 @@ proof fn span_splits(image: Image, span: Span, code: Int) {
   }
 
   prove shift <= image.header.shift(depth)
-  slot_in_block(code, image.header.shift(depth), shift, 0)
 }
 
 proof fn slot_in_block(code: Int, above: Int, shift: Int, at: Int) {
@@ -156,10 +151,6 @@ proof fn pieces_compare(bits: [u8], a: Int, b: Int, done: Int, width: Int) {
   } by {
     piece_has_bits(bits, a + done, width)
     piece_has_bits(bits, b + done, width)
-    prove every at in done..done + width {
-      bit_at(bits, a + at) == Int(has_bit(read_piece(bits, a + done, width), at - done))
-        and bit_at(bits, b + at) == Int(has_bit(read_piece(bits, b + done, width), at - done))
-    }
   }
 }
 
@@ -168,9 +159,6 @@ proof fn piece_has_bits(bits: [u8], at: Int, width: Int) {
   claim stream.word_matches(read_piece(bits, at, width), bits, at, 0, width)
 
   stream.shifted_load_matches(bits, at)
-  prove every bit in 0..width {
-    has_bit(read_piece(bits, at, width), bit) == has_bit(bits.load_le64(at / 8) >> (at % 8), bit)
-  }
 }
 
 proof fn same_bits_are_same_record(table: Table, a: Int, b: Int) {

@@ -133,14 +133,7 @@ proof fn steady_codes_are_noted(
   require every code in done..later { column.given(code) == column.given(code - 1) }
   claim column.has_noted(flips, flips_before, has_change, had_change, start, later)
 
-  prove every code in done..later { column.bits_at(code) == column.bits_at(code - 1) }
   prove every code in done..later { column.bits_at(code - 1) ^ column.bits_at(code) == 0 }
-  prove every offset in 0..window_size {
-    code = start + offset
-    if done <= code < later {
-      flips[offset] == flips_before[offset] ^ (column.bits_at(code - 1) ^ column.bits_at(code))
-    }
-  }
 }
 
 proof fn column_adds_flips(
@@ -220,13 +213,6 @@ proof fn nothing_changes_before(plan: Plan, columns: [Column], end: Int, next: I
   require every column in columns { next <= column.changes[column.passed].code }
   claim every code in end..next { plan.keeps_values(plan.columns.size, code) }
   claim every code in end..next + 1 { plan.is_at(columns, code) }
-
-  prove every at, column in columns {
-    every code in end - 1..next { plan.columns[at].given(code) == column.value }
-  } by {
-    prove column.is_valid()
-    value_lasts(column, end)
-  }
 }
 
 proof fn lowest_bit_goes(bits: u64) {
@@ -256,10 +242,7 @@ proof fn steady_codes_keep_runs(
 
   prove every code in done - 1..later { plan.record(code) == plan.record(done - 1) }
 
-  if done > 0 {
-    runs_rise(runs, code_limit, distinct.size)
-    prove distinct.key(runs[runs.size - 1].id) == plan.record(done - 1)
-  }
+  if done > 0 { runs_rise(runs, code_limit, distinct.size) }
 }
 
 proof fn steady_codes_have_no_flips(
@@ -375,7 +358,6 @@ proof fn word_fits(plan: Plan, widths: [WordWidth], count: Int, word: Int, code:
   if count > 0 {
     column = plan.columns[count - 1]
     word_fits(plan, widths, count - 1, word, code)
-    number_fits(column, code)
     if column.word == word {
       field_stays_in_word(
         plan.word(count - 1, word, code),
@@ -419,7 +401,6 @@ proof fn record_has_values(records: Records, plan: Plan, code: Int) {
     records.value(plan.record(code), at) == column.given(code)
   } by {
     field_reads_back(plan, records.word_widths, plan.columns.size, at, code)
-    number_fits(column, code)
   }
 }
 
@@ -449,7 +430,4 @@ proof fn records_give_values(records: Records, plan: Plan) {
   }
 
   record_has_values(records, plan, -1)
-  prove every code in 0..records.code_limit { fits(plan.record(code), records.word_widths) } by {
-    record_has_values(records, plan, code)
-  }
 }

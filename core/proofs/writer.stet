@@ -44,30 +44,8 @@ proof fn parts_are_chunks(blocks: Blocks, parts: [u32], to: Int, ids: [u32], fro
   claim every low in 0..size {
     parts[at * size + low] == blocks.part(from, ids[at], to, low)
   } by {
-    prove (at * size + low) >> (from - to) == at by { cases from - to }
     blocks.part_splits(from, ids[at], from, to, at, low)
   }
-
-  item_is_inside(at, ids.size, size)
-}
-
-proof fn copying_keeps_blocks(packed: [u32], before: [u32], blocks: Blocks, cut: Cut, id: Int) {
-  require cut.is_of(blocks), 0 <= id < cut.packing.starts.size
-  require are_copied(before, blocks, cut, id), packed.size == before.size
-  require blocks.has_ids(packed, cut.grain)
-
-  spec start = cut.packing.starts[id]
-  spec size = 1 << (cut.level - cut.grain)
-
-  require every at, item in packed {
-    if start <= at < start + size {
-      item == blocks.part(cut.level, id, cut.grain, at - start)
-    } else {
-      item == before[at]
-    }
-  }
-
-  claim are_copied(packed, blocks, cut, id + 1)
 }
 
 proof fn expanding_keeps_block(
@@ -86,17 +64,11 @@ proof fn expanding_keeps_block(
 
   start = Int(cut.packing.starts[id])
   (items, scale) = (1 << (cut.level - cut.grain), 1 << (cut.grain - shift))
-  prove 1 << (cut.level - shift) == items * scale
-  item_is_inside(start + items - 1, packed.size, scale)
   prove every at in 0..items * scale {
     entries[start * scale + at] == blocks.part(cut.level, id, shift, at)
   } by {
     (high, low) = (at / scale, at % scale)
-    prove 0 <= high < items and at == high * scale + low
-    prove packed[start + high] == blocks.part(cut.level, id, cut.grain, high)
     parts_are_chunks(blocks, entries, shift, packed, cut.grain, start + high)
-    prove entries[(start + high) * scale + low]
-      == blocks.part(cut.grain, packed[start + high], shift, low)
     blocks.part_splits(cut.level, id, cut.grain, shift, high, low)
   }
 }
@@ -111,7 +83,7 @@ spec fn are_first_ids(ids: [u32], blocks: Blocks, code_limit: Int, shift: Int) -
 
 proof fn slots_fit(code_limit: Int, top: Int, shift: Int) {
   require 0 <= shift <= top <= 21, 0 <= code_limit <= 1 << top
-  claim 0 <= code_limit.ceil_div(1 << shift) <= 1 << (top - shift) by { cases shift }
+  claim 0 <= code_limit.ceil_div(1 << shift) <= 1 << (top - shift)
 }
 
 // Returns the bits of a stage of `size` entries, and of the stages after it.
@@ -126,8 +98,6 @@ proof fn bits_are_counted(size: Int, cuts: [Cut], at: Int, record_width: Int) {
 
   claim bits_from(size, cuts[at..], record_width)
     == size * cuts[at].pointer_width() + 56 + bits_from(next_size, cuts[at + 1..], record_width)
-
-  prove identical(cuts[at..][1..], cuts[at + 1..])
 }
 
 proof fn starts_fit_pointers(cut: Cut, blocks: Blocks) {
@@ -145,11 +115,7 @@ proof fn records_fit(records: Records, ids: [u32]) {
     (id + 1) * widths.size <= records.words.size
       and every at, width in widths { records.words[id * widths.size + at] >> width == 0 }
   } by {
-    item_is_inside(id, records.count, widths.size)
     prove fits(records.record(id), widths)
-    prove every at in 0..widths.size {
-      records.words[id * widths.size + at] == records.record(id)[at]
-    }
   }
 }
 
@@ -196,15 +162,6 @@ spec fn has_directories(
   }
 }
 
-proof fn directory_is_inside(directories: [Directory], at: Int) {
-  require 0 <= at < directories.size
-
-  spec start = format.directory_bits(directories[..at])
-
-  claim 0 <= start
-    and start + directories[at].size * directories[at].width <= format.directory_bits(directories)
-}
-
 proof fn directories_are_kept(
   bytes: [u8],
   before: [u8],
@@ -227,17 +184,7 @@ proof fn directories_are_kept(
     )
   } by {
     first = start + format.directory_bits(directories[..at])
-    directory_is_inside(directories, at)
     prove has_directory(before, first, directory, stages[at], cuts[at])
-    entries_are_kept(
-      bytes,
-      before,
-      first,
-      stages[at],
-      directory.size,
-      cuts[at].packing.starts,
-      directory.width,
-    )
   }
 }
 
@@ -265,22 +212,11 @@ proof fn directory_is_added(
   )
 
   claim has_directories(bytes, start, directories + [added], stages + [next], cuts)
-
-  prove has_directory(
-    bytes,
-    start + format.directory_bits(directories),
-    added,
-    stages[at],
-    cuts[at],
-  )
-  prove every count in 0..at + 1 { (directories + [added])[..count] == directories[..count] }
 }
 
 proof fn record_is_kept(bytes: [u8], before: [u8], record: [u64], widths: [WordWidth]) {
   require has_record(before, 0, record, widths), keeps(bytes, before, widths.sum())
   claim has_record(bytes, 0, record, widths)
-
-  words_are_in_order(widths)
 }
 
 // An image, with all that it was written from.
@@ -367,8 +303,6 @@ proof fn Draft.entry_points_to_block(self, stage: Int, index: Int) {
   }
 
   directory = @image.header.directories[stage]
-  prove cut.is_of(@blocks) and id < cut.packing.starts.size
-  starts_fit_pointers(cut, @blocks)
   entry_is_start(
     @image.body,
     @image.header.stage_start(stage),
@@ -379,7 +313,6 @@ proof fn Draft.entry_points_to_block(self, stage: Int, index: Int) {
   )
   prove start == cut.packing.starts[id] * (1 << (cut.grain - shift))
   prove holds_block(@stages[stage + 1], @blocks, cut, shift, id)
-  unfold holds_block(@stages[stage + 1], @blocks, cut, shift, id)
 }
 
 proof fn entry_is_start(
@@ -399,7 +332,6 @@ proof fn entry_is_start(
 
   claim low_bits.number_at(bytes, start + index * directory.width, directory.width) == entry
 
-  unfold has_directory(bytes, start, directory, ids, cut)
   low_bits.field_is_number(entry, bytes, start + index * directory.width, 0, directory.width)
 }
 
@@ -421,14 +353,13 @@ proof fn Draft.lookup_finds_block(self, stage: Int, code: Int) {
     @entry_points_to_block(stage - 1, @image.index(stage - 1, code >> above))
     slot_splits(code, above, shift)
     digit = (code >> shift) % (1 << (above - shift))
-    prove index == @image.block_start(stage - 1, @image.index(stage - 1, code >> above)) + digit
     @blocks.part_splits(@blocks.top_level(), 0, above, shift, code >> above, digit)
   }
 }
 
 proof fn slot_is_inside(code: Int, code_limit: CodeLimit, shift: Shift) {
   require 0 <= code < code_limit
-  claim 0 <= code >> shift < code_limit.ceil_div(1 << shift) by { cases shift }
+  claim 0 <= code >> shift < code_limit.ceil_div(1 << shift)
 }
 
 proof fn slot_splits(code: Int, above: Int, shift: Int) {
@@ -447,7 +378,6 @@ proof fn Draft.code_has_value(self, code: Int, property: Int) {
   if 0 <= code < @records.code_limit {
     @lookup_finds_block(@cuts.size, code)
     id = @stages[@cuts.size][@image.index(@cuts.size, code)]
-    prove id == id_at(@records.runs, code)
     field_has_value(@image, @records, @image.record_start(code), @records.record(id), property)
   } else {
     field_has_value(@image, @records, 0, @records.default, property)
@@ -462,7 +392,6 @@ proof fn field_has_value(image: Image, records: Records, start: Int, record: [u6
   claim image.field_at(start, property) == records.value(record, property)
 
   place = records.places[property]
-  prove has_word(image.body, start, record, records.word_widths, place.word)
   word_start = start + records.word_widths[..place.word].sum()
   low_bits.field_is_number(
     record[place.word],
