@@ -21,7 +21,7 @@ pub type Blocks { record_count: Int, halves: List<List<Pair>> }
   claim @halves.size <= max_code_bits and 0 <= @record_count <= 1 << max_code_bits
   claim every level, pairs in @halves {
     1 <= pairs.size <= 1 << (max_code_bits - level - 1)
-      and are_distinct_pairs(pairs, pairs.size, @count_at(level))
+      and are_distinct_pairs(pairs, @count_at(level))
   }
 
   // No block is kept that the codes don't need.
@@ -145,53 +145,37 @@ fn pair_up(runs: [Run], id_count: ProofOnly<Int>) -> List<PairRun> {
   paired
 }
 
-const id_bits = max_code_bits
-
 // Returns the distinct pairs in order of first use, and replaces `runs` with the runs of their ids.
 // The pairs' halves are below `half_count`.
 fn number_pairs(paired: [PairRun], half_count: Int, edit runs: List<Run>) -> List<Pair> {
   spec size = end_before(paired, paired.size)
 
-  proved require 1 <= size <= 1 << (max_code_bits - 1), 1 <= half_count <= 1 << id_bits
+  proved require 1 <= size <= 1 << (max_code_bits - 1), 1 <= half_count <= 1 << max_code_bits
   proved require are_pair_runs(paired, paired.size, size, half_count)
   claim never panics
-  claim 1 <= result.size <= size and are_distinct_pairs(result, result.size, half_count)
+  claim 1 <= result.size <= size and are_distinct_pairs(result, half_count)
   claim are_runs(runs, size, result.size) and use_all_ids(runs, runs.size, result.size)
   claim every slot in 0..size { result.get(id_at(runs, slot)) == pair_at(paired, slot) }
 
   proof pair_runs_rise(paired, size, half_count)
-  most = min(paired.size, half_count * half_count)
-  var pairs = List<Pair>.filled(most + 1, (0, 0)), pair_count = 0
 
-  // This is an open-addressed table. A slot is 0, or has a pair's key above its id.
-  var slots = List.filled(if most < 1 << 14 { 4 * most } else { 2 * most }, u64(0))
+  // The caller's values decide the pairs. A Map's hash is seeded, so none of them make it slow.
+  var pairs = List<Pair>(), ids = Map<Pair, u32>()
+  ids.reserve(min(paired.size, half_count * half_count))
 
   runs.grow_to(paired.size, Run { end: 0, id: 0 })
   var run_count = 0, previous_id = -1
-  spec var places: List<Int> = []
   for done, PairRun { end, pair } in paired {
-    invariant pairs.size == most + 1 and runs.size >= paired.size and 0 < slots.size < 1 << 32
-    invariant 0 <= pair_count <= min(done, most) and 0 <= run_count <= done
-    invariant are_distinct_pairs(pairs, pair_count, half_count)
-    invariant places.size == pair_count and is_index(slots, pairs, places)
+    invariant runs.size >= paired.size and pairs.size <= done and 0 <= run_count <= done
+    invariant are_distinct_pairs(pairs, half_count) and is_index(ids, pairs)
     invariant previous_id == if run_count == 0 { -1 } else { Int(runs[run_count - 1].id) }
-    invariant are_numbered(runs, run_count, pairs, pair_count, paired, end_before(paired, done))
-    invariant use_all_ids(runs, run_count, pair_count)
+    invariant are_numbered(runs, run_count, pairs, paired, end_before(paired, done))
+    invariant use_all_ids(runs, run_count, pairs.size)
 
-    key = key_of(pair)
-    at = find_slot(slots, key)
-    is_new = Int(slots[at] == 0)
-    id = Int(slots[at] % (1 << id_bits)) + is_new * pair_count
-    proof slot_gives_id(slots, pairs, places, half_count, pair, at)
-    spec (old_slots, old_pairs) = (slots, pairs)
-    slots[at] = (key << id_bits) | u64(id)
-    pairs[pair_count] = pair
-    pair_count += is_new
-    proof storing_keeps_index(old_slots, old_pairs, places, half_count, pair, at, id)
-    spec places = if is_new == 1 { places + [at] } else { places }
-    prove are_distinct_pairs(pairs, pair_count, half_count) and pairs[id] == pair
-    proof few_pairs_are_distinct(pairs, pair_count, half_count)
-    prove are_numbered(runs, run_count, pairs, pair_count, paired, end_before(paired, done))
+    id = Int(ids.get_or_insert(pair, u32(pairs.size)))
+    if id == pairs.size { pairs.push(pair) }
+    prove are_distinct_pairs(pairs, half_count) and pairs[id] == pair
+    prove are_numbered(runs, run_count, pairs, paired, end_before(paired, done))
     prove every slot in end_before(paired, done)..end { pair_at(paired, slot) == pair }
 
     run_count += Int(id != previous_id)
@@ -200,35 +184,11 @@ fn number_pairs(paired: [PairRun], half_count: Int, edit runs: List<Run>) -> Lis
   }
 
   runs.truncate(run_count)
-  prove every slot in 0..size {
-    pairs[..pair_count].get(id_at(runs, slot)) == pair_at(paired, slot)
-  } by {
+  prove every slot in 0..size { pairs.get(id_at(runs, slot)) == pair_at(paired, slot) } by {
     prove 0 <= records.run_at(runs, slot) < run_count
   }
 
-  copy pairs[..pair_count]
-}
-
-inline fn key_of(pair: Pair) -> u64 { (u64(pair.0) << id_bits) + pair.1 + 1 }
-
-inline fn home_of(key: u64, slot_count: Size) -> Int {
-  Int((key *% 0x9E37_79B9_7F4A_7C15).mul_high(u64(slot_count)))
-}
-
-// Returns the slot that has this key, or else the empty one where it belongs.
-inline fn find_slot(slots: [u64], key: u64) -> Int {
-  proved require slots.size > 0
-  claim never panics
-  claim is_found(slots, key, result)
-
-  var at = home_of(key, slots.size)
-  while min(slots[at], (slots[at] >> id_bits) ^ key) != 0 {
-    invariant 0 <= at < slots.size and has_others_before(slots, key, at)
-
-    at = if at + 1 < slots.size { at + 1 } else { 0 }
-  }
-
-  at
+  pairs
 }
 
 // The level that has one block, which covers all the codes.

@@ -1,7 +1,7 @@
 // Why the blocks are made of the codes' records.
 //
 // Each level's runs give every slot the id of the pair that's below it. The index of pairs never
-// loses one, so no pair gets two ids, and there are never more than the list has room for.
+// loses one, so no pair gets two ids.
 
 part of blocks
 
@@ -114,117 +114,30 @@ proof fn pair_runs_rise(paired: [PairRun], size: Int, id_count: Int) {
   }
 }
 
-// Whether the first `count` pairs are all different, and their halves are below `half_count`.
-spec fn are_distinct_pairs(pairs: [Pair], count: Int, half_count: Int) -> Bool {
-  0 <= count <= pairs.size and every id in 0..count {
+// Whether the pairs are all different, and their halves are below `half_count`.
+spec fn are_distinct_pairs(pairs: [Pair], half_count: Int) -> Bool {
+  every id in 0..pairs.size {
     pairs[id].0 < half_count
       and pairs[id].1 < half_count
       and every earlier in 0..id { pairs[earlier] != pairs[id] }
   }
 }
 
-proof fn few_pairs_are_distinct(pairs: [Pair], count: Int, half_count: Int) {
-  require are_distinct_pairs(pairs, count, half_count), half_count >= 0
-  claim count <= half_count * half_count
-
-  pigeonhole_in_range(
-    pairs[..count],
-    pair => pair.0 * half_count + pair.1,
-    0,
-    half_count * half_count,
-  )
-}
-
 // Whether the first `count` runs cover the slots below `size`, and have the ids of their pairs.
-spec fn are_numbered(
-  runs: [Run],
-  count: Int,
-  pairs: [Pair],
-  pair_count: Int,
-  paired: [PairRun],
-  size: Int,
-) -> Bool {
-  0 <= count <= runs.size
-    and pair_count <= pairs.size
-    and start_of(runs, count) == size
-    and every at in 0..count {
-      run = runs[at]
-      start_of(runs, at) < run.end
-        and run.id < pair_count
-        and every slot in start_of(runs, at)..run.end { pairs[run.id] == pair_at(paired, slot) }
-    }
-}
-
-// Whether a search that starts at `home` passes a slot on its way to `end`.
-spec fn is_on_the_way(home: Int, slot: Int, end: Int) -> Bool {
-  if home <= end { home <= slot < end } else { slot >= home or slot < end }
-}
-
-spec fn has_others_before(slots: [u64], key: u64, end: Int) -> Bool {
-  slots.size <= 1 << 48 and every at, slot in slots {
-    if is_on_the_way(home_of(key, slots.size), at, end) { slot != 0 and slot >> id_bits != key }
+spec fn are_numbered(runs: [Run], count: Int, pairs: [Pair], paired: [PairRun], size: Int) -> Bool {
+  0 <= count <= runs.size and start_of(runs, count) == size and every at in 0..count {
+    run = runs[at]
+    start_of(runs, at) < run.end
+      and run.id < pairs.size
+      and every slot in start_of(runs, at)..run.end { pairs[run.id] == pair_at(paired, slot) }
   }
 }
 
-spec fn is_found(slots: [u64], key: u64, at: Int) -> Bool {
-  0 <= at < slots.size
-    and (slots[at] == 0 or slots[at] >> id_bits == key)
-    and has_others_before(slots, key, at)
-}
-
-// Whether the slots have just the pairs that `places` has a slot for, and a search reaches each.
-spec fn is_index(slots: [u64], pairs: [Pair], places: [Int]) -> Bool {
-  places.size <= pairs.size
-    and (every at, slot in slots { slot == 0 or places.get(slot % (1 << id_bits)) == at })
-    and every id, at in places {
-      is_found(slots, key_of(pairs[id]), at) and slots[at] != 0 and slots[at] % (1 << id_bits) == id
-    }
-}
-
-proof fn slot_gives_id(
-  slots: [u64],
-  pairs: [Pair],
-  places: [Int],
-  half_count: Int,
-  pair: Pair,
-  at: Int,
-) {
-  require is_index(slots, pairs, places), are_distinct_pairs(pairs, places.size, half_count)
-  require half_count <= 1 << id_bits, pair.0 < half_count, pair.1 < half_count
-  require is_found(slots, key_of(pair), at)
-
-  spec id = Int(slots[at] % (1 << id_bits))
-
-  claim if slots[at] == 0 {
-    every other in 0..places.size { pairs[other] != pair }
-  } else {
-    id < places.size and pairs[id] == pair
+// Whether `ids` has just these pairs, each with its position.
+spec fn is_index(ids: Map<Pair, u32>, pairs: [Pair]) -> Bool {
+  (every id, pair in pairs { ids.get(pair) is some(found) and found == id }) and every pair: Pair {
+    if ids.get(pair) is some(id) { id < pairs.size and pairs[id] == pair }
   }
-}
-
-proof fn storing_keeps_index(
-  slots: [u64],
-  pairs: [Pair],
-  places: [Int],
-  half_count: Int,
-  pair: Pair,
-  at: Int,
-  id: Int,
-) {
-  require is_index(slots, pairs, places), places.size < min(pairs.size, 1 << id_bits)
-  require half_count <= 1 << id_bits, pair.0 < half_count, pair.1 < half_count
-  require is_found(slots, key_of(pair), at)
-  require id == if slots[at] == 0 { places.size } else { Int(slots[at] % (1 << id_bits)) }
-
-  spec stored = (key_of(pair) <<% id_bits) | u64(id)
-
-  claim is_index(
-    slots.with_item_at(at, stored),
-    pairs.with_item_at(places.size, pair),
-    if slots[at] == 0 { places + [at] } else { places },
-  )
-
-  prove stored >> id_bits == key_of(pair) and stored % (1 << id_bits) == id and stored != 0
 }
 
 proof fn halves_are_parts(
