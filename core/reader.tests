@@ -105,3 +105,31 @@ test "lookups agree on both sides of the shortcut's end, even if it fills up ear
   expect end == if is_full { max_values / field_count - 1 } else { 0x10000 }
   expect_same_answers(table, Table.load_packed(bytes), end - 100, end + 100)
 }
+
+// Gives each code the record of these bytes, in one block. The default is all zeros.
+fn image_of(records: [List<u8>]) -> List<u8> {
+  header = Header {
+    code_limit: records.size,
+    record_count: records.size,
+    fields: List.filled(records[0].size, Field { base: 0, width: 8 }),
+    directories: [
+      Directory { size: 1, shift: u32(records.size).trailing_zeros(), width: 0, alignment: 0 },
+    ],
+  }
+
+  header.encode() + List.filled(records[0].size, u8(0)) + records.flatten()
+}
+
+// Each is one of `kinds` random records.
+fn recurring_records(seed: u64, count: Int, kinds: Int, width: Int) -> List<List<u8>> {
+  var rng = random.new(seed)
+  choices = List.filled_by(kinds, _ => List.filled_by(width, _ => u8(rng.below(256))))
+  List.filled_by(count, _ => choices[rng.below(kinds)])
+}
+
+test "the shortcut has every code if their distinct records fit" {
+  set_time_limit(120s)
+  shortcut = Table.load(image_of(recurring_records(1, 0x10000, 3000, 16))).shortcut
+  expect shortcut.rows.size == 0x10000
+  expect shortcut.values.size == 3001 * 16
+}
