@@ -133,3 +133,21 @@ test "the shortcut has every code if their distinct records fit" {
   expect shortcut.rows.size == 0x10000
   expect shortcut.values.size == 3001 * 16
 }
+
+type Kinds = Int where 1 <= it <= 256
+
+test "it holds each record once, and ends at the first that doesn't fit" (seed: u64, kinds: Kinds) {
+  set_time_limit(120s)
+  width = each(1, 7, 8, 1000)
+  records = recurring_records(seed, 256, kinds, width)
+  var distinct = Set<List<u8>>(), end = 0
+  distinct.add(List.filled(width, u8(0)))
+  for record in records {
+    if not distinct.has(record) and (distinct.size + 1) * width > 65_535 { break }
+    distinct.add(record)
+    end += 1
+  }
+
+  shortcut = Table.load(image_of(records)).shortcut
+  expect (shortcut.rows.size, shortcut.values.size) == (end, distinct.size * width)
+}
