@@ -78,8 +78,9 @@ spec fn Span.is_inside(self, table: Table) -> Bool {
 
 // Fills in the rows in order, and has done `done` of them. The first row is the default record.
 //
-// `blocks` and `records` are caches of what's been unpacked. Each has one place for a hash, so a
-// collision only means that something is unpacked twice.
+// `blocks` and `records` are caches of what's been unpacked, with one place for each hash. A block
+// that loses its place is gone through again. A record is found in `records_by_hash` instead, since
+// a second copy would use up room in the values.
 type Unpacker {
   table: read Table,
   rows: List<u16>,
@@ -87,6 +88,7 @@ type Unpacker {
   values: List<i32>,
   blocks: List<SeenBlock>,
   records: List<SeenRecord>,
+  records_by_hash: Map<u64, SeenRecord> = Map(),
 }
   claim @done <= @rows.size <= min(@table.code_limit, shortcut_codes)
   claim @table.columns.size <= @values.size <= max_values
@@ -101,8 +103,15 @@ type Unpacker {
     has_record(@values, @rows[code], @table.image, @table.image.record_start(code))
   }
 
+  claim has_record(@values, 0, @table.image, 0)
   claim every seen in @blocks { seen.depth == 0 or seen.is_true_of(@table.image) }
   claim every seen in @records { has_record(@values, seen.row, @table.image, seen.position) }
+  claim every hash: u64 {
+    if @records_by_hash.get(hash) is some(seen) {
+      @table.has_record_at(seen.position)
+        and has_record(@values, seen.row, @table.image, seen.position)
+    }
+  }
 
 // The block at entry `start` of stage `depth`, whose rows are those from `code` on. A directory
 // never points into stage 0, so that marks an empty place.
@@ -202,10 +211,19 @@ inline fn Unpacker.row_for(edit self, position: Int, width: RecordWidth) -> u16?
   claim identical(@table, old @table) and @done == old @done and @rows == old @rows
 
   bits = @table.bits
-  place = place_for(hash_bits(bits, position, width), @records.size)
-  seen = @records[place]
+  hash = hash_bits(bits, position, width)
+  place = place_for(hash, @records.size)
+  cached = @records[place]
+  if are_equal(bits, position, cached.position, width) {
+    proof same_bits_are_same_record(@table, position, cached.position)
+    return cached.row
+  }
+
+  // The default record isn't in the map.
+  seen = @records_by_hash.get(hash) else SeenRecord {}
   if are_equal(bits, position, seen.position, width) {
     proof same_bits_are_same_record(@table, position, seen.position)
+    @records[place] = seen
     return seen.row
   }
 
@@ -221,6 +239,7 @@ inline fn Unpacker.row_for(edit self, position: Int, width: RecordWidth) -> u16?
   }
 
   @records[place] = SeenRecord { position, row }
+  @records_by_hash[hash] = SeenRecord { position, row }
   row
 }
 
