@@ -63,6 +63,7 @@ simd fn Shortcut.new(table: Table) -> Shortcut {
     }
   }
 
+  unpacker.values.shrink_to_fit()
   last_row = u16(unpacker.values.size - width)
 
   // allow(slow-guard): the rows are tested once here, in vectors, so that no lookup has to.
