@@ -5,6 +5,9 @@
 - **What counts as a read?** One array read for each stage of the table, including the last, which holds the properties. The header's few numbers, which are the same for every lookup, aren't counted. A loaded table's shortcut counts as two reads, so a table of one read doesn't get one.
 - **May a loaded table be larger than its image?** The spec only asks for the smallest image, and the tuning ticket put time before memory. So `Table.load` spends up to 384 KB on a shortcut, and `Table.load_packed` is for callers who can't.
 - **Which codes are there?** "About a million" is taken as Unicode's 0 to 0x10FFFF, surrogates included.
+- **May the properties come from an attacker?** They're taken to be the caller's own. Data that's made to collide in the overlaps' hash can keep a build busy for a minute or more. Ruling that out means replacing the vectorized search for overlaps, which is most of a build's work.
+- **Should values be packed more tightly?** A property takes the bits that span its values, so one that's only ever 0 or 2^30 takes 31 bits and not 1. A list of each property's values would shrink such records, but changes the format and adds a read.
+- **Should damage to an image be noticed?** It has no checksum, so a damaged image may load and give wrong values. One would add four bytes and change the format.
 
 ## Rules that must always hold
 1. Every code gives back exactly the properties that I gave it, or the default if I gave it none.

@@ -2,8 +2,9 @@
 //
 // Finding the shortest such array is NP-hard, so this is the usual greedy method. It makes the
 // longest overlaps first, and where there's a choice it takes the lowest-numbered blocks. Rolling
-// hashes find the candidates, which makes the time linear in the number of items. They never
-// decide the result, since the items are compared before two blocks are joined.
+// hashes find the candidates, which makes the time linear in the number of items, unless many
+// different ends collide. They never decide the result, since the items are compared before two
+// blocks are joined.
 
 part proofs/greedy, proofs/hashes, proofs/history, proofs/overlap
 
