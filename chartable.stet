@@ -37,6 +37,7 @@ pub fn build(properties: [Property], max_reads: Int) -> List<u8>
     fails TooFewReads | BadRange | Contradiction {
   require properties.size < 1 << 32  // An image has four bytes for their number.
   claim never panics
+  claim terminates
 
   // The image loads, and every code gives back what it was given, or else the default.
   claim if succeeds {

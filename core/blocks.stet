@@ -75,6 +75,7 @@ pub fn Blocks.new(records: Records) -> Blocks {
       blocks.count_at(blocks.halves.size),
     )
     invariant use_all_ids(runs, runs.size, blocks.count_at(blocks.halves.size))
+    decreases max_code_bits - blocks.halves.size
 
     proof slots_halve(records.code_limit, blocks.halves.size)
     paired = pair_up(runs, proof_only(blocks.count_at(blocks.halves.size)))

@@ -293,6 +293,8 @@ inline fn Packer.try_join(edit self, last: u32, overlap: Int) {
       }
     }
 
+    decreases if entry < @index.base { 0 } else { @index.base + @links.size - entry }
+
     first = entry - @index.base
     entry = @index.following[first]
     if @firsts.hashes[first] == hash {
@@ -395,6 +397,7 @@ fn Packer.lay_out(self) -> Packing {
       // The blocks so far are whole, and the items from `size` on are the start of this one.
       invariant array.has_blocks(self, starts) and array.is_ready_for(self, block, size)
       invariant size == steps.sum() and array.has_steps(self, steps)
+      decreases @links.size - array.is_placed.count(placed => placed)
 
       proof placing_keeps_array(array, self, starts, first + 1, block, size)
       spec array = array.with_block(self, block, size)
