@@ -114,6 +114,11 @@ pub fn merge(properties: [Property]) -> Records {
     }
   }
 
+  // No record has two ids, which would keep equal blocks from being shared.
+  claim if succeeds {
+    word_set.are_distinct(result.words, result.count, result.word_widths.size)
+  }
+
   var columns = properties.map(Column.new)
   word_widths = place_fields(edit columns)
   spec plan = Plan { columns, word_count: word_widths.size }

@@ -10,6 +10,7 @@ pub type WordSet {
   ids: Map<List<u64>, u32> = Map(),
 }
   claim @words.size == @size * @key_size
+  claim every id in 0..@size { @ids.get(@key(id)) is some(found) and found == id }
   claim every key: List<u64> {
     if @ids.get(key) is some(id) { id < @size and @key(id) == key }
   }
@@ -18,6 +19,14 @@ pub type WordSet {
 pub spec fn key_in(words: [u64], id: Int, key_size: Int) -> [u64] {
   start = id * key_size
   if 0 <= start <= start + key_size <= words.size { words[start..start + key_size] } else { [] }
+}
+
+pub spec fn are_distinct(words: [u64], count: Int, key_size: Int) -> Bool {
+  every id in 0..count {
+    every earlier in 0..id {
+      key_in(words, earlier, key_size) != key_in(words, id, key_size)
+    }
+  }
 }
 
 pub spec fn WordSet.key(self, id: Int) -> [u64] { key_in(@words, id, @key_size) }
@@ -54,6 +63,7 @@ pub inline fn WordSet.add(edit self, key: [u64]) -> u32 {
 pub fn WordSet.into_words(take self) -> List<u64> {
   claim result.size == @size * @key_size
   claim every id in 0..@size { key_in(result, id, @key_size) == @key(id) }
+  claim are_distinct(result, @size, @key_size)
 
   @words
 }
