@@ -74,6 +74,8 @@ pub fn Blocks.new(records: Records) -> Blocks {
       slot_count(records.code_limit, blocks.halves.size),
       blocks.count_at(blocks.halves.size),
     )
+
+    // Every block of the top level is used, so none is kept needlessly.
     invariant use_all_ids(runs, runs.size, blocks.count_at(blocks.halves.size))
     decreases max_code_bits - blocks.halves.size
 

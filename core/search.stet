@@ -90,7 +90,6 @@ pub fn promising_cuts(
   var cuts = List<Cut>()
   spec goal = search.goal()
   for level in 0..blocks.top_level() {
-    invariant identical(search.goal(), goal) and search.is_sound() and search.has_ceiling()
     invariant are_floors(search.floors, blocks, level)
     invariant search.has_passed(cuts, level, max(level - max_block_bits, 0))
 
@@ -336,7 +335,6 @@ fn Search.without_overlap(self, stack: Stack) -> Int {
   claim @goal().can_finish(stack.summary(), result - stack.bits)
 
   var fewest = @finished(stack)
-  proof first_stage_finishes(@goal(), stack.summary())
   for level in stack.shift..@blocks.top_level() {
     if not stack.can_carry(level, level) { continue }
     taller = stack.carry(Shape { level, grain: level, size: @blocks.count(level) })

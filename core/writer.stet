@@ -137,7 +137,6 @@ fn packed_ids(blocks: Blocks, cut: Cut, shift: Int) -> List<u32> {
   spec whole = ids
   items = blocks.expand(ids, cut.level, cut.grain)
   var packed = List.filled(cut.packing.size, u32(0))
-  prove blocks.count(cut.grain) >= 1
   for id, start in cut.packing.starts {
     // Blocks agree where they overlap, so a copy doesn't spoil the earlier ones.
     invariant are_copied(packed, blocks, cut, id)
@@ -180,9 +179,10 @@ simd fn BitWriter.put_entries(edit self, ids: [u32], starts: [u32], width: Shift
   var cursor = @cursor
   for at in 0..ids.size / 2 {
     invariant cursor.is_in(@bytes) and cursor.position() == start + 2 * at * width
+
+    // The entries so far read back as they were written.
     invariant has_entries(@bytes, start, ids, 2 * at, starts, width)
 
-    proof item_is_inside(2 * at + 1, ids.size, width)
     proof pair_has_both(starts[ids[2 * at]], starts[ids[2 * at + 1]], width)
     spec before = @bytes
     pair = u64(starts[ids[2 * at]]) | (u64(starts[ids[2 * at + 1]]) << width)
@@ -190,11 +190,7 @@ simd fn BitWriter.put_entries(edit self, ids: [u32], starts: [u32], width: Shift
     proof entries_are_kept(@bytes, before, start, ids, 2 * at, starts, width)
   }
 
-  if ids.size % 2 == 1 {
-    spec before = @bytes
-    cursor.put(edit @bytes, starts[ids[ids.size - 1]], width)
-    proof entries_are_kept(@bytes, before, start, ids, ids.size - 1, starts, width)
-  }
+  if ids.size % 2 == 1 { cursor.put(edit @bytes, starts[ids[ids.size - 1]], width) }
 
   @cursor = cursor
 }

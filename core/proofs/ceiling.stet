@@ -124,10 +124,6 @@ spec fn Search.is_sound(self) -> Bool {
 
 spec fn Search.has_ceiling(self) -> Bool { @ceiling % 8 == 0 and @goal().can_reach(@ceiling) }
 
-proof fn first_stage_finishes(goal: Goal, top: Summary) {
-  claim goal.can_finish(top, goal.finished(top) - top.bits)
-}
-
 spec fn Summary.can_carry(self, level: Int, grain: Int) -> Bool {
   @cuts_left > 0 and @shift <= grain and level <= @shift + 12 and (@shift < level or @is_bottom)
 }

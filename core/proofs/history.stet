@@ -116,8 +116,6 @@ proof fn round_starts(history: History, before: Packer, after: Packer, overlap: 
     if not is_among(last, after.candidates, 0, found) {
       history.explains_end(after.items(), last, overlap)
     }
-  } by {
-    end_is_explained(history, after, last, overlap)
   }
 }
 
@@ -234,7 +232,6 @@ proof fn rounds_are_over(history: History, packer: Packer, overlap: Int) {
   end = packer.links.find_where(link => link.next == no_block) else 0
   ring = Overlap { last: end, first: packer.chains.first(end), size: overlap }
   whole = History { ..history, rings: history.rings + [ring] }
-  unfold history.is_of(packer, overlap + 1)
   prove every last in 0..items.count { whole.explains_end(items, last, 1) } by {
     prove every first in 0..items.count {
       every size in 1..overlap + 1 { whole.explains(last, first, size) }

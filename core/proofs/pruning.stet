@@ -226,15 +226,6 @@ proof fn stacks_are_added(
     below = stacks[goal.stack_under(stacks, stages, ceiling)].summary()
     prove has_as_good(added, below.carry(shape_of(cut)))
   }
-
-  fewer_are_hopeful(goal, ceiling, lower)
-}
-
-proof fn fewer_are_hopeful(goal: Goal, ceiling: Int, lower: Int) {
-  require lower <= ceiling
-  claim every stages: List<Cut> {
-    if goal.is_hopeful(stages, lower) { goal.is_hopeful(stages, ceiling) }
-  }
 }
 
 // Whether no other cut is tried for this level and grain.
