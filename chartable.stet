@@ -9,6 +9,9 @@ import ./core/ranges
 import ./core/reader
 import ./core/records
 import ./core/search
+import ./core/text/data_file
+import ./core/text/lines
+import ./core/text/values
 import ./core/writer
 
 pub const max_code = ranges.max_code
@@ -22,6 +25,12 @@ pub type Contradiction = ranges.Contradiction
 pub type Table = reader.Table
 pub type Record = reader.Record
 pub type BadImage = format.BadImage
+
+pub type Kind = values.Kind
+pub type Reading = data_file.Reading
+pub type BadLine = data_file.BadLine
+pub type LineFault = lines.Fault
+pub type NothingKept = data_file.NothingKept
 
 pub data TooFewReads { max_reads: Int }
 
@@ -87,6 +96,13 @@ pub fn build(properties: [Property], max_reads: Int) -> List<u8>
   stages = chosen.cuts.reversed().map(index => cuts[index])
   prove identical(stages, layout.picked(cuts, chosen.cuts))
   writer.write_image(merged, blocks, stages)
+}
+
+// Reads a property for `build` from a text in the format of Unicode's data files. If `keep` has any
+// words, only the lines whose field 1 is one of them give values.
+pub fn read_property(text: Str, name: Str, kind: Kind, keep: [Str] = []) -> Reading
+    fails BadLine | NothingKept {
+  data_file.read(text, name, kind, keep)
 }
 
 // Whether a table has just these properties, for any number that it's asked about.

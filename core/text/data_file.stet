@@ -1,0 +1,51 @@
+// Reads a property from a text in the format of Unicode's data files.
+
+import ../ranges { Property, Range }
+import ./lines { Fault, Line }
+import ./values { Kind }
+
+// What was read from a text.
+pub data Reading { property: Property }
+
+// Lines count from 1.
+pub data BadLine { property: Text, line: Int, fault: Fault }
+
+// No data line has one of the words to keep as its field 1.
+pub data NothingKept { property: Text, words: List<Text> }
+
+BadLine is Shown {
+  fn text(self) -> Text { "{@property}: line {@line}: {@fault}" }
+}
+
+NothingKept is Shown {
+  fn text(self) -> Text {
+    "{@property}: no data line has {@words.map(word => "\"{word}\"").join(" or ")} in field 1"
+  }
+}
+
+pub fn read(text: Str, name: Str, _kind: Kind, keep: [Str]) -> Reading fails BadLine | NothingKept {
+  lines = text.lines().map(line => Line(line))
+  var ranges = List<Range>()
+  for at, line in lines {
+    given = range_of(line, keep) catch fault {
+      fail BadLine { property: name, line: at + 1, fault }
+    }
+
+    if given is some(range) { ranges.push(range) }
+  }
+
+  if not keep.is_empty() and not lines.any(line => line.role is :data and line.is_kept(keep)) {
+    fail NothingKept { property: name, words: keep.map(word => "{word}") }
+  }
+
+  Reading { property: Property { name, ranges } }
+}
+
+// Returns the value that a line gives to its codes, if it gives one.
+fn range_of(line: Line, keep: [Str]) -> Range? fails Fault {
+  if line.role is :ignored { return none }
+  (first, last) = line.codes()
+  if line.field(1) is none { fail :no_field(1) }
+  if not line.is_kept(keep) { return none }
+  Range { first, last, value: 1 }
+}

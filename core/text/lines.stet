@@ -1,0 +1,56 @@
+// The lines of a data file, their fields, and the codes that they're about.
+
+import ../ranges { max_code }
+
+const blank = ascii_set(" \t")
+
+pub type Code = Int where 0 <= it <= max_code
+
+// What's wrong with a line. A Text is the field that couldn't be read.
+pub type Fault = bad_codes(Text) | backward_codes | no_field(Int)
+
+Fault is Shown {
+  fn text(self) -> Text {
+    match self {
+      :bad_codes(field) => "\"{field}\" isn't a code from 0000 to 10FFFF, or two joined by \"..\""
+      :backward_codes => "its codes run backward"
+      :no_field(index) => "it has no field {index}"
+    }
+  }
+}
+
+// An ignored line has only blanks and a comment.
+pub type Role = ignored | data
+
+// `fields` is the part of the line that has them, with the semicolons between.
+pub data Line { role: Role, fields: Str }
+
+pub fn Line.new(text: Str) -> Line {
+  fields = text.cut('#').0.trim_start_chars(blank)
+  Line { role: if fields.is_empty() { :ignored } else { :data }, fields }
+}
+
+pub fn Line.field(self, index: Int) -> Str? {
+  field = try @fields.split(';').get(index)
+  field.trim_chars(blank)
+}
+
+// Returns the first and last codes of field 0.
+pub fn Line.codes(self) -> (Code, Code) fails Fault {
+  field = @fields.cut(';').0.trim_chars(blank)
+  (from, to) = field.cut_text("..")
+  first = parse_code(from) else fail :bad_codes(field)
+  last = parse_code(to else from) else fail :bad_codes(field)
+  if last < first { fail :backward_codes }
+  (first, last)
+}
+
+// With no words, every line is kept.
+pub fn Line.is_kept(self, words: [Str]) -> Bool {
+  words.is_empty() or (@field(1) is some(word) and words.has(word))
+}
+
+pub fn parse_code(digits: Str) -> Code? {
+  if not (4 <= digits.size <= 6) { return none }
+  Code.of(try digits.parse_digits(16))
+}
