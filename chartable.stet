@@ -28,6 +28,8 @@ pub type BadImage = format.BadImage
 
 pub type Kind = values.Kind
 pub type Reading = data_file.Reading
+pub type BadKind = values.BadKind
+pub type KindFault = values.KindFault
 pub type BadLine = data_file.BadLine
 pub type LineFault = lines.Fault
 pub type NothingKept = data_file.NothingKept
@@ -101,7 +103,7 @@ pub fn build(properties: [Property], max_reads: Int) -> List<u8>
 // Reads a property for `build` from a text in the format of Unicode's data files. If `keep` has any
 // words, only the lines whose field 1 is one of them give values.
 pub fn read_property(text: Str, name: Str, kind: Kind, keep: [Str] = []) -> Reading
-    fails BadLine | NothingKept {
+    fails BadKind | BadLine | NothingKept {
   data_file.read(text, name, kind, keep)
 }
 

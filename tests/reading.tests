@@ -1,6 +1,6 @@
 // Reads texts as a caller would, and looks their codes up in a table.
 
-import chartable { BadLine, Kind, NothingKept, Property, Table, build, read_property }
+import chartable { BadKind, BadLine, Kind, NothingKept, Property, Table, build, read_property }
 
 fn property_of(text: Str, kind: Kind, keep: [Str] = []) -> Property {
   read_property(text, "sample", kind, keep).property
@@ -44,4 +44,71 @@ test "a line that isn't kept still needs its codes and a field 1" {
 test "a byte order mark is only ignored at the start" {
   expect look_up(property_of("\u{feff}0041;", :flag), [0x41]) == [1]
   expect property_of("\n\u{feff}0041;", :flag) fails BadLine { line: 2, .. }
+}
+
+const number = Kind.number(field: 1, default: 0)
+
+test "a number may be any that fits 32 signed bits" {
+  text = "0030; 1\n0041; -2147483648\n0042; 2147483647\n0043; +007"
+  expect look_up(property_of(text, number), [0x30, 0x41, 0x42, 0x43, 0x44])
+    == [1, -2147483648, 2147483647, 7, 0]
+}
+
+test "an empty field or text gives no value" {
+  expect look_up(property_of("0030; 1\n0030;", number), [0x30]) == [1]
+  expect look_up(property_of("0030; 1; \t", :number(2, -1)), [0x30]) == [-1]
+  expect look_up(property_of("", number), [-1, 0, 0x41, 0x10FFFF]) == [0, 0, 0, 0]
+}
+
+test "a bad line is refused, with its number and what's wrong" {
+  (line, fault) = each(
+    ("41; 1", `"41" isn't a code from 0000 to 10FFFF, or two joined by ".."`),
+    ("110000; 1", `"110000" isn't a code from 0000 to 10FFFF, or two joined by ".."`),
+    ("0042..0041; 1", "its codes run backward"),
+    ("0041", "it has no field 1"),
+    ("0041; 2147483648", `"2147483648" isn't a decimal number that fits 32 signed bits`),
+    ("0041; -2147483649", `"-2147483649" isn't a decimal number that fits 32 signed bits`),
+    ("0041; 1/2", `"1/2" isn't a decimal number that fits 32 signed bits`),
+    ("0041; <none>", `"<none>" isn't a decimal number that fits 32 signed bits`),
+  )
+
+  expect refusal("0030; 1\n{line}\nalso bad", number) == "sample: line 2: {fault}"
+}
+
+test "a field below 1 is refused before any line" {
+  expect refusal("bad", :code(0)) == "sample: values start at field 1, but field 0 was chosen"
+  expect property_of("", :number(Int.min_value(), 0)) fails BadKind { .. }
+}
+
+test "only a kept line needs the chosen field" {
+  text = "0041; A; 1\n0042; B"
+  expect look_up(property_of(text, :number(2, 0), ["A"]), [0x41, 0x42]) == [1, 0]
+  expect refusal(text, :number(2, 0)) == "sample: line 2: it has no field 2"
+  expect property_of(text, :code(Int.max_value())) fails BadLine { line: 1, .. }
+}
+
+test "a line counts as kept even if it gives no value" {
+  expect property_of("0041; A;", :number(2, 0), ["A"]).ranges == []
+}
+
+const case_folding = """
+  # @missing: 0000..10FFFF; C; <code point>
+  0041; C; 0061;
+  00DF; F; 0073 0073;
+  1E9E; F; 0073 0073;
+  1E9E; S; 00DF;
+  """
+
+test "a code is stored as its distance from the line's" {
+  expect look_up(property_of(case_folding, :code(2), ["C", "S"]), [0x41, 0xDF, 0x1E9E])
+    == [32, 0, -7615]
+  expect refusal(case_folding, :code(2))
+    == `sample: line 3: "0073 0073" isn't a code from 0000 to 10FFFF`
+  expect look_up(property_of("0000; 10FFFF\n10FFFF; 0000", :code(1)), [0, 0x10FFFF])
+    == [0x10FFFF, -0x10FFFF]
+}
+
+test "a line that gives a code must cover just one" {
+  expect refusal("0041..0042; 0061", :code(1)) == "sample: line 1: it must have just one code"
+  expect look_up(property_of("0041..0041; 0061\n0041..005A;", :code(1)), [0x41, 0x42]) == [32, 0]
 }

@@ -2,7 +2,7 @@
 
 import ../ranges { Property, Range }
 import ./lines { Fault, Line }
-import ./values { Kind }
+import ./values { BadKind, Kind, ValueReader }
 
 // What was read from a text.
 pub data Reading { property: Property }
@@ -23,11 +23,13 @@ NothingKept is Shown {
   }
 }
 
-pub fn read(text: Str, name: Str, _kind: Kind, keep: [Str]) -> Reading fails BadLine | NothingKept {
+pub fn read(text: Str, name: Str, kind: Kind, keep: [Str]) -> Reading
+    fails BadKind | BadLine | NothingKept {
   lines = text.lines().map(line => Line(line))
+  reader = ValueReader(kind) catch fault { fail BadKind { property: name, fault } }
   var ranges = List<Range>()
   for at, line in lines {
-    given = range_of(line, keep) catch fault {
+    given = range_of(line, reader, keep) catch fault {
       fail BadLine { property: name, line: at + 1, fault }
     }
 
@@ -38,14 +40,14 @@ pub fn read(text: Str, name: Str, _kind: Kind, keep: [Str]) -> Reading fails Bad
     fail NothingKept { property: name, words: keep.map(word => "{word}") }
   }
 
-  Reading { property: Property { name, ranges } }
+  Reading { property: Property { name, default: reader.default, ranges } }
 }
 
 // Returns the value that a line gives to its codes, if it gives one.
-fn range_of(line: Line, keep: [Str]) -> Range? fails Fault {
+fn range_of(line: Line, reader: ValueReader, keep: [Str]) -> Range? fails Fault {
   if line.role is :ignored { return none }
   (first, last) = line.codes()
   if line.field(1) is none { fail :no_field(1) }
   if not line.is_kept(keep) { return none }
-  Range { first, last, value: 1 }
+  Range { first, last, value: try reader.value_of(line, first, last) }
 }

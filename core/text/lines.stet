@@ -7,7 +7,13 @@ const blank = ascii_set(" \t")
 pub type Code = Int where 0 <= it <= max_code
 
 // What's wrong with a line. A Text is the field that couldn't be read.
-pub type Fault = bad_codes(Text) | backward_codes | no_field(Int)
+pub type Fault =
+  | bad_codes(Text)
+  | backward_codes
+  | no_field(Int)
+  | not_a_number(Text)
+  | not_a_code(Text)
+  | several_codes
 
 Fault is Shown {
   fn text(self) -> Text {
@@ -15,6 +21,9 @@ Fault is Shown {
       :bad_codes(field) => "\"{field}\" isn't a code from 0000 to 10FFFF, or two joined by \"..\""
       :backward_codes => "its codes run backward"
       :no_field(index) => "it has no field {index}"
+      :not_a_number(field) => "\"{field}\" isn't a decimal number that fits 32 signed bits"
+      :not_a_code(field) => "\"{field}\" isn't a code from 0000 to 10FFFF"
+      :several_codes => "it must have just one code"
     }
   }
 }
