@@ -10,6 +10,7 @@ import ./core/reader
 import ./core/records
 import ./core/search
 import ./core/text/data_file
+import ./core/text/entries
 import ./core/text/lines
 import ./core/text/values
 import ./core/writer
@@ -33,6 +34,7 @@ pub type KindFault = values.KindFault
 pub type BadLine = data_file.BadLine
 pub type LineFault = lines.Fault
 pub type NothingKept = data_file.NothingKept
+pub type ContradictingLines = entries.ContradictingLines
 
 pub data TooFewReads { max_reads: Int }
 
@@ -103,7 +105,7 @@ pub fn build(properties: [Property], max_reads: Int) -> List<u8>
 // Reads a property for `build` from a text in the format of Unicode's data files. If `keep` has any
 // words, only the lines whose field 1 is one of them give values.
 pub fn read_property(text: Str, name: Str, kind: Kind, keep: [Str] = []) -> Reading
-    fails BadKind | BadLine | NothingKept {
+    fails BadKind | BadLine | NothingKept | ContradictingLines {
   data_file.read(text, name, kind, keep)
 }
 

@@ -35,7 +35,7 @@ Contradiction is Shown {
   }
 }
 
-fn code_text(code: Int) -> Text {
+pub fn code_text(code: Int) -> Text {
   if code < 0 { "{code}" } else { "U+{code.hex(4).upper_ascii()}" }
 }
 

@@ -1,6 +1,8 @@
 // Reads texts as a caller would, and looks their codes up in a table.
 
-import chartable { BadKind, BadLine, Kind, NothingKept, Property, Table, build, read_property }
+import chartable {
+  BadKind, BadLine, ContradictingLines, Kind, NothingKept, Property, Table, build, read_property,
+}
 
 fn property_of(text: Str, kind: Kind, keep: [Str] = []) -> Property {
   read_property(text, "sample", kind, keep).property
@@ -111,4 +113,27 @@ test "a code is stored as its distance from the line's" {
 test "a line that gives a code must cover just one" {
   expect refusal("0041..0042; 0061", :code(1)) == "sample: line 1: it must have just one code"
   expect look_up(property_of("0041..0041; 0061\n0041..005A;", :code(1)), [0x41, 0x42]) == [32, 0]
+}
+
+const widths = """
+  # widths
+  0100..0110; 2
+  0105; 0
+
+  0041..005A; 1
+  0050..0060; 1
+  005A..0070; 2
+  """
+
+test "lines that contradict each other are named, at the lowest code" {
+  expect refusal(widths, :number(1, 1)) == "sample: lines 5 and 7 contradict each other at U+005A"
+}
+
+test "they're the first to give it a value and the first to disagree, wherever they start" {
+  text = "0050;\n0050; 1\n0040..0060; 1\n0050; 3\n0050..0070; 2"
+  expect property_of(text, number) fails ContradictingLines { code: 0x50, earlier: 2, later: 4, .. }
+}
+
+test "a bad line is refused before a contradiction" {
+  expect property_of("{widths}\n0200; two", :number(1, 1)) fails BadLine { line: 8, .. }
 }

@@ -1,6 +1,7 @@
 // Reads a property from a text in the format of Unicode's data files.
 
 import ../ranges { Property, Range }
+import ./entries { ContradictingLines, Entry, combine }
 import ./lines { Fault, Line }
 import ./values { BadKind, Kind, ValueReader }
 
@@ -24,23 +25,23 @@ NothingKept is Shown {
 }
 
 pub fn read(text: Str, name: Str, kind: Kind, keep: [Str]) -> Reading
-    fails BadKind | BadLine | NothingKept {
+    fails BadKind | BadLine | NothingKept | ContradictingLines {
   lines = text.lines().map(line => Line(line))
   reader = ValueReader(kind) catch fault { fail BadKind { property: name, fault } }
-  var ranges = List<Range>()
+  var entries = List<Entry>()
   for at, line in lines {
     given = range_of(line, reader, keep) catch fault {
       fail BadLine { property: name, line: at + 1, fault }
     }
 
-    if given is some(range) { ranges.push(range) }
+    if given is some(range) { entries.push(Entry { line: at + 1, range }) }
   }
 
   if not keep.is_empty() and not lines.any(line => line.role is :data and line.is_kept(keep)) {
     fail NothingKept { property: name, words: keep.map(word => "{word}") }
   }
 
-  Reading { property: Property { name, default: reader.default, ranges } }
+  Reading { property: combine(name, reader.default, entries) }
 }
 
 // Returns the value that a line gives to its codes, if it gives one.
