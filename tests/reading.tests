@@ -137,3 +137,49 @@ test "they're the first to give it a value and the first to disagree, wherever t
 test "a bad line is refused before a contradiction" {
   expect property_of("{widths}\n0200; two", :number(1, 1)) fails BadLine { line: 8, .. }
 }
+
+const bidi_classes: List<(Text, i32)> = [
+  ("ON", 0),
+  ("L", 1),
+  ("Left_To_Right", 1),
+  ("R", 2),
+  ("Right_To_Left", 2),
+  ("NSM", 3),
+]
+
+const bidi_class = Kind.listed_name(field: 1, default: "ON", list: bidi_classes)
+
+test "listed names are matched exactly, and agree if they share a number" {
+  expect look_up(property_of("05BE;R\n05BE;Right_To_Left", bidi_class), [0x5BE, 0x41]) == [2, 0]
+  expect refusal("05BE;r", bidi_class) == `sample: line 1: "r" isn't a listed name`
+}
+
+test "a list may repeat a name, but not with another number, and needs the default" {
+  expect refusal("", :listed_name(1, "A", [("A", 1), ("A", 1)])) == "accepted"
+
+  clashing: List<(Text, i32)> = [("A", 1), ("B", 1), ("B", 2), ("A", 2)]
+  expect property_of("bad", :listed_name(0, "C", clashing)) fails BadKind {
+    fault: :field_below_one(0),
+    ..,
+  }
+
+  expect refusal("bad", :listed_name(1, "C", clashing)) == `sample: "B" is listed with two numbers`
+  expect refusal("bad", :listed_name(1, "C", [])) == `sample: the default "C" isn't listed`
+}
+
+test "without a list, the default and the names that are read are numbered" {
+  kind = Kind.any_name(field: 1, default: "Unknown")
+  lines = ["0391..03A1; Greek", "0041..005A; Latin", "0030..0039; Common"]
+  script = read_property(lines.join("\n") + "\n", "script", kind)
+  expect script.names == ["Common", "Greek", "Latin", "Unknown"]
+  expect look_up(script.property, [0x30, 0x391, 0x41, 0x3A2]) == [0, 1, 2, 3]
+
+  reversed = read_property(lines.reversed().join("\r\n"), "script", kind)
+  expect reversed.names == script.names
+  expect build([reversed.property], 3) == build([script.property], 3)
+}
+
+test "they're in byte order, once each, and only from kept lines" {
+  text = "0041;x;é\n0042;x;b\n0043;x;Z\n0044;y;A\n0045;x;\n0046;x;b\n0047;x;<none>"
+  expect read_property(text, "sample", :any_name(2, "b"), ["x"]).names == ["<none>", "Z", "b", "é"]
+}

@@ -5,8 +5,8 @@ import ./entries { ContradictingLines, Entry, combine }
 import ./lines { Fault, Line }
 import ./values { BadKind, Kind, ValueReader }
 
-// What was read from a text.
-pub data Reading { property: Property }
+// For the kind `any_name`, a value is a position in `names`. The other kinds leave that empty.
+pub data Reading { property: Property, names: List<Text> }
 
 // Lines count from 1.
 pub data BadLine { property: Text, line: Int, fault: Fault }
@@ -27,7 +27,8 @@ NothingKept is Shown {
 pub fn read(text: Str, name: Str, kind: Kind, keep: [Str]) -> Reading
     fails BadKind | BadLine | NothingKept | ContradictingLines {
   lines = text.lines().map(line => Line(line))
-  reader = ValueReader(kind) catch fault { fail BadKind { property: name, fault } }
+  names = values.names_in(kind, lines, keep)
+  reader = ValueReader(kind, names) catch fault { fail BadKind { property: name, fault } }
   var entries = List<Entry>()
   for at, line in lines {
     given = range_of(line, reader, keep) catch fault {
@@ -41,7 +42,7 @@ pub fn read(text: Str, name: Str, kind: Kind, keep: [Str]) -> Reading
     fail NothingKept { property: name, words: keep.map(word => "{word}") }
   }
 
-  Reading { property: combine(name, reader.default, entries) }
+  Reading { property: combine(name, reader.default, entries), names }
 }
 
 // Returns the value that a line gives to its codes, if it gives one.

@@ -14,6 +14,7 @@ pub type Fault =
   | not_a_number(Text)
   | not_a_code(Text)
   | several_codes
+  | unlisted_name(Text)
 
 Fault is Shown {
   fn text(self) -> Text {
@@ -24,6 +25,7 @@ Fault is Shown {
       :not_a_number(field) => "\"{field}\" isn't a decimal number that fits 32 signed bits"
       :not_a_code(field) => "\"{field}\" isn't a code from 0000 to 10FFFF"
       :several_codes => "it must have just one code"
+      :unlisted_name(field) => "\"{field}\" isn't a listed name"
     }
   }
 }

@@ -12,38 +12,74 @@ pub type Kind =
   // The field has a code, which is stored as its distance from the line's. The default is 0.
   | code(field: Int)
 
-pub type KindFault = field_below_one(Int)
+  // The field has one of the listed names, and several of them may share a number.
+  | listed_name(field: Int, default: Text, list: List<(Text, i32)>)
+
+  // The field has any name. The default and the names that are read are numbered in byte order.
+  | any_name(field: Int, default: Text)
+
+pub type KindFault = field_below_one(Int) | two_numbers(Text) | unlisted_default(Text)
 
 // No text could be read as this kind.
 pub data BadKind { property: Text, fault: KindFault }
 
-BadKind is Shown {
+KindFault is Shown {
   fn text(self) -> Text {
-    match @fault {
-      :field_below_one(field) =>
-        "{@property}: values start at field 1, but field {field} was chosen"
+    match self {
+      :field_below_one(field) => "values start at field 1, but field {field} was chosen"
+      :two_numbers(name) => "\"{name}\" is listed with two numbers"
+      :unlisted_default(name) => "the default \"{name}\" isn't listed"
     }
   }
+}
+
+BadKind is Shown {
+  fn text(self) -> Text { "{@property}: {@fault}" }
 }
 
 fn Kind.field(self) -> Int? {
   match self {
     :flag => none
-    :number(field, _) | :code(field) => field
+    :number(field, _) | :code(field) | :listed_name(field, _, _) | :any_name(field, _) => field
   }
 }
 
-// A kind that has been checked, with what it needs to read values.
-pub type ValueReader { kind: Kind, pub readonly default: i32 }
+// Returns the names to number, if the kind has no list of its own.
+pub fn names_in(kind: Kind, lines: [Line], keep: [Str]) -> List<Text> {
+  :any_name(field, default) = kind else return []
+  var names = Set<Text>()
+  names.add(default)
+  for line in lines {
+    if line.role is :ignored or not line.is_kept(keep) { continue }
+    if line.field(field) is some(name) and not name.is_empty() { names.add(name) }
+  }
 
-pub fn ValueReader.new(kind: Kind) -> ValueReader fails KindFault {
+  names.keys().sorted()
+}
+
+// A kind that has been checked, with what it needs to read values.
+pub type ValueReader { kind: Kind, numbers: Map<Text, i32>, pub readonly default: i32 }
+
+// `names` are those that `names_in` found.
+pub fn ValueReader.new(kind: Kind, names: [Text]) -> ValueReader fails KindFault {
   if kind.field() is some(field) and field < 1 { fail :field_below_one(field) }
+
+  var numbers = Map<Text, i32>()
+  for number, name in names { numbers[name] = i32(number) }
+  if kind is :listed_name(_, _, list) {
+    for (name, number) in list {
+      if numbers.get_or_insert(name, number) != number { fail :two_numbers(name) }
+    }
+  }
+
   default = match kind {
     :flag | :code(_) => 0
     :number(_, number) => number
+    :listed_name(_, name, _) | :any_name(_, name) =>
+      numbers.get(name) else fail :unlisted_default(name)
   }
 
-  ValueReader { kind, default }
+  ValueReader { kind, numbers, default }
 }
 
 // Returns the value that a line gives to the codes from first to last, if it gives one.
@@ -59,6 +95,7 @@ pub fn ValueReader.value_of(self, line: Line, first: Code, last: Code) -> i32? f
       if first != last { fail :several_codes }
       i32(code - first)
     }
+    :listed_name(_, _, _) | :any_name(_, _) => @numbers.get(field) else fail :unlisted_name(field)
   }
 }
 
