@@ -1,7 +1,8 @@
 // Reads texts as a caller would, and looks their codes up in a table.
 
 import chartable {
-  BadKind, BadLine, ContradictingLines, Kind, NothingKept, Property, Table, build, read_property,
+  BadKind, BadLine, ContradictingLines, Kind, LineFault, NothingKept, Property, Table, build,
+  read_property,
 }
 
 fn property_of(text: Str, kind: Kind, keep: [Str] = []) -> Property {
@@ -182,4 +183,80 @@ test "without a list, the default and the names that are read are numbered" {
 test "they're in byte order, once each, and only from kept lines" {
   text = "0041;x;é\n0042;x;b\n0043;x;Z\n0044;y;A\n0045;x;\n0046;x;b\n0047;x;<none>"
   expect read_property(text, "sample", :any_name(2, "b"), ["x"]).names == ["<none>", "Z", "b", "é"]
+}
+
+const unicode_data = """
+  0061;LATIN SMALL LETTER A;Ll;0;L;;;;;N;;;0041;;0041
+  0301;COMBINING ACUTE ACCENT;Mn;230;NSM;;;;;N;NON-SPACING ACUTE;;;;
+  4E00;<CJK Ideograph, First>;Lo;0;L;;;;;N;;;;;
+  9FFF;<CJK Ideograph, Last>;Lo;0;L;;;;;N;;;;;
+  """
+
+const three_kinds: List<Kind> = [:code(12), :number(3, -1), :any_name(2, "Cn")]
+
+fn three_properties() -> List<Property> { three_kinds.map(kind => property_of(unicode_data, kind)) }
+
+test "one text gives three properties, and a pair of lines covers its whole range" {
+  expect read_property(unicode_data, "category", three_kinds[2]).names == ["Cn", "Ll", "Lo", "Mn"]
+  table = Table.load(build(three_properties(), 3))
+  (code, expected) = each(
+    (0x61, "-32 0 1"),
+    (0x301, "0 230 3"),
+    (0x4E00, "0 0 2"),
+    (0x5B57, "0 0 2"),
+    (0x9FFF, "0 0 2"),
+    (0xA000, "0 -1 0"),
+  )
+
+  expect "{table.get(code, 0)} {table.get(code, 1)} {table.get(code, 2)}" == expected
+}
+
+const compiled_image: List<u8> = build(three_properties(), 3)
+
+test "reading in a const gives the same image" {
+  expect compiled_image == build(three_properties(), 3)
+}
+
+test "a first half needs a last" {
+  expect refusal(unicode_data.lines()[..3].join("\n"), three_kinds[each(0..3)])
+    == "sample: line 3: it has no partner in a pair of First and Last lines"
+}
+
+test "a pair needs both halves, with one code each, even if it isn't kept" {
+  (text, line, fault) = each(
+    ("0041;A\n0042;<a, Last>", 2, LineFault.no_partner),
+    ("# none before\n0042;<a, Last>", 2, LineFault.no_partner),
+    ("0041;<a, First>\n0042;A\n0043;<a, Last>", 1, LineFault.no_partner),
+    ("0041;<a, First>\n0042;<a, First>\n0043;<a, Last>", 1, LineFault.no_partner),
+    ("0041;<a, First>\n0042;<a, Last>\n0043;<a, Last>", 3, LineFault.no_partner),
+    ("0041;<a, First>\nbad", 1, LineFault.no_partner),
+    ("0041;<a, First>\n42;<a, Last>", 1, LineFault.bad_codes("42")),
+    ("0042;<a, First>\n0041;<a, Last>", 1, LineFault.backward_codes),
+    ("0041..0042;<a, First>\n0043;<a, Last>", 1, LineFault.several_codes),
+    ("0041;<a, First>\n0042..0043;<a, Last>", 1, LineFault.several_codes),
+  )
+
+  expect refusal(text, :flag, ["A"]) == "sample: line {line}: {fault}"
+}
+
+fn pair(first: Str, last: Str) -> Text {
+  "0041;<a, First>;{first}\n\n# between\n005A;<b, Last>;{last}"
+}
+
+test "a pair's values must match, once they're read" {
+  differs = "sample: line 1: its value isn't that of its Last line"
+  (first, last) = each(("1", "2"), ("1", ""), ("", "1"))
+  expect refusal(pair(first, last), :number(2, 1)) == differs
+  expect refusal(pair(first, last), :any_name(2, "A")) == differs
+  expect refusal(pair(first, last) + "\n0030;A;1", :number(2, 1), ["A"]) == "accepted"
+  expect look_up(property_of(pair("7", "07"), :number(2, 0)), [0x50]) == [7]
+  expect refusal(pair("R", "Right_To_Left"), :listed_name(2, "ON", bidi_classes)) == "accepted"
+}
+
+test "a pair counts as one line, with the first's number and field 1" {
+  expect refusal(pair("1", "1") + "\n005A;;2", :number(2, 0))
+    == "sample: lines 1 and 5 contradict each other at U+005A"
+  expect refusal(pair("0061", "0061"), :code(2)) == "sample: line 1: it must have just one code"
+  expect look_up(property_of(pair("", ""), :flag, ["<a, First>"]), [0x5A]) == [1]
+  expect property_of(pair("", ""), :flag, ["<b, Last>"]) fails NothingKept { .. }
 }

@@ -30,8 +30,8 @@ pub fn read(text: Str, name: Str, kind: Kind, keep: [Str]) -> Reading
   names = values.names_in(kind, lines, keep)
   reader = ValueReader(kind, names) catch fault { fail BadKind { property: name, fault } }
   var entries = List<Entry>()
-  for at, line in lines {
-    given = range_of(line, reader, keep) catch fault {
+  for at in 0..lines.size {
+    given = range_at(lines, at, reader, keep) catch fault {
       fail BadLine { property: name, line: at + 1, fault }
     }
 
@@ -45,11 +45,39 @@ pub fn read(text: Str, name: Str, kind: Kind, keep: [Str]) -> Reading
   Reading { property: combine(name, reader.default, entries), names }
 }
 
-// Returns the value that a line gives to its codes, if it gives one.
-fn range_of(line: Line, reader: ValueReader, keep: [Str]) -> Range? fails Fault {
+// Returns the value that a line gives to its codes, if it gives one. The first half of a pair
+// speaks for both.
+fn range_at(lines: [Line], at: Int, reader: ValueReader, keep: [Str]) -> Range? fails Fault {
+  line = lines[at]
   if line.role is :ignored { return none }
   (first, last) = line.codes()
   if line.field(1) is none { fail :no_field(1) }
-  if not line.is_kept(keep) { return none }
-  Range { first, last, value: try reader.value_of(line, first, last) }
+  match line.half() {
+    none => {
+      if not line.is_kept(keep) { return none }
+      Range { first, last, value: try reader.value_of(line, first, last) }
+    }
+    some(:first) => {
+      next = lines[at + 1..].first_where(other => other.role is :data) else fail :no_partner
+      if next.half() != :last { fail :no_partner }
+      range_of_pair(line, next, reader, keep)
+    }
+    some(:last) => {
+      previous = lines[..at].last_where(other => other.role is :data) else fail :no_partner
+      if previous.half() != :first { fail :no_partner }
+      none
+    }
+  }
+}
+
+fn range_of_pair(start: Line, end: Line, reader: ValueReader, keep: [Str]) -> Range? fails Fault {
+  (first, last) = (start.only_code(), end.only_code())
+  if last < first { fail :backward_codes }
+  if not start.is_kept(keep) { return none }
+  value = reader.value_of(start, first, last)
+
+  // Without a list, a name that only a last half has is given no number.
+  other = reader.value_of(end, first, last) catch :unlisted_name(_) { fail :partner_differs }
+  if other != value { fail :partner_differs }
+  Range { first, last, value: try value }
 }

@@ -15,6 +15,8 @@ pub type Fault =
   | not_a_code(Text)
   | several_codes
   | unlisted_name(Text)
+  | no_partner
+  | partner_differs
 
 Fault is Shown {
   fn text(self) -> Text {
@@ -26,6 +28,8 @@ Fault is Shown {
       :not_a_code(field) => "\"{field}\" isn't a code from 0000 to 10FFFF"
       :several_codes => "it must have just one code"
       :unlisted_name(field) => "\"{field}\" isn't a listed name"
+      :no_partner => "it has no partner in a pair of First and Last lines"
+      :partner_differs => "its value isn't that of its Last line"
     }
   }
 }
@@ -56,9 +60,30 @@ pub fn Line.codes(self) -> (Code, Code) fails Fault {
   (first, last)
 }
 
-// With no words, every line is kept.
+// Two data lines may give the ends of one range.
+pub type Half = first | last
+
+pub fn Line.half(self) -> Half? {
+  label = try @field(1)
+  if label.ends_with(", First>") {
+    :first
+  } else if label.ends_with(", Last>") {
+    :last
+  } else {
+    none
+  }
+}
+
+// Returns the code of a line that's half of a pair.
+pub fn Line.only_code(self) -> Code fails Fault {
+  (first, last) = @codes()
+  if first != last { fail :several_codes }
+  first
+}
+
+// With no words, any line is kept, but for the last half of a pair, which counts with its first.
 pub fn Line.is_kept(self, words: [Str]) -> Bool {
-  words.is_empty() or (@field(1) is some(word) and words.has(word))
+  @half() != :last and (words.is_empty() or (@field(1) is some(word) and words.has(word)))
 }
 
 pub fn parse_code(digits: Str) -> Code? {
