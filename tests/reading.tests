@@ -1,7 +1,7 @@
 // Reads texts as a caller would, and looks their codes up in a table.
 
 import chartable {
-  BadKind, BadLine, ContradictingLines, Kind, LineFault, NothingKept, Property, Table, build,
+  BadKind, BadLine, ContradictingLines, Kind, LineFault, NothingKept, Property, Range, Table, build,
   read_property,
 }
 
@@ -73,6 +73,7 @@ test "a bad line is refused, with its number and what's wrong" {
     ("0041; -2147483649", `"-2147483649" isn't a decimal number that fits 32 signed bits`),
     ("0041; 1/2", `"1/2" isn't a decimal number that fits 32 signed bits`),
     ("0041; <none>", `"<none>" isn't a decimal number that fits 32 signed bits`),
+    ("# @missing: 0000..; 1", `"0000.." isn't a code from 0000 to 10FFFF, or two joined by ".."`),
   )
 
   expect refusal("0030; 1\n{line}\nalso bad", number) == "sample: line 2: {fault}"
@@ -259,4 +260,89 @@ test "a pair counts as one line, with the first's number and field 1" {
   expect refusal(pair("0061", "0061"), :code(2)) == "sample: line 1: it must have just one code"
   expect look_up(property_of(pair("", ""), :flag, ["<a, First>"]), [0x5A]) == [1]
   expect property_of(pair("", ""), :flag, ["<b, Last>"]) fails NothingKept { .. }
+}
+
+const bidi = """
+  # @missing: 0000..10FFFF; Left_To_Right
+  # @missing: 0590..05FF; Right_To_Left
+  0591..05BD ; NSM # marks; and points
+  05BE;R
+  05BE;Right_To_Left
+  0041..005A;L
+  """
+
+test "@missing comments reach the codes that no data line does" {
+  property = property_of(bidi, bidi_class)
+  expect look_up(property, [0x41, 0x600, 0x10FFFF, -1]) == [1, 1, 1, 1]
+  expect look_up(property, [0x590, 0x5BE, 0x5FF, 0x591, 0x5BD]) == [2, 2, 2, 3, 3]
+
+  ranges: List<Range> = [
+    Range { first: 0x590, last: 0x590, value: 2 },
+    Range { first: 0x591, last: 0x5BD, value: 3 },
+    Range { first: 0x5BE, last: 0x5FF, value: 2 },
+  ]
+
+  expect build([property], 3) == build([Property { name: "by hand", default: 1, ranges }], 3)
+}
+
+test "the later of two comments wins, but not over a data line" {
+  var lines = bidi.lines()
+  lines.swap(0, each(1, 5))
+  expect look_up(property_of(lines.join("\n"), bidi_class), [0x590, 0x5FF, 0x5BE]) == [1, 1, 2]
+}
+
+test "angle brackets mean the original default, and an empty field means nothing" {
+  text = """
+    # @missing: 0000..10FFFF; 4
+    # @missing: 0000..10FFFF; 5
+    # @missing: 0041..005A; <none>
+    # @missing: 0000..10FFFF;
+    0042;
+    """
+
+  expect look_up(property_of(text, :number(1, 9)), [-1, 0x40, 0x41, 0x42]) == [5, 5, 9, 9]
+}
+
+test "it takes a single comment that covers every code to change the default" {
+  text = each("0000..10FFFF; 5", "# @missing: 0000..10FFFE; 5\n# @missing: 0001..10FFFF; 5")
+  expect look_up(property_of(text, number), [-1, 0, 0x10FFFF]) == [0, 5, 5]
+}
+
+test "an @missing comment has a line to itself, and may have a comment of its own" {
+  text = """
+    \t#@missing:0041;1 # why; not
+    0030; 2 # @missing: 0042; 1
+    ## @missing: 0043; 1
+    # @missing lines give defaults.
+    """
+
+  expect look_up(property_of(text, number), [0x41, 0x42, 0x43]) == [1, 0, 0]
+}
+
+test "a comment's names are numbered too, unless they're in angle brackets" {
+  text = "# @missing: 0041; Hidden\n# @missing: 0000..10FFFF; <script>\n0041; Latin"
+  expect read_property(text, "script", :any_name(1, "Zzzz")).names == ["Hidden", "Latin", "Zzzz"]
+}
+
+test "a comment is kept like a data line, but isn't one" {
+  text = "# @missing: 0041; A; 1\n# @missing: 0042; B; bad\n0043; C; 3"
+  expect look_up(property_of(text, :number(2, 0), ["A", "C"]), [0x41, 0x42, 0x43]) == [1, 0, 3]
+  expect property_of(text, :number(2, 0), ["A"]) fails NothingKept { .. }
+}
+
+test "a comment may stand inside a pair, but can't be half of one" {
+  text = "0041;<a, First>;1\n# @missing: 0040..0060;;2\n005A;<a, Last>;1"
+  expect look_up(property_of(text, :number(2, 0)), [0x40, 0x50]) == [2, 1]
+
+  unpaired = each(
+    "0041;<a, First>;1\n# @missing: 005A;<a, Last>;1",
+    "# @missing: 0041;<a, First>;1\n005A;<a, Last>;1",
+    "0041;<a, First>;1\n# @missing: bad",
+  )
+
+  expect property_of(unpaired, :number(2, 0)) fails BadLine { line: 1, fault: :no_partner, .. }
+}
+
+test "a flag ignores even a bad comment" {
+  expect look_up(property_of("# @missing: 0000..\n0041; A", :flag), [0, 0x41]) == [0, 1]
 }

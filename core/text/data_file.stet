@@ -30,12 +30,14 @@ pub fn read(text: Str, name: Str, kind: Kind, keep: [Str]) -> Reading
   names = values.names_in(kind, lines, keep)
   reader = ValueReader(kind, names) catch fault { fail BadKind { property: name, fault } }
   var entries = List<Entry>()
-  for at in 0..lines.size {
+  for at, line in lines {
     given = range_at(lines, at, reader, keep) catch fault {
       fail BadLine { property: name, line: at + 1, fault }
     }
 
-    if given is some(range) { entries.push(Entry { line: at + 1, range }) }
+    if given is some(range) {
+      entries.push(Entry { line: at + 1, is_data: line.role is :data, range })
+    }
   }
 
   if not keep.is_empty() and not lines.any(line => line.role is :data and line.is_kept(keep)) {
@@ -49,7 +51,7 @@ pub fn read(text: Str, name: Str, kind: Kind, keep: [Str]) -> Reading
 // speaks for both.
 fn range_at(lines: [Line], at: Int, reader: ValueReader, keep: [Str]) -> Range? fails Fault {
   line = lines[at]
-  if line.role is :ignored { return none }
+  if reader.ignores(line) { return none }
   (first, last) = line.codes()
   if line.field(1) is none { fail :no_field(1) }
   match line.half() {
@@ -57,6 +59,7 @@ fn range_at(lines: [Line], at: Int, reader: ValueReader, keep: [Str]) -> Range? 
       if not line.is_kept(keep) { return none }
       Range { first, last, value: try reader.value_of(line, first, last) }
     }
+    some(_) if line.role is :missing => fail :no_partner
     some(:first) => {
       next = lines[at + 1..].first_where(other => other.role is :data) else fail :no_partner
       if next.half() != :last { fail :no_partner }

@@ -34,15 +34,21 @@ Fault is Shown {
   }
 }
 
-// An ignored line has only blanks and a comment.
-pub type Role = ignored | data
+// A line with only blanks and a comment is ignored, unless that's an `@missing` comment.
+pub type Role = ignored | data | missing
 
 // `fields` is the part of the line that has them, with the semicolons between.
 pub data Line { role: Role, fields: Str }
 
 pub fn Line.new(text: Str) -> Line {
-  fields = text.cut('#').0.trim_start_chars(blank)
-  Line { role: if fields.is_empty() { :ignored } else { :data }, fields }
+  (fields, comment) = text.trim_start_chars(blank).cut('#')
+  if not fields.is_empty() { return Line { role: :data, fields } }
+  if comment is some(words)
+      and words.trim_start_chars(blank).strip_prefix("@missing:") is some(rest) {
+    return Line { role: :missing, fields: rest.cut('#').0 }
+  }
+
+  Line { role: :ignored, fields }
 }
 
 pub fn Line.field(self, index: Int) -> Str? {

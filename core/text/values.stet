@@ -51,7 +51,9 @@ pub fn names_in(kind: Kind, lines: [Line], keep: [Str]) -> List<Text> {
   names.add(default)
   for line in lines {
     if line.role is :ignored or not line.is_kept(keep) { continue }
-    if line.field(field) is some(name) and not name.is_empty() { names.add(name) }
+    if line.field(field) is some(name) and not name.is_empty() and not means_default(line, name) {
+      names.add(name)
+    }
   }
 
   names.keys().sorted()
@@ -82,11 +84,16 @@ pub fn ValueReader.new(kind: Kind, names: [Text]) -> ValueReader fails KindFault
   ValueReader { kind, numbers, default }
 }
 
+pub fn ValueReader.ignores(self, line: Line) -> Bool {
+  line.role is :ignored or (line.role is :missing and @kind is :flag)
+}
+
 // Returns the value that a line gives to the codes from first to last, if it gives one.
 pub fn ValueReader.value_of(self, line: Line, first: Code, last: Code) -> i32? fails Fault {
   index = @kind.field() else return 1
   field = line.field(index) else fail :no_field(index)
   if field.is_empty() { return none }
+  if means_default(line, field) { return @default }
   match @kind {
     :flag => 1
     :number(_, _) => parse_number(field) else fail :not_a_number(field)
@@ -97,6 +104,10 @@ pub fn ValueReader.value_of(self, line: Line, first: Code, last: Code) -> i32? f
     }
     :listed_name(_, _, _) | :any_name(_, _) => @numbers.get(field) else fail :unlisted_name(field)
   }
+}
+
+fn means_default(line: Line, field: Str) -> Bool {
+  line.role is :missing and field.starts_with("<") and field.ends_with(">")
 }
 
 fn parse_number(digits: Str) -> i32? { i32.of(try digits.to_int()) }
