@@ -1,0 +1,60 @@
+// Reads texts with a line for each of the 1,114,112 codes, and checks the time and every answer.
+
+import chartable { Kind, Table, max_code }
+import runtime
+
+// Each takes a fraction of this, and a quadratic reader would take many minutes.
+const max_cpu_time = 10s
+
+data Mistake { workload: Text, what: Text }
+
+Mistake is Shown {
+  fn text(self) -> Text { "{@workload}: {@what}" }
+}
+
+fn main() {
+  check("numbers", :number(1, 0), code => "{code.hex(4)}; {code % 7}", code => code % 7)
+  check(
+    "a name for each",
+    :any_name(1, "none"),
+    code => "{code.hex(4)};{code.hex(6)}",
+    code => code,
+  )
+  check("overlapping lines", :flag, code => "0000..{code.hex(4)}; A", _ => 1)
+  check(
+    "nested comments",
+    :number(1, 0),
+    code => "# @missing: 0000..{code.hex(4)}; {code % 7}",
+    code => code % 7,
+  )
+  check("pairs", :number(2, 0), pair_half, code => code / 2 % 7)
+}
+
+fn pair_half(position: Int) -> Text {
+  code = position ^ 1
+  "{code.hex(4)};<a, {if code % 2 == 0 { "First" } else { "Last" }}>;{code / 2 % 7}"
+}
+
+fn check(workload: Str, kind: Kind, line_for: fn(Int) -> Text, value_of: fn(Int) -> Int) {
+  var text = ""
+  for code in reverse 0..=max_code { text.add("{line_for(code)}\n") }
+
+  start = cpu_time()
+  reading = chartable.read_property(text, workload, kind)
+  spent = cpu_time() - start
+  Console.print("{workload}: read in {spent}")
+  if spent > max_cpu_time { fail Mistake { workload, what: "it took {spent}" } }
+
+  table = Table.load(chartable.build([reading.property], 3))
+  for code in 0..=max_code {
+    if table.get(code, 0) != value_of(code) {
+      fail Mistake { workload, what: "code {code} is wrong" }
+    }
+  }
+}
+
+fn cpu_time() -> Duration {
+  Duration.from_ms(
+    (runtime.read(:cpu_micros) else panic("a native program counts its time")) / 1000
+  )
+}
