@@ -44,8 +44,8 @@ pub spec fn Property.given(self, code: Int) -> i32 {
   @ranges.first_where(range => range.first <= code <= range.last)?.value else @default
 }
 
-spec fn is_well_formed(range: Range) -> Bool { 0 <= range.first <= range.last <= 0x10FFFF }
-spec fn covers(range: Range, code: Int) -> Bool { range.first <= code <= range.last }
+pub spec fn is_well_formed(range: Range) -> Bool { 0 <= range.first <= range.last <= 0x10FFFF }
+pub spec fn covers(range: Range, code: Int) -> Bool { range.first <= code <= range.last }
 
 spec fn agree(a: Range, b: Range) -> Bool {
   a.value == b.value or a.last < b.first or b.last < a.first
