@@ -28,7 +28,6 @@ pub type Record = reader.Record
 pub type BadImage = format.BadImage
 
 pub type Kind = values.Kind
-pub type Reading = data_file.Reading
 pub type BadKind = values.BadKind
 pub type KindFault = values.KindFault
 pub type BadLine = data_file.BadLine
@@ -102,11 +101,37 @@ pub fn build(properties: [Property], max_reads: Int) -> List<u8>
   writer.write_image(merged, blocks, stages)
 }
 
+// For the kind `any_name`, a value is a position in `names`. The other kinds leave that empty.
+pub data Reading { property: Property, names: List<Text> }
+
 // Reads a property for `build` from a text in the format of Unicode's data files. If `keep` has any
 // words, only the lines whose field 1 is one of them give values.
 pub fn read_property(text: Str, name: Str, kind: Kind, keep: [Str] = []) -> Reading
     fails BadKind | BadLine | NothingKept | ContradictingLines {
-  data_file.read(text, name, kind, keep)
+  claim never panics except [values.too_many_names]
+  claim terminates
+
+  // `build` never refuses what was read.
+  claim if succeeds { ranges.is_consistent(result.property.ranges) }
+
+  // Every code gets the value that the lines give it, and no two data lines disagree.
+  claim if succeeds {
+    data_file.parse(text, name, kind, keep) returns said and every code: Int {
+      result.property.given(code) == entries.value_at(said.entries, said.default, code)
+        and entries.agree_at(said.entries, code)
+    }
+  }
+
+  // Lines that could all be read are only refused if two disagree, and then for the lowest code.
+  claim if data_file.parse(text, name, kind, keep) returns said {
+    succeeds
+      or (fails ContradictingLines(found)
+        and entries.names_first_two(found, said.entries)
+        and every code in 0..found.code { entries.agree_at(said.entries, code) })
+  }
+
+  parsed = data_file.parse(text, name, kind, keep)
+  Reading { property: entries.combine(name, parsed.default, parsed.entries), names: parsed.names }
 }
 
 // Whether a table has just these properties, for any number that it's asked about.

@@ -1,12 +1,9 @@
-// Reads a property from a text in the format of Unicode's data files.
+// Reads the lines of a text in the format of Unicode's data files.
 
-import ../ranges { Property, Range }
-import ./entries { ContradictingLines, Entry, combine }
-import ./lines { Fault, Line }
+import ../ranges { Range, is_well_formed }
+import ./entries { Entry }
+import ./lines { Fault, Line, lines_of }
 import ./values { BadKind, Kind, ValueReader }
-
-// For the kind `any_name`, a value is a position in `names`. The other kinds leave that empty.
-pub data Reading { property: Property, names: List<Text> }
 
 // Lines count from 1.
 pub data BadLine { property: Text, line: Int, fault: Fault }
@@ -24,11 +21,62 @@ NothingKept is Shown {
   }
 }
 
-pub fn read(text: Str, name: Str, kind: Kind, keep: [Str]) -> Reading
-    fails BadKind | BadLine | NothingKept | ContradictingLines {
-  lines = text.lines().map(line => Line(line))
+// What a text's lines say, before they're compared with each other. `default` is the kind's.
+pub data Parsed { entries: List<Entry>, default: i32, names: List<Text> }
+
+pub fn parse(text: Str, name: Str, kind: Kind, keep: [Str]) -> Parsed
+    fails BadKind | BadLine | NothingKept {
+  claim if succeeds {
+    every entry in result.entries { is_well_formed(entry.range) }
+  }
+
+  // The entries come from all of the text's lines.
+  claim if succeeds {
+    ValueReader(kind, result.names) returns reader
+      and result.default == reader.default
+      and result.entries == entries_of(name, lines_of(text), reader, keep)
+  }
+
+  lines = lines_of(text)
   names = values.names_in(kind, lines, keep)
   reader = ValueReader(kind, names) catch fault { fail BadKind { property: name, fault } }
+  entries = entries_of(name, lines, reader, keep)
+  if not keep.is_empty() and not lines.any(line => line.role is :data and line.is_kept(keep)) {
+    fail NothingKept { property: name, words: keep.map(word => "{word}") }
+  }
+
+  Parsed { entries, default: reader.default, names }
+}
+
+fn entries_of(name: Str, lines: [Line], reader: ValueReader, keep: [Str]) -> List<Entry>
+    fails BadLine {
+  // No line is skipped, and the entries are just what the lines give, in their order.
+  claim if succeeds {
+    every at in 0..lines.size {
+      range_at(lines, at, reader, keep) is none or any entry in result { entry.line == at + 1 }
+    }
+  }
+
+  claim if succeeds {
+    every entry in result {
+      1 <= entry.line <= lines.size
+        and entry.is_data == (lines[entry.line - 1].role is :data)
+        and range_at(lines, entry.line - 1, reader, keep) == entry.range
+        and is_well_formed(entry.range)
+    }
+  }
+
+  claim if succeeds {
+    every at in 1..result.size { result[at - 1].line < result[at].line }
+  }
+
+  // The line that's refused is the first that can't be read.
+  claim if fails bad {
+    1 <= bad.line <= lines.size
+      and (range_at(lines, bad.line - 1, reader, keep) fails fault and fault == bad.fault)
+      and every at in 0..bad.line - 1 { range_at(lines, at, reader, keep) succeeds }
+  }
+
   var entries = List<Entry>()
   for at, line in lines {
     given = range_at(lines, at, reader, keep) catch fault {
@@ -40,16 +88,22 @@ pub fn read(text: Str, name: Str, kind: Kind, keep: [Str]) -> Reading
     }
   }
 
-  if not keep.is_empty() and not lines.any(line => line.role is :data and line.is_kept(keep)) {
-    fail NothingKept { property: name, words: keep.map(word => "{word}") }
-  }
-
-  Reading { property: combine(name, reader.default, entries), names }
+  entries
 }
 
 // Returns the value that a line gives to its codes, if it gives one. The first half of a pair
 // speaks for both.
 fn range_at(lines: [Line], at: Int, reader: ValueReader, keep: [Str]) -> Range? fails Fault {
+  require 0 <= at < lines.size
+  claim never panics
+  claim terminates
+  claim if succeeds and result is some(range) { is_well_formed(range) }
+
+  // A kept line is only passed over if its field is empty.
+  claim if succeeds and result is none {
+    reader.ignores(lines[at]) or not lines[at].is_kept(keep) or reader.has_empty_field(lines[at])
+  }
+
   line = lines[at]
   if reader.ignores(line) { return none }
   (first, last) = line.codes()

@@ -40,7 +40,9 @@ pub type Role = ignored | data | missing
 // `fields` is the part of the line that has them, with the semicolons between.
 pub data Line { role: Role, fields: Str }
 
-pub fn Line.new(text: Str) -> Line {
+pub fn lines_of(text: Str) -> List<Line> { text.lines().map(line => Line(line)) }
+
+fn Line.new(text: Str) -> Line {
   (fields, comment) = text.trim_start_chars(blank).cut('#')
   if not fields.is_empty() { return Line { role: :data, fields } }
   if comment is some(words)

@@ -67,7 +67,7 @@ pub fn ValueReader.new(kind: Kind, names: [Text]) -> ValueReader fails KindFault
   if kind.field() is some(field) and field < 1 { fail :field_below_one(field) }
 
   var numbers = Map<Text, i32>()
-  for number, name in names { numbers[name] = i32(number) }
+  for number, name in names { numbers[name] = i32.of(number) else too_many_names() }
   if kind is :listed_name(_, _, list) {
     for (name, number) in list {
       if numbers.get_or_insert(name, number) != number { fail :two_numbers(name) }
@@ -84,8 +84,14 @@ pub fn ValueReader.new(kind: Kind, names: [Text]) -> ValueReader fails KindFault
   ValueReader { kind, numbers, default }
 }
 
+pub fn too_many_names() -> never { panic("a value can't number more than 2^31 names") }
+
 pub fn ValueReader.ignores(self, line: Line) -> Bool {
   line.role is :ignored or (line.role is :missing and @kind is :flag)
+}
+
+pub spec fn ValueReader.has_empty_field(self, line: Line) -> Bool {
+  @kind.field() is some(index) and line.field(index) is some(field) and field.is_empty()
 }
 
 // Returns the value that a line gives to the codes from first to last, if it gives one.
