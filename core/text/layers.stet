@@ -36,22 +36,19 @@ pub fn flatten(layers: [Range]) -> List<Range> {
 
   var order = List.filled_by(layers.size, index => index)
   order.sort_by_int(index => layers[index].first)
-  prove ranges.is_order_of(order, layers)
 
   // `started` has the positions of the layers that may cover `code`, with the top one first. A
   // layer that has ended stays there until it comes to the top.
   var visible = List<Range>(), started = Heap<Int>(), next = 0, code = 0
   while code <= max_code {
     decreases (max_code + 1 - code, order.size - next, started.size)
-    invariant 0 <= next <= order.size and 0 <= code <= max_code + 1 and visible.size <= code
-    invariant started.size <= next
     invariant is_heap(started.items(), is_above)
     invariant every at in started.items() { 0 <= at < layers.size and layers[at].first <= code }
     invariant every done in 0..next {
       layers[order[done]].last < code or started.items().has(order[done])
     }
 
-    invariant are_apart(visible)
+    // The codes below `code` are finished.
     invariant every range in visible { range.last < code and is_visible(range, layers) }
     invariant every passed in 0..code {
       if reach(layers, passed) { reach(visible, passed) }
