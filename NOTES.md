@@ -1,7 +1,7 @@
 # Notes
 
 ## Open questions about the spec
-None.
+- **Should loosely matched names be numbered by their first spelling, even where that breaks rule 9?** Without a list, the data lines `0041; a`, `0042; A` and `0043; B` would number B before a, and with the first two swapped, A before B, which is another image. Rule 9 is kept: both orders number that name as `A`, and the list still spells it as it's first met. So the list can be out of byte order (`a`, `B`), but only for a text where moving data lines would otherwise change the numbers.
 
 ## Rules that must always hold
 1. Every code gives back exactly the properties that I gave it, or the default if I gave it none.
@@ -13,6 +13,8 @@ None.
 7. Every code gets exactly the value that my text gives it. A line that can't be read is refused, never skipped.
 8. If two data lines contradict each other, I'm told which two. Lines that agree never count as contradicting.
 9. However I order or split my data lines, I get the same bytes as from giving that default and those values by hand.
+10. Names that match always get the same number. Without a list, names that don't match never share one.
+11. If I spell each name in just one way, loose matching gives me the same list and the same bytes as exact matching.
 
 ## Other rules that a user would notice
 - The codes are Unicode's 0 to 0x10FFFF, surrogates included.
@@ -35,3 +37,9 @@ In reading a text:
 - An `@missing` comment whose field is empty hides no earlier one, and doesn't become the default.
 - Without a list, a name in a kept `@missing` comment is numbered even if it reaches no code. One in angle brackets there isn't a name.
 - Of several problems with a kind, the field comes first, then the first name that's listed again with another number, and then the default.
+
+In matching names loosely:
+- Without a list, a name that has several spellings takes its place in byte order from the default's, or else from its first `@missing` comment's, or else from the lowest of its data lines'.
+- Only kept lines give a name a spelling, and a pair gives just its first half's.
+- Angle brackets in an `@missing` comment are looked for as it's written, so `<none>_` there is a name.
+- A default or a listed name may be empty, and then it matches a name such as `-`.
