@@ -7,3 +7,25 @@ test "nothing else is" {
   name = each("É", "1.1", "@[`\{", "a\r\nb", "a\u{a0}b", "a\u{2010}b", "\u{212a}", "isgreek")
   expect loose_key(name) == name.bytes
 }
+
+// A name after a `#` is in a comment, and any other is in a data line.
+fn numbered(met: Str) -> Text {
+  var names = LooseNames()
+  for word in met.words() {
+    names.add(word.trim_prefix("#"), is_data: not word.starts_with("#"))
+  }
+
+  names.in_order().join(" ")
+}
+
+test numbered {
+  ""        => ""
+  "b a B_"  => "b a"
+  "a B"     => "B a"
+  "a A B"   => "a B"
+  "A a B"   => "A B"
+  "#a A B"  => "B a"
+  "A #a B"  => "B A"
+  "#a #A B" => "B a"
+  "#A #a B" => "A B"
+}
