@@ -12,6 +12,7 @@ import ./core/search
 import ./core/text/data_file
 import ./core/text/entries
 import ./core/text/lines
+import ./core/text/names
 import ./core/text/values
 import ./core/writer
 
@@ -28,6 +29,7 @@ pub type Record = reader.Record
 pub type BadImage = format.BadImage
 
 pub type Kind = values.Kind
+pub type Matching = names.Matching
 pub type BadKind = values.BadKind
 pub type KindFault = values.KindFault
 pub type BadLine = data_file.BadLine
@@ -105,9 +107,15 @@ pub fn build(properties: [Property], max_reads: Int) -> List<u8>
 pub data Reading { property: Property, names: List<Text> }
 
 // Reads a property for `build` from a text in the format of Unicode's data files. If `keep` has any
-// words, only the lines whose field 1 is one of them give values.
-pub fn read_property(text: Str, name: Str, kind: Kind, keep: [Str] = []) -> Reading
-    fails BadKind | BadLine | NothingKept | ContradictingLines {
+// words, only the lines whose field 1 is one of them give values. `matching` is for a kind's names,
+// and the words to keep are always matched exactly.
+pub fn read_property(
+  text: Str,
+  name: Str,
+  kind: Kind,
+  keep: [Str] = [],
+  matching: Matching = :exact,
+) -> Reading fails BadKind | BadLine | NothingKept | ContradictingLines {
   claim never panics except [values.too_many_names]
   claim terminates
 
@@ -116,21 +124,21 @@ pub fn read_property(text: Str, name: Str, kind: Kind, keep: [Str] = []) -> Read
 
   // Every code gets the value that the lines give it, and no two data lines disagree.
   claim if succeeds {
-    data_file.parse(text, name, kind, keep) returns said and every code: Int {
+    data_file.parse(text, name, kind, keep, matching) returns said and every code: Int {
       result.property.given(code) == entries.value_at(said.entries, said.default, code)
         and entries.agree_at(said.entries, code)
     }
   }
 
   // Lines that could all be read are only refused if two disagree, and then for the lowest code.
-  claim if data_file.parse(text, name, kind, keep) returns said {
+  claim if data_file.parse(text, name, kind, keep, matching) returns said {
     succeeds
       or (fails ContradictingLines(found)
         and entries.names_first_two(found, said.entries)
         and every code in 0..found.code { entries.agree_at(said.entries, code) })
   }
 
-  parsed = data_file.parse(text, name, kind, keep)
+  parsed = data_file.parse(text, name, kind, keep, matching)
   Reading { property: entries.combine(name, parsed.default, parsed.entries), names: parsed.names }
 }
 

@@ -3,6 +3,7 @@
 import ../ranges { Range, is_well_formed }
 import ./entries { Entry }
 import ./lines { Fault, Line, lines_of }
+import ./names { Matching }
 import ./values { BadKind, Kind, ValueReader }
 
 // Lines count from 1.
@@ -24,7 +25,7 @@ NothingKept is Shown {
 // What a text's lines say, before they're compared with each other. `default` is the kind's.
 pub data Parsed { entries: List<Entry>, default: i32, names: List<Text> }
 
-pub fn parse(text: Str, name: Str, kind: Kind, keep: [Str]) -> Parsed
+pub fn parse(text: Str, name: Str, kind: Kind, keep: [Str], matching: Matching) -> Parsed
     fails BadKind | BadLine | NothingKept {
   claim if succeeds {
     every entry in result.entries { is_well_formed(entry.range) }
@@ -32,14 +33,14 @@ pub fn parse(text: Str, name: Str, kind: Kind, keep: [Str]) -> Parsed
 
   // The entries come from all of the text's lines.
   claim if succeeds {
-    ValueReader(kind, result.names) returns reader
+    ValueReader(kind, result.names, matching) returns reader
       and result.default == reader.default
       and result.entries == entries_of(name, lines_of(text), reader, keep)
   }
 
   lines = lines_of(text)
-  names = values.names_in(kind, lines, keep)
-  reader = ValueReader(kind, names) catch fault { fail BadKind { property: name, fault } }
+  names = values.names_in(kind, lines, keep, matching)
+  reader = ValueReader(kind, names, matching) catch fault { fail BadKind { property: name, fault } }
   entries = entries_of(name, lines, reader, keep)
   if not keep.is_empty() and not lines.any(line => line.role is :data and line.is_kept(keep)) {
     fail NothingKept { property: name, words: keep.map(word => "{word}") }

@@ -1,8 +1,35 @@
 // When two spellings are the same name.
 
+pub type Matching =
+  // Names match if they have the same bytes.
+  | exact
+
+  // Spaces, tabs, hyphens and underscores are dropped first, and A to Z are taken as a to z.
+  | loose
+
 // Returns what's left of a name to compare, when names are matched loosely.
 pub fn loose_key(name: Str) -> List<u8> {
   name.bytes.filter(byte => byte is not (' ' | '\t' | '-' | '_')).map(byte => byte.lower_ascii())
+}
+
+// The numbers that names have been given. Exact names are looked up without making a key.
+pub type Numbering { matching: Matching, by_key: Map<List<u8>, i32> }
+
+pub fn Numbering.new(matching: Matching) -> Numbering { Numbering { matching, by_key: Map() } }
+
+pub fn Numbering.get(self, name: Str) -> i32? {
+  match @matching {
+    :exact => @by_key.get(name.bytes)
+    :loose => @by_key.get(loose_key(name))
+  }
+}
+
+// Returns the name's number, after giving it this one if it had none.
+pub fn Numbering.get_or_insert(edit self, name: Str, number: i32) -> i32 {
+  match @matching {
+    :exact => @by_key.get_or_insert(name.bytes, number)
+    :loose => @by_key.get_or_insert(loose_key(name), number)
+  }
 }
 
 // The names that have been met, where spellings that match loosely count as one.

@@ -1,6 +1,7 @@
 // The kinds of value that a data file can give, and how each becomes a number.
 
-import ./lines { Code, Fault, Line, parse_code }
+import ./lines { Code, Fault, Line, Role, parse_code }
+import ./names { LooseNames, Matching, Numbering }
 
 pub type Kind =
   // Each kept line gives 1, and the default is 0.
@@ -45,29 +46,46 @@ fn Kind.field(self) -> Int? {
 }
 
 // Returns the names to number, if the kind has no list of its own.
-pub fn names_in(kind: Kind, lines: [Line], keep: [Str]) -> List<Text> {
+pub fn names_in(kind: Kind, lines: [Line], keep: [Str], matching: Matching) -> List<Text> {
   :any_name(field, default) = kind else return []
-  var names = Set<Text>()
-  names.add(default)
+  match matching {
+    :exact => {
+      var names = Set<Text>()
+      names.add(default)
+      visit_names(lines, field, keep, (name, _) => { names.add(name) })
+      names.keys().sorted()
+    }
+    :loose => {
+      var names = LooseNames()
+      names.add(default, is_data: false)
+      visit_names(lines, field, keep, (name, role) => names.add(name, is_data: role is :data))
+      names.in_order()
+    }
+  }
+}
+
+fn visit_names(lines: [Line], field: Int, keep: [Str], visit: fn(Str, Role)) {
   for line in lines {
     if line.role is :ignored or not line.is_kept(keep) { continue }
     if line.field(field) is some(name) and not name.is_empty() and not means_default(line, name) {
-      names.add(name)
+      visit(name, line.role)
     }
   }
-
-  names.keys().sorted()
 }
 
 // A kind that has been checked, with what it needs to read values.
-pub type ValueReader { kind: Kind, numbers: Map<Text, i32>, pub readonly default: i32 }
+pub type ValueReader { kind: Kind, numbers: Numbering, pub readonly default: i32 }
 
 // `names` are those that `names_in` found.
-pub fn ValueReader.new(kind: Kind, names: [Text]) -> ValueReader fails KindFault {
+pub fn ValueReader.new(kind: Kind, names: [Text], matching: Matching) -> ValueReader
+    fails KindFault {
   if kind.field() is some(field) and field < 1 { fail :field_below_one(field) }
 
-  var numbers = Map<Text, i32>()
-  for number, name in names { numbers[name] = i32.of(number) else too_many_names() }
+  var numbers = Numbering(matching)
+  for number, name in names {
+    _ = numbers.get_or_insert(name, i32.of(number) else too_many_names())
+  }
+
   if kind is :listed_name(_, _, list) {
     for (name, number) in list {
       if numbers.get_or_insert(name, number) != number { fail :two_numbers(name) }
