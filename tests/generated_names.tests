@@ -1,0 +1,114 @@
+// Spells a few names in generated ways, and compares what's read loosely with their plain meaning.
+
+import chartable { Kind, Matching, Reading, Table, build, read_property }
+
+// Each row is one name. Most rows come before or after each other by how they're spelled.
+const spellings: List<List<Text>> = [
+  ["a b", "A_B", "_Ab"],
+  ["Ac", "a\tc", "A-C"],
+  ["b", "B", "-b-"],
+  ["-", "_", "_ -"],
+]
+
+type Name = Int where 0 <= it < 4
+type Way = Int where 0 <= it < 3
+type Word { name: Name, way: Way }
+type Form = single | pair(last: Way) | comment
+type Mention { word: Word, form: Form }
+type Mentions = List<Mention> where it.size <= 5
+
+fn Word.text(self) -> Text { spellings[@name][@way] }
+
+// Gives the name to the code that has its row's number, so that no lines contradict.
+fn Mention.written(self) -> Text {
+  (code, name) = (@word.name.hex(4), @word.text())
+  match @form {
+    :single => "{code};;{name}"
+    :pair(last) => "{code};<a, First>;{name}\n{code};<a, Last>;{spellings[@word.name][last]}"
+    :comment => "# @missing: {code};;{name}"
+  }
+}
+
+fn reading_of(mentions: [Mention], kind: Kind, matching: Matching = :loose) -> Reading {
+  text = mentions.map(mention => mention.written()).join("\n")
+  read_property(text, "generated", kind, [], matching)
+}
+
+fn unlisted(default: Word) -> Kind { :any_name(2, default.text()) }
+
+// Returns each name as it's first spelled, in byte order.
+fn plain_list(default: Word, mentions: [Mention]) -> List<Word> {
+  var words: List<Word> = [default]
+  for mention in mentions {
+    if not words.any(word => word.name == mention.word.name) { words.push(mention.word) }
+  }
+
+  words.sorted_by(word => word.text())
+}
+
+// Returns every order of the lines in which the comments keep theirs.
+fn orders_of(mentions: [Mention]) -> List<List<Mention>> {
+  var orders: List<List<Mention>> = [mentions.filter(mention => mention.form is :comment)]
+  for data in mentions.filter(mention => mention.form is not :comment) {
+    orders = orders.flat_map(
+      order => List.filled_by(order.size + 1, at => order[..at] + [data] + order[at..])
+    )
+  }
+
+  orders
+}
+
+test "each name is listed once, as it's first met, and its code gets it" (
+  default: Word,
+  mentions: Mentions,
+) {
+  reading = reading_of(mentions, unlisted(default))
+  expected = plain_list(default, mentions)
+  expect reading.names.sorted() == expected.map(word => word.text())
+
+  table = Table.load_packed(build([reading.property], 3))
+  for word in expected { expect reading.names[table.get(word.name, 0)] == word.text() }
+  expect reading.names[table.get(0x41, 0)] == default.text()
+}
+
+test "no order of data lines changes the numbers, and only that puts a list out of byte order" (
+  default: Word,
+  mentions: Mentions,
+) {
+  set_time_limit(120s)
+  reading = reading_of(mentions, unlisted(default))
+  image = build([reading.property], 3)
+  orders = orders_of(mentions)
+  for order in orders {
+    expect build([reading_of(order, unlisted(default)).property], 3) == image
+  }
+
+  plain_numberings = orders.map(order => plain_list(default, order).map(word => word.name))
+  expect reading.names.is_sorted() or Set.of(plain_numberings).size > 1
+}
+
+test "any spelling gets its listed number" (default: Word, mentions: Mentions, ways: [Way; 4]) {
+  list = List.filled_by(4, name => (spellings[name][ways[name]], i32(name)))
+  reading = reading_of(mentions, :listed_name(2, default.text(), list))
+  table = Table.load_packed(build([reading.property], 3))
+  for code in 0..=4 {
+    is_given = mentions.any(mention => mention.word.name == code)
+    expect table.get(code, 0) == if is_given { code } else { default.name }
+  }
+}
+
+test "names with one spelling each are read as they are exactly" (
+  default: Name,
+  drawn: Mentions,
+  ways: [Way; 4],
+) {
+  mentions = drawn.map(mention => {
+    way = ways[mention.word.name]
+    form: Form = if mention.form is :pair(_) { :pair(way) } else { mention.form }
+    Mention { word: Word { ..mention.word, way }, form }
+  })
+
+  list = List.filled_by(4, name => (spellings[name][ways[name]], i32(name)))
+  kind = each(Kind.any_name(2, list[default].0), Kind.listed_name(2, list[default].0, list))
+  expect reading_of(mentions, kind) == reading_of(mentions, kind, :exact)
+}
