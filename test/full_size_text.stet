@@ -1,6 +1,6 @@
 // Reads texts with a line for each of the 1,114,112 codes, and checks the time and every answer.
 
-import chartable { Kind, Table, max_code }
+import chartable { Kind, Matching, Table, max_code }
 import runtime
 
 // Each takes a fraction of this, and a quadratic reader would take many minutes.
@@ -28,6 +28,19 @@ fn main() {
     code => code % 7,
   )
   check("pairs", :number(2, 0), pair_half, code => code / 2 % 7)
+  check(
+    "a loose name for each",
+    :any_name(1, "none"),
+    code => "{code.hex(4)};Name_{code.hex(6)}",
+    code => code,
+    :loose,
+  )
+  check("a spelling for each", :any_name(1, "none"), respelled, code => code % 7, :loose)
+}
+
+// Gives one of seven names, followed by the code's bits as hyphens and underscores.
+fn respelled(code: Int) -> Text {
+  "{code.hex(4)};{code % 7}{code.to_radix(2, 21).replace("0", "-").replace("1", "_")}"
 }
 
 fn pair_half(position: Int) -> Text {
@@ -35,12 +48,18 @@ fn pair_half(position: Int) -> Text {
   "{code.hex(4)};<a, {if code % 2 == 0 { "First" } else { "Last" }}>;{code / 2 % 7}"
 }
 
-fn check(workload: Str, kind: Kind, line_for: fn(Int) -> Text, value_of: fn(Int) -> Int) {
+fn check(
+  workload: Str,
+  kind: Kind,
+  line_for: fn(Int) -> Text,
+  value_of: fn(Int) -> Int,
+  matching: Matching = :exact,
+) {
   var text = ""
   for code in reverse 0..=max_code { text.add("{line_for(code)}\n") }
 
   start = cpu_time()
-  reading = chartable.read_property(text, workload, kind)
+  reading = chartable.read_property(text, workload, kind, [], matching)
   spent = cpu_time() - start
   Console.print("{workload}: read in {spent}")
   if spent > max_cpu_time { fail Mistake { workload, what: "it took {spent}" } }
