@@ -7,17 +7,38 @@ pub type Matching =
   // Spaces, tabs, hyphens and underscores are dropped first, and A to Z are taken as a to z.
   | loose
 
+pub spec fn Matching.matches(self, a: Str, b: Str) -> Bool {
+  match self {
+    :exact => a.bytes == b.bytes
+    :loose => loosened(a) == loosened(b)
+  }
+}
+
+spec fn loosened(name: Str) -> [u8] {
+  name.bytes
+    .filter(byte => byte != ' ' and byte != '\t' and byte != '-' and byte != '_')
+    .map(byte => if 'A' <= byte <= 'Z' { u8(byte - 'A' + 'a') } else { byte })
+}
+
 // Returns what's left of a name to compare, when names are matched loosely.
-pub fn loose_key(name: Str) -> List<u8> {
+fn loose_key(name: Str) -> List<u8> {
+  claim result == loosened(name)
+
   name.bytes.filter(byte => byte is not (' ' | '\t' | '-' | '_')).map(byte => byte.lower_ascii())
 }
 
 // The numbers that names have been given. Exact names are looked up without making a key.
-pub type Numbering { matching: Matching, by_key: Map<List<u8>, i32> }
+pub type Numbering { pub readonly matching: Matching, by_key: Map<List<u8>, i32> }
 
 pub fn Numbering.new(matching: Matching) -> Numbering { Numbering { matching, by_key: Map() } }
 
+pub spec fn Numbering.number_of(self, name: Str) -> i32? {
+  @by_key.get(if @matching is :loose { loosened(name) } else { name.bytes })
+}
+
 pub fn Numbering.get(self, name: Str) -> i32? {
+  claim result == @number_of(name)
+
   match @matching {
     :exact => @by_key.get(name.bytes)
     :loose => @by_key.get(loose_key(name))
@@ -26,6 +47,12 @@ pub fn Numbering.get(self, name: Str) -> i32? {
 
 // Returns the name's number, after giving it this one if it had none.
 pub fn Numbering.get_or_insert(edit self, name: Str, number: i32) -> i32 {
+  claim result == ((old self).number_of(name) else number) and @matching == old @matching
+  claim every other: Text {
+    @number_of(other)
+      == if @matching.matches(name, other) { result } else { (old self).number_of(other) }
+  }
+
   match @matching {
     :exact => @by_key.get_or_insert(name.bytes, number)
     :loose => @by_key.get_or_insert(loose_key(name), number)

@@ -79,6 +79,37 @@ pub type ValueReader { kind: Kind, numbers: Numbering, pub readonly default: i32
 // `names` are those that `names_in` found.
 pub fn ValueReader.new(kind: Kind, names: [Text], matching: Matching) -> ValueReader
     fails KindFault {
+  proved require kind is :any_name(_, _) or names.is_empty()
+
+  // Names that match get the same number, or none.
+  claim if succeeds {
+    every a: Text {
+      every b: Text {
+        if matching.matches(a, b) { result.number_of(a) == result.number_of(b) }
+      }
+    }
+  }
+
+  // Without a list, a number is the position of a name that matches, so no others can share it.
+  claim if succeeds and kind is :any_name(_, _) {
+    every name: Text {
+      if result.number_of(name) is some(at) {
+        0 <= at < names.size and matching.matches(names[at], name)
+      }
+    }
+  }
+
+  // With one, each listed name has its number, and a name that matches none of them has none.
+  claim if succeeds and kind is :listed_name(_, _, list) {
+    (every listed in list { result.number_of(listed.0) == listed.1 }) and every name: Text {
+      result.number_of(name) is none or any listed in list { matching.matches(listed.0, name) }
+    }
+  }
+
+  claim if succeeds and kind is (:listed_name(_, name, _) | :any_name(_, name)) {
+    result.number_of(name) == result.default
+  }
+
   if kind.field() is some(field) and field < 1 { fail :field_below_one(field) }
 
   var numbers = Numbering(matching)
@@ -102,6 +133,8 @@ pub fn ValueReader.new(kind: Kind, names: [Text], matching: Matching) -> ValueRe
   ValueReader { kind, numbers, default }
 }
 
+pub spec fn ValueReader.number_of(self, name: Str) -> i32? { @numbers.number_of(name) }
+
 pub fn too_many_names() -> never { panic("a value can't number more than 2^31 names") }
 
 pub fn ValueReader.ignores(self, line: Line) -> Bool {
@@ -114,6 +147,17 @@ pub spec fn ValueReader.has_empty_field(self, line: Line) -> Bool {
 
 // Returns the value that a line gives to the codes from first to last, if it gives one.
 pub fn ValueReader.value_of(self, line: Line, first: Code, last: Code) -> i32? fails Fault {
+  // A name gives its number. If it has none, it's refused and quoted as it's written.
+  claim if @kind is (:listed_name(at, _, _) | :any_name(at, _))
+      and line.field(at) is some(name)
+      and not name.is_empty()
+      and not means_default(line, name) {
+    match @number_of(name) {
+      some(number) => succeeds and result == number
+      none => fails :unlisted_name(quoted) and quoted == name
+    }
+  }
+
   index = @kind.field() else return 1
   field = line.field(index) else fail :no_field(index)
   if field.is_empty() { return none }
