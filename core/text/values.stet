@@ -80,6 +80,7 @@ pub type ValueReader { kind: Kind, numbers: Numbering, pub readonly default: i32
 pub fn ValueReader.new(kind: Kind, names: [Text], matching: Matching) -> ValueReader
     fails KindFault {
   proved require kind is :any_name(_, _) or names.is_empty()
+  claim if succeeds { result.kind == kind }
 
   // Names that match get the same number, or none.
   claim if succeeds {
