@@ -29,3 +29,37 @@ The claims on building and loading say what README.md does. Those on reading say
 - A text with no data lines is refused, though no words to keep were given.
 
 README.md now calls those jobs only tested.
+
+## 2027-01-07, at 3b68dd7 (a second look)
+**One bug was found.** No lookup, image or refusal was wrong.
+
+### Bug: a program that adds the package can't be released
+**Input.** With stet 20270105-b000e3838:
+1. Run `stet new app tool`, and delete the starter's test/ and its files in src/.
+2. In app, run `stet add PATH/TO/chartable local/chartable`, as README.md says.
+3. Copy README.md's first example to src/main.stet, and run `stet release`.
+
+**The right answer** is a release, whose out/main prints `2 -32`. SPEC.md asks for "a package that other programs import", and `stet release` is how they ship. README.md only warns of a Table in a `const`, and this example has none.
+
+**What it did.** After about 90 s, it ended with `release: FAILED: 5 claims aren't proved`, and built nothing. `stet prove` fails too. The claims are all the library's, in deps/local.chartable/core/proofs/: reader.stet:50 and 60, shortcut.stet:136 and 149, and sweep.stet:257.
+- It also fails with README.md's other two examples, with its advice to keep just the image in a `const`, and in a program that only calls `build([], 3)`. One that only calls `load_packed` and `get` fails on reader.stet:60 alone. One that only calls `read_property` is released.
+- `--fresh`, `--thorough`, running `stet prove deps` first, and copying in the library's proofs/found/ don't help. The library at d9f9884, before loose matching, fails in the same way.
+- In app, `stet prove deps` passes, and `stet build` makes a program that prints `2 -32`. In the library's own folder, `stet prove --thorough` passes, and the same example is released from demo/. So the gate doesn't show this, and the toolchain may have a part in it.
+
+### What else was tried
+All of it was through callers that aren't committed.
+- 30 real properties of all of Unicode, written as data files from Perl's tables, alone and together, at six read limits. Every code gave its value. So it did from a separate decoder of the images with directories, which follows the format in core/format.stet.
+- All 30 in a `const`, and in builds for JavaScript and WebAssembly. Each gave the same image as a native run.
+- 200,000 generated texts, read without `matching`, here and at d9f9884. The names, images and refusals were the same.
+- 16 tasks on several cores, each building a table and reading one that they share.
+- A byte order mark, a text twice over, near misses of numbers and codes, 50 MB lines, 557,056 pairs, a list of 1,114,112 names, and 1,000 words to keep. The last was slowest, at 2.5 s for a line for every code.
+- Every prefix of an image, and an image twice over, which were all refused. Three images that were made to be slow each loaded within 0.1 s.
+- 3,000 scattered flags, which took 1 s and 550 MB to make a 175 MB image.
+- Data that's made to collide, which took 49 s to build. `tasks.isolated` stopped it at its limit, as README.md says.
+
+### For the owner to decide
+The five points above are still open.
+
+6. **A First line pairs with any Last line, whatever it's called.** With names in field 2, `3400;<CJK Ideograph Extension A, First>;Lo` and then `D7A3;<Hangul Syllable, Last>;Lo` are accepted, and every code between them gives Lo, even the symbol 4DC0. So lines lost from UnicodeData.txt can go unnoticed. The ticket only compares the values. Should the labels have to match too?
+7. **A text that's cut short in its last value is accepted.** `0301; 230` cut to `0301; 23` gives 23, and without a list `0391..03A1; Gre` adds the name `Gre`. The ticket lets the last line go without an LF, so these can't be told from whole texts. Should README.md say so?
+8. **A Table in a `const` can't be proved, even apart from the bug.** In the library's own folder, such a program fails `stet prove` at core/reader.stet:71. README.md offers that `const`, and its warning says "if you prove yours", but every release is proved. Should it say that such a program can't be released?
