@@ -25,4 +25,48 @@ readme_example() {
     "$package/README.md"
 }
 
-readme_example 1 | release example_1 "2 -32"
+# Each of README.md's examples has what it prints in a comment.
+for number in $(seq "$(grep -c '^```stet' "$package/README.md")"); do
+  expected=$(readme_example "$number" | sed -n 's|.*Console.print.*  // ||p')
+  readme_example "$number" | release "example_$number" "$expected"
+done
+
+properties='[
+  Property { name: "width", default: 1, ranges: [Range { first: 0x4E00, last: 0x9FFF, value: 2 }] },
+  Property { name: "capital offset", ranges: [Range { first: 0x61, last: 0x7A, value: -32 }] },
+]'
+
+for load in load load_packed; do
+  release "const_image_$load" "2 -32" <<END
+import local/chartable { Property, Range, Table }
+
+const properties: List<Property> = $properties
+const image: List<u8> = chartable.build(properties, max_reads: 3)
+
+fn main() {
+  table = Table.$load(image)
+  Console.print("{table.get(0x5B57, 0)} {table.get('q', 1)}")
+}
+END
+done
+
+# A release only proves the claims that the program reaches, so this one makes every call.
+release every_call "1 1 true 1 1" <<'END'
+import local/chartable { Property, Table }
+
+fn image_of(property: Property) -> List<u8> {
+  claim never panics
+
+  chartable.build([property], max_reads: 3)
+}
+
+fn main() {
+  reading = chartable.read_property("0041; A", "a", :any_name(1, "-"), ["A"], matching: :loose)
+  image = image_of(reading.property)
+  (table, packed) = (Table.load(image), Table.load_packed(image))
+  Console.print(
+    "{table.get('A', 0)} {packed.record('A').get(0)} {table.reads() <= 3} "
+      + "{table.property_count()} {table.reads() - table.block_sizes().size}"
+  )
+}
+END
