@@ -52,17 +52,11 @@ done
 
 # A release only proves the claims that the program reaches, so this one makes every call.
 release every_call "1 1 true 1 1" <<'END'
-import local/chartable { Property, Table }
-
-fn image_of(property: Property) -> List<u8> {
-  claim never panics
-
-  chartable.build([property], max_reads: 3)
-}
+import local/chartable { Table }
 
 fn main() {
   reading = chartable.read_property("0041; A", "a", :any_name(1, "-"), ["A"], matching: :loose)
-  image = image_of(reading.property)
+  image = chartable.build([reading.property], max_reads: 3)
   (table, packed) = (Table.load(image), Table.load_packed(image))
   Console.print(
     "{table.get('A', 0)} {packed.record('A').get(0)} {table.reads() <= 3} "

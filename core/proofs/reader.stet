@@ -1,4 +1,7 @@
 // Why a Table gives what its image means.
+//
+// A lemma that passes a list to ordinary code has to limit its size. The prover takes that for
+// granted in this folder, but not in a program that adds the package.
 
 part of reader
 
@@ -42,6 +45,7 @@ proof fn step_is_safe(step: Step, stage: Stage, bits: [u8], index: Int, digit: I
   require step.is_safe_from(stage, bits),
     0 <= index < stage.size,
     0 <= digit <= step.next.block_mask
+  require bits.size <= Size.max_items()
 
   spec entry = Int(read_bits(bits, stage.position(index), step.entry_mask))
   spec next = step.next
@@ -56,7 +60,7 @@ proof fn step_is_safe(step: Step, stage: Stage, bits: [u8], index: Int, digit: I
 // A load, a shift and a mask give the number that's in those bits.
 proof fn reads_number(bits: [u8], body: [u8], at: Int, width: Int, mask: u32) {
   require is_padded(bits, body), 0 <= at, (at >> 3) + padding <= bits.size
-  require 0 <= width <= 32, mask + 1 == 1 << width
+  require 0 <= width <= 32, mask + 1 == 1 << width, bits.size <= Size.max_items()
   claim read_bits(bits, at, mask) == number_at(body, at, width)
 
   stream.shifted_load_matches(bits, at)

@@ -133,10 +133,20 @@ proof fn same_digit(a: Int, b: Int, top: Int, above: Int, shift: Int) {
   spec size = 1 << (above - shift)
 
   claim (a >> shift) / size == a >> above and (b >> shift) / size == b >> above
-  claim (a >> shift) % size == (b >> shift) % size by bits
+  claim (a >> shift) % size == (b >> shift) % size
 
+  digit_is_in_low_bits(a, top, above, shift)
+  digit_is_in_low_bits(b, top, above, shift)
   code_splits(a, above, shift, u32(size - 1))
   code_splits(b, above, shift, u32(size - 1))
+}
+
+proof fn digit_is_in_low_bits(code: Int, top: Int, above: Int, shift: Int) {
+  require 0 <= code < 1 << 22, 0 <= shift <= above <= top <= 21
+
+  spec mask = (1 << (above - shift)) - 1
+
+  claim (code >> shift) & mask == ((code % (1 << top)) >> shift) & mask
 }
 
 spec fn same_bits(bits: [u8], a: Int, b: Int, width: Int) -> Bool {
@@ -144,7 +154,7 @@ spec fn same_bits(bits: [u8], a: Int, b: Int, width: Int) -> Bool {
 }
 
 proof fn pieces_compare(bits: [u8], a: Int, b: Int, done: Int, width: Int) {
-  require 0 <= a, 0 <= b, 0 <= done, 0 <= width <= piece_bits
+  require 0 <= a, 0 <= b, 0 <= done, 0 <= width <= piece_bits, bits.size <= Size.max_items()
   require fits(a + done + width, bits), fits(b + done + width, bits), same_bits(bits, a, b, done)
   claim if read_piece(bits, a + done, width) == read_piece(bits, b + done, width) {
     same_bits(bits, a, b, done + width)
@@ -155,7 +165,7 @@ proof fn pieces_compare(bits: [u8], a: Int, b: Int, done: Int, width: Int) {
 }
 
 proof fn piece_has_bits(bits: [u8], at: Int, width: Int) {
-  require 0 <= at, 0 <= width <= piece_bits, fits(at + width, bits)
+  require 0 <= at, 0 <= width <= piece_bits, fits(at + width, bits), bits.size <= Size.max_items()
   claim stream.word_matches(read_piece(bits, at, width), bits, at, 0, width)
 
   stream.shifted_load_matches(bits, at)

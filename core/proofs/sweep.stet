@@ -256,9 +256,26 @@ proof fn steady_codes_have_no_flips(
   require plan.has_flips(flips, start, done, end), plan.is_steady(done, later), done <= later
   claim plan.has_flips(flips, start, later, end)
 
+  spec count = plan.columns.size
   prove every at, _ in flips {
     (word, code) = (at / window_size, start + at % window_size)
-    if done <= code < later { plan.record(code)[word] == plan.record(code - 1)[word] }
+    if done <= code < later {
+      plan.word(count, word, code - 1) ^ plan.word(count, word, code) == 0
+    }
+  } by {
+    same_record_has_no_flip(plan, at / window_size, start + at % window_size)
+  }
+}
+
+proof fn same_record_has_no_flip(plan: Plan, word: Int, code: Int) {
+  require 0 <= word < plan.word_count
+
+  spec count = plan.columns.size
+
+  claim if plan.record(code) == plan.record(code - 1) {
+    plan.word(count, word, code - 1) ^ plan.word(count, word, code) == 0
+  } by {
+    prove plan.record(code)[word] == plan.record(code - 1)[word]
   }
 }
 
