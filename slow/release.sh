@@ -64,3 +64,23 @@ fn main() {
   )
 }
 END
+
+# Likewise, these constants reach all the code that making a table can.
+release const_tables "1 1 -32" <<END
+import local/chartable { Property, Range, Table, build, read_property }
+
+const properties: List<Property> = $properties
+const image: List<u8> = build(properties, max_reads: 3)
+const from_image: Table = Table.load(image)
+const full: Table = Table.load(image_from_text())
+const packed: Table = Table.load_packed(image_from_text())
+
+fn image_from_text() -> List<u8> {
+  reading = read_property("0041; A", "a", :any_name(1, "-"), ["A"], matching: :loose)
+  build([reading.property], max_reads: 3)
+}
+
+fn main() {
+  Console.print("{full.get('A', 0)} {packed.record('A').get(0)} {from_image.get('q', 1)}")
+}
+END
