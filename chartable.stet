@@ -49,8 +49,8 @@ TooFewReads is Shown {
 // reads. `Table.load` reads it, and numbers the properties from 0 in the order that they have here.
 pub fn build(properties: [Property], max_reads: Int) -> List<u8>
     fails TooFewReads | BadRange | Contradiction {
-  require properties.size < 1 << 32  // An image has four bytes for their number.
-  claim never panics
+  claim never panics except [too_many_properties]
+  claim if properties.size < 1 << 32 { too_many_properties never called }
   claim terminates
 
   // The image loads, and every code gives back what it was given, or else the default.
@@ -91,6 +91,9 @@ pub fn build(properties: [Property], max_reads: Int) -> List<u8>
     is_smallest(result, records.merge(properties), Blocks.new(records.merge(properties)), max_reads)
   }
 
+  // With a `require` here, or on the way from here to a Map, Stet couldn't prove a program that
+  // makes its Table in a const. A `proved require` does no such harm.
+  if properties.size >= 1 << 32 { too_many_properties() }
   if max_reads < 1 { fail TooFewReads { max_reads } }
 
   merged = records.merge(properties)
@@ -102,6 +105,9 @@ pub fn build(properties: [Property], max_reads: Int) -> List<u8>
   prove identical(stages, layout.picked(cuts, chosen.cuts))
   writer.write_image(merged, blocks, stages)
 }
+
+// An image has four bytes for their number.
+fn too_many_properties() -> never { panic("an image can't have 2^32 or more properties") }
 
 // For the kind `any_name`, a value is a position in `names`. The other kinds leave that empty.
 pub data Reading { property: Property, names: List<Text> }

@@ -148,7 +148,7 @@ pub fn choose(
   record_width: RecordWidth,
   max_reads: Int,
 ) -> Layout {
-  require max_reads >= 1
+  proved require max_reads >= 1
   claim never panics
   claim result.cuts.size < max_reads
   claim result.is_of(cuts, code_limit, record_width)

@@ -105,7 +105,7 @@ pub spec fn Records.value_of(self, code: Int, property: Int) -> i32 {
 }
 
 pub fn merge(properties: [Property]) -> Records {
-  require properties.size < 1 << 32
+  proved require properties.size < 1 << 32
   claim never panics
   claim if succeeds { result.is_valid() and result.fields.size == properties.size }
   claim if succeeds {

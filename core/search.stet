@@ -79,7 +79,7 @@ pub fn promising_cuts(
   record_width: RecordWidth,
   max_reads: Int,
 ) -> List<Cut> {
-  require max_reads >= 1
+  proved require max_reads >= 1
   claim never panics
   claim every cut in result { cut.is_tried(blocks) }
   claim any size: Int {

@@ -11,7 +11,10 @@ const max_values = 0xFFFF
 // A code's `width` properties are in `values`, from `rows[code]` on. If the codes have too many
 // different records to fit, `rows` just ends sooner. The `where` spares a lookup its bounds check.
 type Shortcut { width: Size, rows: List<u16> = [], values: List<i32> = [], last_row: u16 = 0 }
-  where rows.all(row => row <= last_row) and (rows.is_empty() or last_row + width <= values.size)
+  where are_at_most(rows, last_row) and (rows.is_empty() or last_row + width <= values.size)
+
+// With this loop in the `where` itself, Stet couldn't prove a program that has a Table in a const.
+fn are_at_most(rows: [u16], last: u16) -> Bool { rows.all(row => row <= last) }
 
 // Whether each code that has a row gets the values there that the image has for it.
 spec fn Shortcut.agrees_with(self, image: Image) -> Bool {

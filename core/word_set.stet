@@ -44,7 +44,7 @@ pub fn WordSet.new(key_size: Size) -> WordSet {
 
 // Returns a key's id, which is the next one if the key is new.
 pub inline fn WordSet.add(edit self, key: [u64]) -> u32 {
-  require key.size == @key_size, @size < 1 << 31
+  proved require key.size == @key_size, @size < 1 << 31
   claim never panics
   claim @key_size == old @key_size and old @size <= @size <= old @size + 1
   claim result < @size and @key(result) == key and (@size == old @size or result == old @size)

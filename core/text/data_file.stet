@@ -95,7 +95,7 @@ fn entries_of(name: Str, lines: [Line], reader: ValueReader, keep: [Str]) -> Lis
 // Returns the value that a line gives to its codes, if it gives one. The first half of a pair
 // speaks for both.
 fn range_at(lines: [Line], at: Int, reader: ValueReader, keep: [Str]) -> Range? fails Fault {
-  require 0 <= at < lines.size
+  proved require 0 <= at < lines.size
   claim never panics
   claim terminates
   claim if succeeds and result is some(range) { is_well_formed(range) }
