@@ -34,3 +34,48 @@ test "a CR ends an @missing comment" {
   reading = read_property("# @missing: 0590..05FF; 7\r05BE; 2", "sample", number)
   expect look_up(reading, [0x590, 0x5BE, 0x600]) == [7, 2, 0]
 }
+
+// Some of these contradict each other, need each other, or can't be read.
+const samples: List<Text> = [
+  "",
+  " ",
+  "# a comment",
+  "# @missing: 0040..0050;;7",
+  "0041;;1",
+  "0041;;2",
+  "0042;;3 # a comment",
+  "0043;<a, First>;4\n0045;<a, Last>;4",
+  "0046;<a, First>;5",
+  "bad",
+]
+
+type Sample = Int where 0 <= it < 10
+type Samples = List<Sample> where it.size <= 8
+
+table End | bytes: Str {
+  lf      | "\n"
+  crlf    | "\r\n"
+  cr      | "\r"
+}
+
+// Returns what's read, or else the words of the refusal, which have its line numbers.
+fn answer(text: Str, kind: Kind) -> (Reading?, Text) {
+  reading = read_property(text, "generated", kind) catch e { return (none, "{e}") }
+  (reading, "")
+}
+
+test "any mix of ends gives the answer that LFs do" (drawn: Samples, ends: [End; 17]) {
+  with_lfs = each("", "\u{feff}") + drawn.map(at => samples[at]).join("\n") + each("", "\n")
+  var mixed = ""
+  for at, line in with_lfs.split('\n').list() {
+    // Right after a CR, an LF would be part of the same end.
+    if at > 0 {
+      mixed.add(if mixed.ends_with("\r") and ends[at] is :lf { "\r\n" } else { ends[at].bytes })
+    }
+
+    mixed.add(line)
+  }
+
+  kind = each(Kind.flag, Kind.number(2, 0), Kind.any_name(2, "none"))
+  expect answer(mixed, kind) == answer(with_lfs, kind)
+}
