@@ -15,6 +15,8 @@
 9. However I order or split my data lines, I get the same bytes as from giving that default and those values by hand.
 10. Names that match always get the same number. Without a list, names that don't match never share one.
 11. If I spell each name in just one way, loose matching gives me the same list and the same bytes as exact matching.
+12. A program that adds the package, and uses it as README.md shows, can be released.
+13. My text gives the same answer whether its lines end in LF, CRLF or CR.
 
 ## Other rules that a user would notice
 - The codes are Unicode's 0 to 0x10FFFF, surrogates included.

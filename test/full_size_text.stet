@@ -27,6 +27,13 @@ fn main() {
     code => "# @missing: 0000..{code.hex(4)}; {code % 7}",
     code => code % 7,
   )
+  check(
+    "lines that end in CR",
+    :number(1, 0),
+    code => "{code.hex(4)}; {code % 7}",
+    code => code % 7,
+    line_end: "\r",
+  )
   check("pairs", :number(2, 0), pair_half, code => code / 2 % 7)
   check(
     "a loose name for each",
@@ -54,9 +61,10 @@ fn check(
   line_for: fn(Int) -> Text,
   value_of: fn(Int) -> Int,
   matching: Matching = :exact,
+  line_end: Str = "\n",
 ) {
   var text = ""
-  for code in reverse 0..=max_code { text.add("{line_for(code)}\n") }
+  for code in reverse 0..=max_code { text.add("{line_for(code)}{line_end}") }
 
   start = cpu_time()
   reading = chartable.read_property(text, workload, kind, [], matching)

@@ -40,7 +40,17 @@ pub type Role = ignored | data | missing
 // `fields` is the part of the line that has them, with the semicolons between.
 pub data Line { role: Role, fields: Str }
 
-pub fn lines_of(text: Str) -> List<Line> { text.lines().map(line => Line(line)) }
+// A line ends in LF, in CRLF, or in a CR that no LF follows. `Str.lines` only knows the first two.
+pub fn lines_of(text: Str) -> List<Line> {
+  pieces = text.lines()
+  var lines = List<Line>()
+  lines.reserve(pieces.size)
+  for piece in pieces {
+    for line in piece.split('\r') { lines.push(Line(line)) }
+  }
+
+  lines
+}
 
 fn Line.new(text: Str) -> Line {
   (fields, comment) = text.trim_start_chars(blank).cut('#')
