@@ -112,6 +112,29 @@ test "a code is stored as its distance from the line's" {
     == [0x10FFFF, -0x10FFFF]
 }
 
+const foldings = """
+  # @missing: 0000..10FFFF; T; <code point>
+  0041; C; 0061
+  1E9E; S; 00DF
+  """
+
+test "each word must keep a data line, and the refusal names those that don't" {
+  expect look_up(property_of(foldings, :code(2), ["C", "S", "C"]), [0x41, 0x1E9E]) == [32, -7615]
+  expect property_of(foldings, :code(2), ["C", "s"]) fails NothingKept { words: ["s"], .. }
+  expect refusal(foldings, :code(2), ["s", "S", "c"])
+    == `sample: no data line has "s" or "c" in field 1`
+}
+
+test "a comment isn't enough for a word, but a line with an empty field is" {
+  expect property_of(foldings, :code(2), ["C", "T"]) fails NothingKept { words: ["T"], .. }
+  expect look_up(property_of("{foldings}\n0049; T;", :code(2), ["C", "T"]), [0x49]) == [0]
+}
+
+test "a word that keeps nothing is refused after a bad line, and before a contradiction" {
+  expect property_of("{foldings}\n0042; C; x", :code(2), ["C", "T"]) fails BadLine { line: 4, .. }
+  expect property_of("{foldings}\n0041; C; 0062", :code(2), ["C", "T"]) fails NothingKept { .. }
+}
+
 test "a line that gives a code must cover just one" {
   expect refusal("0041..0042; 0061", :code(1)) == "sample: line 1: it must have just one code"
   expect look_up(property_of("0041..0041; 0061\n0041..005A;", :code(1)), [0x41, 0x42]) == [32, 0]
