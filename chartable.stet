@@ -128,6 +128,11 @@ pub fn read_property(
   // `build` never refuses what was read.
   claim if succeeds { ranges.is_consistent(result.property.ranges) }
 
+  // There's no property unless each word to keep is on a data line.
+  claim if succeeds {
+    every word in keep { data_file.keeps_data(word, lines.lines_of(text)) }
+  }
+
   // Every code gets the value that the lines give it, and no two data lines disagree.
   claim if succeeds {
     data_file.parse(text, name, kind, keep, matching) returns said and every code: Int {

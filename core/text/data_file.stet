@@ -38,6 +38,17 @@ pub fn parse(text: Str, name: Str, kind: Kind, keep: [Str], matching: Matching) 
       and result.entries == entries_of(name, lines_of(text), reader, keep)
   }
 
+  // Every word keeps a data line, and a refusal names all the words that don't, and no others.
+  claim if succeeds {
+    every word in keep { keeps_data(word, lines_of(text)) }
+  }
+
+  claim if fails NothingKept(found) {
+    not found.words.is_empty()
+      and (every word in keep { found.words.has(word) or keeps_data(word, lines_of(text)) })
+      and every word in found.words { keep.has(word) and not keeps_data(word, lines_of(text)) }
+  }
+
   lines = lines_of(text)
   names = values.names_in(kind, lines, keep, matching)
   reader = ValueReader(kind, names, matching) catch fault { fail BadKind { property: name, fault } }
@@ -47,6 +58,13 @@ pub fn parse(text: Str, name: Str, kind: Kind, keep: [Str], matching: Matching) 
   }
 
   Parsed { entries, default: reader.default, names }
+}
+
+// A pair is kept by its first half's field 1.
+pub spec fn keeps_data(word: Str, lines: [Line]) -> Bool {
+  any line in lines {
+    line.role is :data and line.half() != :last and line.field(1) == word
+  }
 }
 
 fn entries_of(name: Str, lines: [Line], reader: ValueReader, keep: [Str]) -> List<Entry>
