@@ -17,6 +17,7 @@
 11. If I spell each name in just one way, loose matching gives me the same list and the same bytes as exact matching.
 12. A program that adds the package, and uses it as README.md shows, can be released.
 13. My text gives the same answer whether its lines end in LF, CRLF or CR.
+14. If one of my words keeps no data line, I get no property.
 
 ## Other rules that a user would notice
 - The codes are Unicode's 0 to 0x10FFFF, surrogates included.
@@ -34,6 +35,7 @@
 In reading a text:
 - Hex digits may be in either case, a number may have a `+` or leading zeros, and a byte order mark at the start is ignored. A code that's a value is written like one in field 0.
 - An empty list of words keeps every line. A line that isn't kept still needs good codes, a field 1 and its partner. A kept line counts as kept even if its field is empty.
+- A word that's given twice, and keeps no data line, is named twice.
 - A First and Last pair is kept by the first's field 1, and whatever is wrong with either half is reported under the first's number. Their values match if they read as the same number, or are both empty.
 - An `@missing` comment has only blanks before its `#`, and between that and `@missing:`. Any other comment is ignored. It can't be half of a pair, so it's refused if its field 1 ends like one.
 - An `@missing` comment whose field is empty hides no earlier one, and doesn't become the default.

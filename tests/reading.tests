@@ -349,7 +349,8 @@ test "a comment's names are numbered too, unless they're in angle brackets" {
 
 test "a comment is kept like a data line, but isn't one" {
   text = "# @missing: 0041; A; 1\n# @missing: 0042; B; bad\n0043; C; 3"
-  expect look_up(property_of(text, :number(2, 0), ["A", "C"]), [0x41, 0x42, 0x43]) == [1, 0, 3]
+  kept = property_of("{text}\n0044; A; 4", :number(2, 0), ["A", "C"])
+  expect look_up(kept, [0x41, 0x42, 0x43]) == [1, 0, 3]
   expect property_of(text, :number(2, 0), ["A"]) fails NothingKept { .. }
 }
 

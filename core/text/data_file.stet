@@ -9,7 +9,7 @@ import ./values { BadKind, Kind, ValueReader }
 // Lines count from 1.
 pub data BadLine { property: Text, line: Int, fault: Fault }
 
-// No data line has one of the words to keep as its field 1.
+// These words to keep, which are in the caller's order, are no data line's field 1.
 pub data NothingKept { property: Text, words: List<Text> }
 
 BadLine is Shown {
@@ -53,9 +53,8 @@ pub fn parse(text: Str, name: Str, kind: Kind, keep: [Str], matching: Matching) 
   names = values.names_in(kind, lines, keep, matching)
   reader = ValueReader(kind, names, matching) catch fault { fail BadKind { property: name, fault } }
   entries = entries_of(name, lines, reader, keep)
-  if not keep.is_empty() and not lines.any(line => line.role is :data and line.is_kept(keep)) {
-    fail NothingKept { property: name, words: keep.map(word => "{word}") }
-  }
+  unused = unused_words(keep, lines)
+  if not unused.is_empty() { fail NothingKept { property: name, words: unused } }
 
   Parsed { entries, default: reader.default, names }
 }
@@ -65,6 +64,22 @@ pub spec fn keeps_data(word: Str, lines: [Line]) -> Bool {
   any line in lines {
     line.role is :data and line.half() != :last and line.field(1) == word
   }
+}
+
+// Returns the words that keep no data line, in their order.
+fn unused_words(keep: [Str], lines: [Line]) -> List<Text> {
+  claim every word in keep { result.has(word) or keeps_data(word, lines) }
+  claim every word in result { keep.has(word) and not keeps_data(word, lines) }
+
+  var unused: List<Text> = keep.map(word => word)
+  for line in lines {
+    if unused.is_empty() { break }
+    if line.role is :data and line.half() != :last and line.field(1) is some(word) {
+      if unused.has(word) { unused.retain(other => other != word) }
+    }
+  }
+
+  unused
 }
 
 fn entries_of(name: Str, lines: [Line], reader: ValueReader, keep: [Str]) -> List<Entry>
