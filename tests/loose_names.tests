@@ -132,3 +132,30 @@ test "the order of data lines may change a name's spelling, but not its number" 
   expect one.names == ["a", "B", "x"] and other.names == ["A", "B", "x"]
   expect build([one.property], 3) == build([other.property], 3)
 }
+
+test "both halves of a pair count as spellings, so splitting it changes nothing" {
+  kind = Kind.any_name(2, "Unknown")
+  (first, last) = each(("greek", "Greek"), ("Greek", "greek"))
+  paired = reading_of("0041;<x, First>;{first}\n0042;<x, Last>;{last}\n0043;;Latin", kind)
+  split = reading_of("0041;;{first}\n0042;;{last}\n0043;;Latin", kind)
+  expect paired.names == [first, "Latin", "Unknown"] and split.names == paired.names
+  expect look_up(paired, [0x41, 0x42, 0x43, 0x44]) == [0, 0, 1, 2]
+
+  image = build([reading_of("0041..0042;;Greek\n0043;;Latin", kind).property], 3)
+  expect build([paired.property], 3) == image and build([split.property], 3) == image
+}
+
+test "a last half spells a name just if its first half is kept" {
+  text = """
+    0041;<x, First>;greek
+    # @missing: 0050;other;Thai
+    0042;<x, Last>;Greek
+    0043;kept;Latin
+    0044;<y, First>;armenian
+    # @missing: 0050;kept;<none>
+    0045;<y, Last>;Armenian
+    """
+
+  expect reading_of(text, :any_name(2, "Unknown"), ["<x, First>", "kept"]).names
+    == ["greek", "Latin", "Unknown"]
+}
