@@ -58,6 +58,21 @@ fn orders_of(mentions: [Mention]) -> List<List<Mention>> {
   orders
 }
 
+// Writes each pair as two lines of its own.
+fn split(mentions: [Mention]) -> List<Mention> {
+  var lines = List<Mention>()
+  for mention in mentions {
+    if mention.form is :pair(last) {
+      lines.push(Mention { word: mention.word, form: :single })
+      lines.push(Mention { word: Word { ..mention.word, way: last }, form: :single })
+    } else {
+      lines.push(mention)
+    }
+  }
+
+  lines
+}
+
 test "each name is listed once, as it's first met, and its code gets it" (
   default: Word,
   mentions: Mentions,
@@ -85,6 +100,13 @@ test "no order of data lines changes the numbers, and only that puts a list out 
 
   plain_numberings = orders.map(order => plain_list(default, order).map(word => word.name))
   expect reading.names.is_sorted() or Set.of(plain_numberings).size > 1
+}
+
+test "splitting pairs changes neither the list nor the bytes" (default: Word, mentions: Mentions) {
+  (paired, apart) =
+    (reading_of(mentions, unlisted(default)), reading_of(split(mentions), unlisted(default)))
+  expect paired.names == apart.names
+  expect build([paired.property], 3) == build([apart.property], 3)
 }
 
 test "any spelling gets its listed number" (default: Word, mentions: Mentions, ways: [Way; 4]) {
