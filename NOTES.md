@@ -44,6 +44,6 @@ In reading a text:
 
 In matching names loosely:
 - Without a list, a name that has several spellings takes its place in byte order from the default's, or else from its first `@missing` comment's, or else from the lowest of its data lines'.
-- Only kept lines give a name a spelling, and a pair gives just its first half's.
+- Only kept lines give a name a spelling, and both halves of a pair do.
 - Angle brackets in an `@missing` comment are looked for as it's written, so `<none>_` there is a name.
 - A default or a listed name may be empty, and then it matches a name such as `-`.

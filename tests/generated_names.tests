@@ -98,7 +98,13 @@ test "no order of data lines changes the numbers, and only that puts a list out 
     expect build([reading_of(order, unlisted(default)).property], 3) == image
   }
 
-  plain_numberings = orders.map(order => plain_list(default, order).map(word => word.name))
+  // Once a pair is split, its last half may be moved ahead of its first.
+  lowest_first = mentions.filter(mention => mention.form is :comment)
+    + split(mentions).filter(line => line.form is :single).sorted_by(line => line.word.text())
+  expect build([reading_of(lowest_first, unlisted(default)).property], 3) == image
+
+  plain_numberings =
+    (orders + [lowest_first]).map(order => plain_list(default, order).map(word => word.name))
   expect reading.names.is_sorted() or Set.of(plain_numberings).size > 1
 }
 

@@ -85,7 +85,7 @@ test "a pair's names match loosely, but its labels don't" {
   text = "4E00;<CJK Ideograph, First>;Lo\n9FFF;<CJK Ideograph, Last>;LO"
   reading = reading_of(text, kind)
   expect reading.names == ["Cn", "Lo"] and look_up(reading, [0x5B57]) == [1]
-  expect reading_of("{text}\n0061;;Ll", kind).names == ["Cn", "Ll", "Lo"]
+  expect reading_of("{text}\n0061;;Ll", kind).names == ["Cn", "Lo", "Ll"]  // LO is before Ll.
 
   differs = "sample: line 1: its value isn't that of its Last line"
   expect refusal(text.replace("LO", "Lu"), kind) == differs

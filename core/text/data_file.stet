@@ -167,7 +167,7 @@ fn range_of_pair(start: Line, end: Line, reader: ValueReader, keep: [Str]) -> Ra
   if not start.is_kept(keep) { return none }
   value = reader.value_of(start, first, last)
 
-  // Without a list, a name that only a last half has is given no number.
+  // The first half's name has a number, so one that has none differs from it.
   other = reader.value_of(end, first, last) catch :unlisted_name(_) { fail :partner_differs }
   if other != value { fail :partner_differs }
   Range { first, last, value: try value }

@@ -65,8 +65,14 @@ pub fn names_in(kind: Kind, lines: [Line], keep: [Str], matching: Matching) -> L
 }
 
 fn visit_names(lines: [Line], field: Int, keep: [Str], visit: fn(Str, Role)) {
+  var was_data_kept = false
   for line in lines {
-    if line.role is :ignored or not line.is_kept(keep) { continue }
+    if line.role is :ignored { continue }
+
+    // The last half of a pair is kept with its first, which is the data line before it.
+    is_kept = line.is_kept(keep) or (was_data_kept and line.half() == :last)
+    if line.role is :data { was_data_kept = is_kept }
+    if not is_kept { continue }
     if line.field(field) is some(name) and not name.is_empty() and not means_default(line, name) {
       visit(name, line.role)
     }
