@@ -1,7 +1,7 @@
 # Notes
 
 ## Open questions about the spec
-- **Should loosely matched names be numbered by their first spelling, even where that breaks rule 9?** Without a list, the data lines `0041; a`, `0042; A` and `0043; B` would number B before a, and with the first two swapped, A before B, which is another image. Rule 9 is kept: both orders number that name as `A`, and the list still spells it as it's first met. So the list can be out of byte order (`a`, `B`), but only for a text where moving data lines would otherwise change the numbers.
+None.
 
 ## Rules that must always hold
 1. Every code gives back exactly the properties that I gave it, or the default if I gave it none.
