@@ -274,8 +274,6 @@ proof fn same_record_has_no_flip(plan: Plan, word: Int, code: Int) {
 
   claim if plan.record(code) == plan.record(code - 1) {
     plan.word(count, word, code - 1) ^ plan.word(count, word, code) == 0
-  } by {
-    prove plan.record(code)[word] == plan.record(code - 1)[word]
   }
 }
 
