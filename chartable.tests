@@ -155,7 +155,7 @@ test "building and loading in a const give what they give at run time" {
   }
 }
 
-test "of several problems, the one that NOTES.md names is reported" {
+test "of several problems, the one that README.md names is reported" {
   clashing = Property {
     ..property(0, [(50, 59, 1), (55, 55, 2), (0, 9, 1), (5, 14, 2)]),
     name: "clashing",
