@@ -118,6 +118,32 @@ test "a bad range, or a limit of no reads, is refused" {
   expect build([], each(0, -1)) fails TooFewReads { .. }
 }
 
+// These are the properties of README.md's first example.
+fn width_and_capital() -> List<Property> {
+  [property(1, [(0x4E00, 0x9FFF, 2)]), property(0, [(0x61, 0x7A, -32)])]
+}
+
+fn build_and_load(max_reads: Int, damage: fn(edit List<u8>)) -> Text {
+  {
+    var image = build(width_and_capital(), max_reads)
+    damage(edit image)
+    "{image.size} bytes, in blocks of {Table.load(image).block_sizes()}"
+  } catch e {
+    "{e}"
+  }
+}
+
+test "a limit of no reads, or a damaged image, is refused in plain words" {
+  expect build_and_load(3, _ => {}) == "138 bytes, in blocks of [32, 16]"
+  expect build_and_load(0, _ => {}) == "a lookup takes at least 1 read, but the limit is 0"
+  expect build_and_load(3, image => { _ = image.pop() })
+    == "the table's image is cut short, or has extra bytes"
+  expect build_and_load(3, image => { image[0] = 'X' })
+    == "this isn't the image of a character table"
+  expect build_and_load(3, image => { image[21] = 33 })
+    == "the table's header describes an impossible layout"
+}
+
 test "blocks of up to 4096 entries are tried" {
   set_time_limit(120s)
   var rng = random.new(1)

@@ -80,6 +80,13 @@ test "such a name matches an empty one in the list, but an empty field doesn't" 
   expect reading_of(text, :any_name(1, "")).names == [""]
 }
 
+test "a minus sign is dropped like any hyphen, unless names are matched exactly" {
+  (text, kind) = ("0F33; -1/2\n00BD; 1/2", Kind.any_name(1, "NaN"))
+  (exact, loose) = (reading_of(text, kind, matching: :exact), reading_of(text, kind))
+  expect exact.names == ["-1/2", "1/2", "NaN"] and look_up(exact, [0xF33, 0xBD]) == [0, 1]
+  expect loose.names == ["-1/2", "NaN"] and look_up(loose, [0xF33, 0xBD]) == [0, 0]
+}
+
 test "a pair's names match loosely, but its labels don't" {
   kind = Kind.any_name(2, "Cn")
   text = "4E00;<CJK Ideograph, First>;Lo\n9FFF;<CJK Ideograph, Last>;LO"

@@ -125,6 +125,13 @@ test "each word must keep a data line, and the refusal names those that don't" {
     == `sample: no data line has "s" or "c" in field 1`
 }
 
+test "a word that's given twice is named twice, and the empty word keeps an empty field 1" {
+  text = "0041;C;1\n0042;;2"
+  expect refusal(text, :number(2, 0), ["s", "C", "s"])
+    == `sample: no data line has "s" or "s" in field 1`
+  expect look_up(property_of(text, :number(2, 0), [""]), [0x41, 0x42]) == [0, 2]
+}
+
 test "a comment isn't enough for a word, but a line with an empty field is" {
   expect property_of(foldings, :code(2), ["C", "T"]) fails NothingKept { words: ["T"], .. }
   expect look_up(property_of("{foldings}\n0049; T;", :code(2), ["C", "T"]), [0x49]) == [0]
@@ -277,6 +284,27 @@ test "a pair's values must match, once they're read" {
   expect refusal(pair("R", "Right_To_Left"), :listed_name(2, "ON", bidi_classes)) == "accepted"
 }
 
+const left_or_right = Kind.listed_name(2, "L", [("L", 1), ("R", 2)])
+
+test "a name that isn't listed is quoted in a first half, but just differs in a last" {
+  expect refusal("0041;<a, First>;R\n0045;<a, Last>;Q", left_or_right)
+    == "sample: line 1: its value isn't that of its Last line"
+  expect refusal("0041;<a, First>;Q\n0045;<a, Last>;R", left_or_right)
+    == `sample: line 1: "Q" isn't a listed name`
+}
+
+test "any other fault in a last half's value is told under the first's number" {
+  expect refusal("0041;<a, First>;R\n0045;<a, Last>", left_or_right)
+    == "sample: line 1: it has no field 2"
+  expect refusal("0041;<a, First>;7\n0045;<a, Last>;x", :number(2, 0))
+    == `sample: line 1: "x" isn't a decimal number that fits 32 signed bits`
+}
+
+test "a pair that isn't kept may have any names" {
+  text = "0041;<a, First>;R\n0045;<a, Last>;Q\n0046;k;R"
+  expect look_up(property_of(text, left_or_right, ["k"]), [0x41, 0x45, 0x46]) == [1, 1, 2]
+}
+
 test "a pair counts as one line, with the first's number and field 1" {
   expect refusal(pair("1", "1") + "\n005A;;2", :number(2, 0))
     == "sample: lines 1 and 5 contradict each other at U+005A"
@@ -340,6 +368,11 @@ test "an @missing comment has a line to itself, and may have a comment of its ow
     """
 
   expect look_up(property_of(text, number), [0x41, 0x42, 0x43]) == [1, 0, 0]
+}
+
+test "a mistyped @missing is a plain comment" {
+  text = "# @Missing: 0041; 7\n# @missing 0042; 7\n# @missing: 0043; 7"
+  expect look_up(property_of(text, number), [0x41, 0x42, 0x43]) == [0, 0, 7]
 }
 
 test "a comment's names are numbered too, unless they're in angle brackets" {
