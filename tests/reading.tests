@@ -261,6 +261,8 @@ test "a pair needs both halves, with one code each, even if it isn't kept" {
     ("0041;<a, First>\n0042;<a, First>\n0043;<a, Last>", 1, LineFault.no_partner),
     ("0041;<a, First>\n0042;<a, Last>\n0043;<a, Last>", 3, LineFault.no_partner),
     ("0041;<a, First>\nbad", 1, LineFault.no_partner),
+    ("41;<a, First>", 1, LineFault.bad_codes("41")),
+    ("0041..0042;<a, First>", 1, LineFault.no_partner),
     ("0041;<a, First>\n42;<a, Last>", 1, LineFault.bad_codes("42")),
     ("0042;<a, First>\n0041;<a, Last>", 1, LineFault.backward_codes),
     ("0041..0042;<a, First>\n0043;<a, Last>", 1, LineFault.several_codes),

@@ -4,6 +4,7 @@ import ../ranges { Range, is_well_formed }
 import ./entries { Entry }
 import ./lines { Fault, Line, lines_of }
 import ./names { Matching }
+import ./statements { statement_at }
 import ./values { BadKind, Kind, ValueReader }
 
 // Lines count from 1.
@@ -59,22 +60,34 @@ pub fn parse(text: Str, name: Str, kind: Kind, keep: [Str], matching: Matching) 
   Parsed { entries, default: reader.default, names }
 }
 
-// A pair is kept by its first half's field 1.
+// This and `is_kept` say in terms of lines what the code works out from statements. A pair is kept
+// by its first half's field 1.
 pub spec fn keeps_data(word: Str, lines: [Line]) -> Bool {
   any line in lines {
     line.role is :data and line.half() != :last and line.field(1) == word
   }
 }
 
-// Returns the words that keep no data line, in their order.
+spec fn is_kept(line: Line, keep: [Str]) -> Bool {
+  line.half() != :last and (keep.is_empty() or (line.field(1) is some(word) and keep.has(word)))
+}
+
+spec fn is_unpaired_data(lines: [Line], at: Int) -> Bool {
+  0 <= at < lines.size
+    and lines[at].role is :data
+    and statement_at(lines, at)?.form is some(:unpaired)
+}
+
+// Returns the words that keep no data line, in their order. By now every half has a partner.
 fn unused_words(keep: [Str], lines: [Line]) -> List<Text> {
+  proved require every at in 0..lines.size { not is_unpaired_data(lines, at) }
   claim every word in keep { result.has(word) or keeps_data(word, lines) }
   claim every word in result { keep.has(word) and not keeps_data(word, lines) }
 
   var unused: List<Text> = keep.map(word => word)
-  for line in lines {
+  for at, line in lines {
     if unused.is_empty() { break }
-    if line.role is :data and line.half() != :last and line.field(1) is some(word) {
+    if line.role is :data and statement_at(lines, at)?.word() is some(word) {
       if unused.has(word) { unused.retain(other => other != word) }
     }
   }
@@ -104,6 +117,11 @@ fn entries_of(name: Str, lines: [Line], reader: ValueReader, keep: [Str]) -> Lis
     every at in 1..result.size { result[at - 1].line < result[at].line }
   }
 
+  // Half a pair is never accepted.
+  claim if succeeds {
+    every at in 0..lines.size { not is_unpaired_data(lines, at) }
+  }
+
   // The line that's refused is the first that can't be read.
   claim if fails bad {
     1 <= bad.line <= lines.size
@@ -125,50 +143,32 @@ fn entries_of(name: Str, lines: [Line], reader: ValueReader, keep: [Str]) -> Lis
   entries
 }
 
-// Returns the value that a line gives to its codes, if it gives one. The first half of a pair
-// speaks for both.
+// Returns the value that the statement at a line gives to its codes, if it gives one.
 fn range_at(lines: [Line], at: Int, reader: ValueReader, keep: [Str]) -> Range? fails Fault {
   proved require 0 <= at < lines.size
   claim never panics
   claim terminates
   claim if succeeds and result is some(range) { is_well_formed(range) }
+  claim if succeeds { not is_unpaired_data(lines, at) }
 
   // A kept line is only passed over if its field is empty.
   claim if succeeds and result is none {
-    reader.ignores(lines[at]) or not lines[at].is_kept(keep) or reader.has_empty_field(lines[at])
+    reader.ignores(lines[at]) or not is_kept(lines[at], keep) or reader.has_empty_field(lines[at])
   }
 
-  line = lines[at]
-  if reader.ignores(line) { return none }
-  (first, last) = line.codes()
-  if line.field(1) is none { fail :no_field(1) }
-  match line.half() {
-    none => {
-      if not line.is_kept(keep) { return none }
-      Range { first, last, value: try reader.value_of(line, first, last) }
+  if reader.ignores(lines[at]) { return none }
+  statement = try statement_at(lines, at)
+  (first, last) = statement.codes()
+  if not statement.is_kept(keep) { return none }
+  value = reader.value_of(statement.line, first, last)
+  if statement.form is :pair(last_half) {
+    // The first half's name has a number, so one that has none differs from it.
+    other = reader.value_of(last_half, first, last) catch :unlisted_name(_) {
+      fail :partner_differs
     }
-    some(_) if line.role is :missing => fail :no_partner
-    some(:first) => {
-      next = lines[at + 1..].first_where(other => other.role is :data) else fail :no_partner
-      if next.half() != :last { fail :no_partner }
-      range_of_pair(line, next, reader, keep)
-    }
-    some(:last) => {
-      previous = lines[..at].last_where(other => other.role is :data) else fail :no_partner
-      if previous.half() != :first { fail :no_partner }
-      none
-    }
+
+    if other != value { fail :partner_differs }
   }
-}
 
-fn range_of_pair(start: Line, end: Line, reader: ValueReader, keep: [Str]) -> Range? fails Fault {
-  (first, last) = (start.only_code(), end.only_code())
-  if last < first { fail :backward_codes }
-  if not start.is_kept(keep) { return none }
-  value = reader.value_of(start, first, last)
-
-  // The first half's name has a number, so one that has none differs from it.
-  other = reader.value_of(end, first, last) catch :unlisted_name(_) { fail :partner_differs }
-  if other != value { fail :partner_differs }
   Range { first, last, value: try value }
 }

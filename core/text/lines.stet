@@ -99,11 +99,6 @@ pub fn Line.only_code(self) -> Code fails Fault {
   first
 }
 
-// With no words, any line is kept, but for the last half of a pair, which counts with its first.
-pub fn Line.is_kept(self, words: [Str]) -> Bool {
-  @half() != :last and (words.is_empty() or (@field(1) is some(word) and words.has(word)))
-}
-
 pub fn parse_code(digits: Str) -> Code? {
   if not (4 <= digits.size <= 6) { return none }
   Code.of(try digits.parse_digits(16))

@@ -2,6 +2,7 @@
 
 import ./lines { Code, Fault, Line, Role, parse_code }
 import ./names { LooseNames, Matching, Numbering }
+import ./statements { statement_at }
 
 pub type Kind =
   // Each kept line gives 1, and the default is 0.
@@ -65,18 +66,19 @@ pub fn names_in(kind: Kind, lines: [Line], keep: [Str], matching: Matching) -> L
 }
 
 fn visit_names(lines: [Line], field: Int, keep: [Str], visit: fn(Str, Role)) {
-  var was_data_kept = false
-  for line in lines {
-    if line.role is :ignored { continue }
-
-    // The last half of a pair is kept with its first, which is the data line before it.
-    is_kept = line.is_kept(keep) or (was_data_kept and line.half() == :last)
-    if line.role is :data { was_data_kept = is_kept }
-    if not is_kept { continue }
-    if line.field(field) is some(name) and not name.is_empty() and not means_default(line, name) {
-      visit(name, line.role)
+  for at in 0..lines.size {
+    statement = statement_at(lines, at) else continue
+    if not statement.is_kept(keep) { continue }
+    if name_in(statement.line, field) is some(name) { visit(name, statement.line.role) }
+    if statement.form is :pair(last_half) and name_in(last_half, field) is some(name) {
+      visit(name, last_half.role)
     }
   }
+}
+
+fn name_in(line: Line, field: Int) -> Str? {
+  name = try line.field(field)
+  if name.is_empty() or means_default(line, name) { none } else { name }
 }
 
 // A kind that has been checked, with what it needs to read values.
