@@ -122,7 +122,7 @@ pub fn read_property(
   keep: [Str] = [],
   matching: Matching = :exact,
 ) -> Reading fails BadKind | BadLine | NothingKept | ContradictingLines {
-  claim never panics except [values.too_many_names]
+  claim never panics except [names.too_many_names]
   claim terminates
 
   // `build` never refuses what was read.

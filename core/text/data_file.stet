@@ -34,7 +34,8 @@ pub fn parse(text: Str, name: Str, kind: Kind, keep: [Str], matching: Matching) 
 
   // The entries come from all of the text's lines.
   claim if succeeds {
-    ValueReader(kind, result.names, matching) returns reader
+    ValueReader(kind, lines_of(text), keep, matching) returns reader
+      and result.names == reader.names()
       and result.default == reader.default
       and result.entries == entries_of(name, lines_of(text), reader, keep)
   }
@@ -51,13 +52,15 @@ pub fn parse(text: Str, name: Str, kind: Kind, keep: [Str], matching: Matching) 
   }
 
   lines = lines_of(text)
-  names = values.names_in(kind, lines, keep, matching)
-  reader = ValueReader(kind, names, matching) catch fault { fail BadKind { property: name, fault } }
+  reader = ValueReader(kind, lines, keep, matching) catch fault {
+    fail BadKind { property: name, fault }
+  }
+
   entries = entries_of(name, lines, reader, keep)
   unused = unused_words(keep, lines)
   if not unused.is_empty() { fail NothingKept { property: name, words: unused } }
 
-  Parsed { entries, default: reader.default, names }
+  Parsed { entries, default: reader.default, names: reader.into_names() }
 }
 
 // This and `is_kept` say in terms of lines what the code works out from statements. A pair is kept

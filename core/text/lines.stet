@@ -99,6 +99,11 @@ pub fn Line.only_code(self) -> Code fails Fault {
   first
 }
 
+// In an `@missing` comment, a field such as `<none>` stands for the default.
+pub fn Line.means_default(self, field: Str) -> Bool {
+  @role is :missing and field.starts_with("<") and field.ends_with(">")
+}
+
 pub fn parse_code(digits: Str) -> Code? {
   if not (4 <= digits.size <= 6) { return none }
   Code.of(try digits.parse_digits(16))

@@ -10,7 +10,7 @@ test "nothing else is" {
 
 // A name after a `#` is in a comment, and any other is in a data line.
 fn numbered(met: Str) -> Text {
-  var names = LooseNames()
+  var names = NamesMet(:loose)
   for word in met.words() {
     names.add(word.trim_prefix("#"), is_data: not word.starts_with("#"))
   }

@@ -1,8 +1,7 @@
 // The kinds of value that a data file can give, and how each becomes a number.
 
-import ./lines { Code, Fault, Line, Role, parse_code }
-import ./names { LooseNames, Matching, Numbering }
-import ./statements { statement_at }
+import ./lines { Code, Fault, Line, parse_code }
+import ./names { Matching, Numbering }
 
 pub type Kind =
   // Each kept line gives 1, and the default is 0.
@@ -46,48 +45,12 @@ fn Kind.field(self) -> Int? {
   }
 }
 
-// Returns the names to number, if the kind has no list of its own.
-pub fn names_in(kind: Kind, lines: [Line], keep: [Str], matching: Matching) -> List<Text> {
-  :any_name(field, default) = kind else return []
-  match matching {
-    :exact => {
-      var names = Set<Text>()
-      names.add(default)
-      visit_names(lines, field, keep, (name, _) => { names.add(name) })
-      names.keys().sorted()
-    }
-    :loose => {
-      var names = LooseNames()
-      names.add(default, is_data: false)
-      visit_names(lines, field, keep, (name, role) => names.add(name, is_data: role is :data))
-      names.in_order()
-    }
-  }
-}
-
-fn visit_names(lines: [Line], field: Int, keep: [Str], visit: fn(Str, Role)) {
-  for at in 0..lines.size {
-    statement = statement_at(lines, at) else continue
-    if not statement.is_kept(keep) { continue }
-    if name_in(statement.line, field) is some(name) { visit(name, statement.line.role) }
-    if statement.form is :pair(last_half) and name_in(last_half, field) is some(name) {
-      visit(name, last_half.role)
-    }
-  }
-}
-
-fn name_in(line: Line, field: Int) -> Str? {
-  name = try line.field(field)
-  if name.is_empty() or means_default(line, name) { none } else { name }
-}
-
 // A kind that has been checked, with what it needs to read values.
 pub type ValueReader { kind: Kind, numbers: Numbering, pub readonly default: i32 }
 
-// `names` are those that `names_in` found.
-pub fn ValueReader.new(kind: Kind, names: [Text], matching: Matching) -> ValueReader
+// The lines are only needed if the kind has names, and no list of them.
+pub fn ValueReader.new(kind: Kind, lines: [Line], keep: [Str], matching: Matching) -> ValueReader
     fails KindFault {
-  proved require kind is :any_name(_, _) or names.is_empty()
   claim if succeeds { result.kind == kind }
 
   // Names that match get the same number, or none.
@@ -103,7 +66,7 @@ pub fn ValueReader.new(kind: Kind, names: [Text], matching: Matching) -> ValueRe
   claim if succeeds and kind is :any_name(_, _) {
     every name: Text {
       if result.number_of(name) is some(at) {
-        0 <= at < names.size and matching.matches(names[at], name)
+        0 <= at < result.names().size and matching.matches(result.names()[at], name)
       }
     }
   }
@@ -121,15 +84,12 @@ pub fn ValueReader.new(kind: Kind, names: [Text], matching: Matching) -> ValueRe
 
   if kind.field() is some(field) and field < 1 { fail :field_below_one(field) }
 
-  var numbers = Numbering(matching)
-  for number, name in names {
-    _ = numbers.get_or_insert(name, i32.of(number) else too_many_names())
-  }
-
-  if kind is :listed_name(_, _, list) {
-    for (name, number) in list {
-      if numbers.get_or_insert(name, number) != number { fail :two_numbers(name) }
+  numbers = match kind {
+    :flag | :number(_, _) | :code(_) => Numbering.empty(matching)
+    :listed_name(_, _, list) => Numbering.of_list(list, matching) catch clash {
+      fail :two_numbers(clash.name)
     }
+    :any_name(field, default) => Numbering.of_text(lines, field, default, keep, matching)
   }
 
   default = match kind {
@@ -144,7 +104,14 @@ pub fn ValueReader.new(kind: Kind, names: [Text], matching: Matching) -> ValueRe
 
 pub spec fn ValueReader.number_of(self, name: Str) -> i32? { @numbers.number_of(name) }
 
-pub fn too_many_names() -> never { panic("a value can't number more than 2^31 names") }
+pub spec fn ValueReader.names(self) -> [Text] { @numbers.names }
+
+// Returns the names that were gathered from the text, in the order of their numbers.
+pub fn ValueReader.into_names(take self) -> List<Text> {
+  claim result == @names()
+
+  @numbers.into_names()
+}
 
 pub fn ValueReader.ignores(self, line: Line) -> Bool {
   line.role is :ignored or (line.role is :missing and @kind is :flag)
@@ -160,7 +127,7 @@ pub fn ValueReader.value_of(self, line: Line, first: Code, last: Code) -> i32? f
   claim if @kind is (:listed_name(at, _, _) | :any_name(at, _))
       and line.field(at) is some(name)
       and not name.is_empty()
-      and not means_default(line, name) {
+      and not line.means_default(name) {
     match @number_of(name) {
       some(number) => succeeds and result == number
       none => fails :unlisted_name(quoted) and quoted == name
@@ -170,7 +137,7 @@ pub fn ValueReader.value_of(self, line: Line, first: Code, last: Code) -> i32? f
   index = @kind.field() else return 1
   field = line.field(index) else fail :no_field(index)
   if field.is_empty() { return none }
-  if means_default(line, field) { return @default }
+  if line.means_default(field) { return @default }
   match @kind {
     :flag => 1
     :number(_, _) => parse_number(field) else fail :not_a_number(field)
@@ -181,10 +148,6 @@ pub fn ValueReader.value_of(self, line: Line, first: Code, last: Code) -> i32? f
     }
     :listed_name(_, _, _) | :any_name(_, _) => @numbers.get(field) else fail :unlisted_name(field)
   }
-}
-
-fn means_default(line: Line, field: Str) -> Bool {
-  line.role is :missing and field.starts_with("<") and field.ends_with(">")
 }
 
 fn parse_number(digits: Str) -> i32? { i32.of(try digits.to_int()) }
