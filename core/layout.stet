@@ -137,9 +137,9 @@ pub spec fn picked(cuts: [Cut], positions: [Int]) -> [Cut] {
   [cuts[last]] + picked(cuts, positions[..positions.size - 1])
 }
 
-// Some stages that take `bits` in all. A stage on top of them would have an entry of `width` bits
-// for each 2^shift codes.
-type Stack { cuts: List<Int>, bits: Int, shift: Shift, width: RecordWidth }
+// The lower stages of a layout, as the positions of their packed cuts. They take `bits` in all. A
+// stage on top of them would have an entry of `width` bits for each 2^shift codes.
+type CutStack { cuts: List<Int>, bits: Int, shift: Shift, width: RecordWidth }
 
 // Returns the smallest layout that takes at most max_reads. Of equal ones, it has the fewest reads.
 pub fn choose(
@@ -155,8 +155,8 @@ pub fn choose(
   claim is_smallest(picked(cuts, result.cuts), cuts, code_limit, record_width, max_reads)
 
   // Every image starts with the default record.
-  bottom = Stack { cuts: [], bits: record_width, shift: 0, width: record_width }
-  var best = bottom.finish(code_limit), stacks: List<Stack> = [bottom]
+  bottom = CutStack { cuts: [], bits: record_width, shift: 0, width: record_width }
+  var best = bottom.finish(code_limit), stacks: List<CutStack> = [bottom]
   for depth in 1..max_reads {
     invariant are_best(stacks, cuts, record_width, depth - 1)
     invariant best.cuts.size < depth and best.is_of(cuts, code_limit, record_width)
@@ -187,12 +187,12 @@ pub fn choose(
 
 // For each cut, returns the smallest stack that it can be put on top of, with it added. The larger
 // ones can be dropped, since the stages above only depend on that cut.
-fn add_stage(stacks: [Stack], cuts: [Cut]) -> List<Stack> {
+fn add_stage(stacks: [CutStack], cuts: [Cut]) -> List<CutStack> {
   proved require every stack in stacks { stack.is_in_range() }
   claim never panics
   claim are_all_added(result, stacks, cuts) and has_best_for(result, stacks, cuts, cuts.size)
 
-  var taller = List<Stack>()
+  var taller = List<CutStack>()
   for index, cut in cuts {
     var best: (Int, Int)? = none
     for at, stack in stacks {
@@ -212,7 +212,7 @@ fn add_stage(stacks: [Stack], cuts: [Cut]) -> List<Stack> {
     }
 
     (at, bits) = best else continue
-    taller.push(Stack {
+    taller.push(CutStack {
       cuts: stacks[at].cuts + [index],
       bits,
       shift: cut.level,
@@ -224,14 +224,14 @@ fn add_stage(stacks: [Stack], cuts: [Cut]) -> List<Stack> {
 }
 
 // Only the records can be cut into blocks of one, which stores each distinct record once.
-fn Stack.can_carry(self, cut: Cut) -> Bool {
+fn CutStack.can_carry(self, cut: Cut) -> Bool {
   @shift <= cut.grain
     and cut.level - @shift <= max_block_bits
     and (@shift < cut.level or @cuts.is_empty())
 }
 
 // Adds the first stage, which has entries up to the code limit.
-fn Stack.finish(self, code_limit: CodeLimit) -> Layout {
+fn CutStack.finish(self, code_limit: CodeLimit) -> Layout {
   proved require @is_in_range()
   claim never panics
   claim result.cuts == @cuts and result.size == @finished_size(code_limit)

@@ -40,31 +40,32 @@ fn stage_at(first: Stage, steps: [Step], at: Int) -> Stage {
 
 spec fn fits(end: Int, bits: [u8]) -> Bool { end <= 8 * (bits.size - padding) }
 
-// Where one property is in a record.
-type Column { offset: RecordWidth, mask: u32, base: i32 }
+// Where one property is in a record, and how its bits become a value.
+type FieldReader { offset: RecordWidth, mask: u32, base: i32 }
 
 pub type Table {
   bits: List<u8>,
   code_limit: CodeLimit,
   first: Stage,
   steps: List<Step>,
-  columns: List<Column>,
+  field_readers: List<FieldReader>,
   shortcut: Shortcut,
 
   // The image that it was loaded from.
   image: ProofOnly<Image>,
-} where shortcut.width == columns.size
+} where shortcut.width == field_readers.size
   // What `load` checked, which keeps every lookup inside the bits.
   claim @first.size == @code_limit.ceil_div(1 << @first.shift)
   claim every at in 0..@steps.size + 1 { fits(stage_at(@first, @steps, at).end(), @bits) }
   claim every at, step in @steps { step.is_safe_from(stage_at(@first, @steps, at), @bits) }
   claim fits(@record_width(), @bits) and @steps.size < 256
-  claim every column in @columns { column.offset <= @record_width() }
+  claim every field_reader in @field_readers { field_reader.offset <= @record_width() }
 
   // The rest of the table is just a quicker form of its image.
   claim is_padded(@bits, @image.body)
   claim @code_limit == @image.header.code_limit and @image.header.has_possible_stages()
-  claim are_stages_of(@first, @steps, @image.header) and are_columns_of(@columns, @image.header)
+  claim are_stages_of(@first, @steps, @image.header)
+    and are_readers_of(@field_readers, @image.header)
   claim @shortcut.agrees_with(@image)
 
   // The shortcut takes two reads, which a table of one stage may not be allowed.
@@ -76,11 +77,11 @@ spec fn Table.record_width(self) -> Int { @stage(@steps.size).width }
 // All the properties of one code. It borrows its table. `start` is a position in the shortcut's
 // values if the record is unpacked, and otherwise in the bits.
 pub type Record { table: read Table, start: Int, is_unpacked: Bool }
-  where not is_unpacked or 0 <= start <= table.shortcut.values.size - table.columns.size
+  where not is_unpacked or 0 <= start <= table.shortcut.values.size - table.field_readers.size
   claim @is_unpacked or @table.has_record_at(@start)
 
 spec fn Record.value(self, property: Int) -> i32 {
-  require 0 <= property < @table.columns.size
+  require 0 <= property < @table.field_readers.size
 
   if @is_unpacked {
     @table.shortcut.values[@start + property]
@@ -157,7 +158,7 @@ pub fn Table.load_packed(image: [u8]) -> Table fails BadImage {
     code_limit: header.code_limit,
     first: stages[0],
     steps,
-    columns: columns(header),
+    field_readers: locate_fields(header),
     shortcut: Shortcut { width: header.fields.size },
     image: proof_only(parsed),
   }
@@ -208,15 +209,15 @@ fn locate_stages(header: Header) -> List<Stage> {
   stages
 }
 
-fn columns(header: Header) -> List<Column> {
-  claim are_columns_of(result, header)
-  claim every column in result { column.offset <= record_width(header.fields) }
+fn locate_fields(header: Header) -> List<FieldReader> {
+  claim are_readers_of(result, header)
+  claim every field_reader in result { field_reader.offset <= record_width(header.fields) }
 
-  var located = List<Column>(), offset = 0
+  var located = List<FieldReader>(), offset = 0
   for at, field in header.fields {
     invariant offset == header.fields[..at].sum(done => done.width)
 
-    located.push(Column { offset, mask: low_bits(field.width), base: field.base })
+    located.push(FieldReader { offset, mask: low_bits(field.width), base: field.base })
     offset += field.width
   }
 
@@ -240,8 +241,8 @@ pub inline fn Table.get(self, code: Int, property: Int) -> i32 {
   }
 
   start = @find_packed(code)
-  proof column_is_field(self, start, property)
-  @columns[property].read(@bits, start)
+  proof reader_gives_field(self, start, property)
+  @field_readers[property].read(@bits, start)
 }
 
 // Finds a code's properties, which is quicker than a `get` for each. A number that isn't a code has
@@ -313,15 +314,15 @@ simd fn Table.get_packed(self, start: Int, property: Int) -> i32 {
   claim never panics
   claim result == @image.field_at(start, property)
 
-  proof column_is_field(self, start, property)
-  @columns[property].read(@bits, start)
+  proof reader_gives_field(self, start, property)
+  @field_readers[property].read(@bits, start)
 }
 
-inline fn Column.read(self, bits: [u8], record_start: Int) -> i32 {
+inline fn FieldReader.read(self, bits: [u8], record_start: Int) -> i32 {
   @base +% i32.wrap(read_bits(bits, record_start + @offset, @mask))
 }
 
-pub fn Table.property_count(self) -> Size { @columns.size }
+pub fn Table.property_count(self) -> Size { @field_readers.size }
 
 // Returns how many array reads a `get` takes at most.
 pub fn Table.reads(self) -> Size { @steps.size + 1 }

@@ -15,9 +15,12 @@ import ./overlap
 
 const directory_header_bits = 8 * directory_header_size
 
-// Some stages that take `bits` in all, and leave room for `cuts_left` more cuts. A stage on top of
-// them would have an entry of `width` bits for each 2^shift codes.
-type Stack {
+// What the lower stages of a layout cost, going by their shapes. Unlike layout.stet's `CutStack`,
+// it doesn't say which cuts they are, so it can stand for some that haven't been packed.
+//
+// They take `bits` in all, and leave room for `cuts_left` more cuts. A stage on top of them would
+// have an entry of `width` bits for each 2^shift codes.
+type ShapeStack {
   cuts_left: Shift,
   bits: Int,
   shift: Shift,
@@ -37,7 +40,7 @@ type Search {
   ceiling: Int,
 
   // The stacks of the cuts so far that aren't yet known to be too large.
-  stacks: List<Stack>,
+  stacks: List<ShapeStack>,
 
   // For each grain, the fewest codes that the blocks of the current level could be packed into.
   floors: List<Int>,
@@ -181,7 +184,7 @@ fn Search.new(
   claim are_floors(result.floors, blocks, 0) and result.has_passed([], 0, 0)
 
   // Every image starts with the default record.
-  bottom = Stack {
+  bottom = ShapeStack {
     cuts_left: max_cuts,
     bits: record_width,
     shift: 0,
@@ -221,7 +224,7 @@ fn Search.roof(self, cuts_left: Shift, level: Shift) -> Int {
   claim 0 <= result <= max_directory_bits and @goal().is_roof(result, cuts_left, level)
 
   width = u64(@blocks.count(level) - 1).bit_width()
-  @without_overlap(Stack { cuts_left, bits: 0, shift: level, width })
+  @without_overlap(ShapeStack { cuts_left, bits: 0, shift: level, width })
 }
 
 // An array that holds the blocks of one level also holds those of the levels below, and a coarser
@@ -237,7 +240,7 @@ fn Search.raise_floors(edit self, grain: Int, codes: Int) {
   for edit floor in @floors[grain..] { floor = max(floor, codes) }
 }
 
-fn Search.lower_ceiling(edit self, stack: Stack) {
+fn Search.lower_ceiling(edit self, stack: ShapeStack) {
   proved require @has_roofs(), stack.is_in_range(@blocks), stack.cuts_left <= @roofs.size
   proved require @goal().can_build(stack.summary()), @has_ceiling() or @ceiling == Int.max_value()
   claim never panics
@@ -266,7 +269,7 @@ fn Search.is_promising(self, level: Int, grain: Int) -> Bool {
     least_shape_rules_out(@goal(), @stacks, shape, @floors[grain], @ceiling)
   }
 
-  @stacks.any(stack => stack.can_carry(level, grain) and @could_win(stack.carry(shape)))
+  @stacks.any(stack => stack.has_room_for(level, grain) and @could_win(stack.carry(shape)))
 }
 
 // Puts a packed cut on each stack that it suits, and returns whether any of those could win.
@@ -281,7 +284,7 @@ fn Search.add(edit self, cut: Cut) -> Bool {
   claim @has_ceiling() and @ceiling <= old @ceiling
 
   shape = Shape { level: cut.level, grain: cut.grain, size: cut.packing.size }
-  var added = List<Stack>()
+  var added = List<ShapeStack>()
   for at, stack in @stacks {
     invariant @goal().has_added(added, @stacks[..at], shape, @ceiling)
     invariant every each in added {
@@ -291,7 +294,7 @@ fn Search.add(edit self, cut: Cut) -> Bool {
     invariant every each in added { each.is_in_range(@blocks) and each.cuts_left <= @roofs.size }
     invariant every each in added { @goal().can_build(each.summary()) }
 
-    if not stack.can_carry(shape.level, shape.grain) { continue }
+    if not stack.has_room_for(shape.level, shape.grain) { continue }
     taller = stack.carry(shape)
     proof cut_is_carried(@goal(), stack.summary(), cut)
     if not @could_win(taller) or added.any(other => other.is_as_good_as(taller)) { continue }
@@ -307,7 +310,7 @@ fn Search.add(edit self, cut: Cut) -> Bool {
 }
 
 // Whether the stack might still be part of a layout that's within the ceiling.
-fn Search.could_win(self, stack: Stack) -> Bool {
+fn Search.could_win(self, stack: ShapeStack) -> Bool {
   proved require stack.is_in_range(@blocks)
   claim never panics
   claim result == @goal().could_win(stack.summary(), @ceiling)
@@ -318,7 +321,7 @@ fn Search.could_win(self, stack: Stack) -> Bool {
 }
 
 // Returns the bits of the layout that has just the first stage above the stack.
-fn Search.finished(self, stack: Stack) -> Int {
+fn Search.finished(self, stack: ShapeStack) -> Int {
   proved require stack.is_in_range(@blocks)
   claim never panics
   claim stack.bits <= result <= stack.bits + (stack.width << max_code_bits)
@@ -328,7 +331,7 @@ fn Search.finished(self, stack: Stack) -> Int {
 }
 
 // Returns the bits of the smallest layout that has only whole blocks above the stack.
-fn Search.without_overlap(self, stack: Stack) -> Int {
+fn Search.without_overlap(self, stack: ShapeStack) -> Int {
   proved require @has_roofs(), stack.is_in_range(@blocks), stack.cuts_left <= @roofs.size
   claim never panics
   claim 0 <= result <= @finished(stack)
@@ -336,7 +339,7 @@ fn Search.without_overlap(self, stack: Stack) -> Int {
 
   var fewest = @finished(stack)
   for level in stack.shift..@blocks.top_level() {
-    if not stack.can_carry(level, level) { continue }
+    if not stack.has_room_for(level, level) { continue }
     taller = stack.carry(Shape { level, grain: level, size: @blocks.count(level) })
     proof roof_finishes(@goal(), stack.summary(), level, @roofs[taller.cuts_left][level])
     fewest = min(fewest, taller.bits + @roofs[taller.cuts_left][level])
@@ -345,21 +348,22 @@ fn Search.without_overlap(self, stack: Stack) -> Int {
   fewest
 }
 
-// This is the rule that `layout.choose` follows.
-fn Stack.can_carry(self, level: Int, grain: Int) -> Bool {
+// This is `CutStack.can_carry` with the read limit added. The two are kept apart, since the search
+// is tested against `layout.choose`.
+fn ShapeStack.has_room_for(self, level: Int, grain: Int) -> Bool {
   @cuts_left > 0
     and @shift <= grain
     and level - @shift <= max_block_bits
     and (@shift < level or @is_bottom)
 }
 
-fn Stack.carry(self, shape: Shape) -> Stack {
-  proved require @has_few_bits(), @can_carry(shape.level, shape.grain)
+fn ShapeStack.carry(self, shape: Shape) -> ShapeStack {
+  proved require @has_few_bits(), @has_room_for(shape.level, shape.grain)
   claim never panics
   claim result.has_few_bits() and result.summary() == @summary().carry(shape)
 
   proof stage_is_in_range(self, shape)
-  Stack {
+  ShapeStack {
     cuts_left: @cuts_left - 1,
     bits: @bits + directory_header_bits + (shape.size << (shape.grain - @shift)) * @width,
     shift: shape.level,
@@ -368,6 +372,6 @@ fn Stack.carry(self, shape: Shape) -> Stack {
 }
 
 // Compares two stacks that have the same cut on top.
-fn Stack.is_as_good_as(self, other: Stack) -> Bool {
+fn ShapeStack.is_as_good_as(self, other: ShapeStack) -> Bool {
   @cuts_left >= other.cuts_left and @bits <= other.bits
 }

@@ -35,18 +35,18 @@ inline fn Shortcut.read_value(self, at: Int) -> i32 { @values[at] }
 
 simd fn Shortcut.new(table: Table) -> Shortcut {
   claim never panics
-  claim result.width == table.columns.size and result.agrees_with(table.image)
+  claim result.width == table.field_readers.size and result.agrees_with(table.image)
 
-  width = table.columns.size
+  width = table.field_readers.size
   if width > max_values { return Shortcut { width } }
 
   size = min(table.code_limit, shortcut_codes)
   cache_size = 1 + size / 16
-  proof columns_are_record(table, 0)
+  proof readers_give_record(table, 0)
   var unpacker = Unpacker {
     table,
     rows: List.filled(size, u16(0)),
-    values: table.columns.map(column => column.read(table.bits, 0)),
+    values: table.field_readers.map(field_reader => field_reader.read(table.bits, 0)),
     blocks: List.filled(cache_size, SeenBlock {}),
     records: List.filled(cache_size, SeenRecord {}),
   }
@@ -95,11 +95,11 @@ type Unpacker {
   records_by_hash: Map<u64, SeenRecord> = Map(),
 }
   claim @done <= @rows.size <= min(@table.code_limit, shortcut_codes)
-  claim @table.columns.size <= @values.size <= max_values
-  claim every row in @rows { row + @table.columns.size <= @values.size }
+  claim @table.field_readers.size <= @values.size <= max_values
+  claim every row in @rows { row + @table.field_readers.size <= @values.size }
   claim @blocks.size > 0 and every seen in @blocks { seen.code <= @done }
   claim @records.size > 0 and every seen in @records {
-    @table.has_record_at(seen.position) and seen.row + @table.columns.size <= @values.size
+    @table.has_record_at(seen.position) and seen.row + @table.field_readers.size <= @values.size
   }
 
   // The rows that are done are right, and so is all that's in the caches.
@@ -231,15 +231,15 @@ inline fn Unpacker.row_for(edit self, position: Int, width: RecordWidth) -> u16?
     return seen.row
   }
 
-  if @values.size + @table.columns.size > max_values { return none }
+  if @values.size + @table.field_readers.size > max_values { return none }
 
   row = u16(@values.size)
   spec before = @values
-  for at, column in @table.columns {
+  for at, field_reader in @table.field_readers {
     invariant @values.size == row + at and @values[..row] == before
 
-    proof column_is_field(@table, position, at)
-    @values.push(column.read(bits, position))
+    proof reader_gives_field(@table, position, at)
+    @values.push(field_reader.read(bits, position))
   }
 
   @records[place] = SeenRecord { position, row }

@@ -20,10 +20,10 @@ spec fn Goal.allows(self, stages: [Cut]) -> Bool {
   is_layout(stages) and stages.size <= @max_cuts and every cut in stages { cut.is_tried(@blocks) }
 }
 
-// A Stack whose numbers have no limits.
+// A ShapeStack whose numbers have no limits.
 spec data Summary { cuts_left: Int, bits: Int, shift: Shift, width: Int, is_bottom: Bool }
 
-spec fn Stack.summary(self) -> Summary {
+spec fn ShapeStack.summary(self) -> Summary {
   Summary {
     cuts_left: @cuts_left,
     bits: @bits,
@@ -124,12 +124,12 @@ spec fn Search.is_sound(self) -> Bool {
 
 spec fn Search.has_ceiling(self) -> Bool { @ceiling % 8 == 0 and @goal().can_reach(@ceiling) }
 
-spec fn Summary.can_carry(self, level: Int, grain: Int) -> Bool {
+spec fn Summary.has_room_for(self, level: Int, grain: Int) -> Bool {
   @cuts_left > 0 and @shift <= grain and level <= @shift + 12 and (@shift < level or @is_bottom)
 }
 
 proof fn cut_is_carried(goal: Goal, top: Summary, cut: Cut) {
-  require goal.can_build(top), top.can_carry(cut.level, cut.grain), cut.is_tried(goal.blocks)
+  require goal.can_build(top), top.has_room_for(cut.level, cut.grain), cut.is_tried(goal.blocks)
   require goal.max_cuts <= max_code_bits
   claim goal.can_build(top.carry(shape_of(cut)))
 
@@ -167,7 +167,7 @@ spec fn whole_cut(blocks: Blocks, level: Shift) -> Cut {
 }
 
 proof fn roof_finishes(goal: Goal, top: Summary, level: Shift, roof: Int) {
-  require level < goal.blocks.top_level(), top.can_carry(level, level)
+  require level < goal.blocks.top_level(), top.has_room_for(level, level)
   require goal.is_roof(roof, top.cuts_left - 1, level), goal.max_cuts <= max_code_bits
 
   spec cut = whole_cut(goal.blocks, level)

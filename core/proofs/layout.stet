@@ -6,7 +6,7 @@
 part of layout
 
 // Only the records' stage can be very large, and each stage above it raises the shift.
-spec fn Stack.is_in_range(self) -> Bool {
+spec fn CutStack.is_in_range(self) -> Bool {
   @cuts.size <= @shift + 1
     and if @cuts.is_empty() {
       @bits == @width
@@ -15,22 +15,22 @@ spec fn Stack.is_in_range(self) -> Bool {
     }
 }
 
-spec fn Stack.bits_with(self, cut: Cut) -> Int {
+spec fn CutStack.bits_with(self, cut: Cut) -> Int {
   @bits + 56 + (cut.packing.size << max(cut.grain - @shift, 0)) * @width
 }
 
-spec fn Stack.finished_size(self, code_limit: Int) -> Int {
+spec fn CutStack.finished_size(self, code_limit: Int) -> Int {
   (@bits + code_limit.ceil_div(1 << @shift) * @width).ceil_div(8)
 }
 
 // Whether the same stage would go on top of the stack and of these stages.
-spec fn Stack.ends_like(self, stages: [Cut], record_width: Int) -> Bool {
+spec fn CutStack.ends_like(self, stages: [Cut], record_width: Int) -> Bool {
   @cuts.size == stages.size
     and @shift == shift_over(stages)
     and @width == width_over(stages, record_width)
 }
 
-spec fn Stack.is_of(self, cuts: [Cut], record_width: Int) -> Bool {
+spec fn CutStack.is_of(self, cuts: [Cut], record_width: Int) -> Bool {
   (every position in @cuts { 0 <= position < cuts.size })
     and is_made_of(picked(cuts, @cuts), cuts)
     and @ends_like(picked(cuts, @cuts), record_width)
@@ -38,13 +38,13 @@ spec fn Stack.is_of(self, cuts: [Cut], record_width: Int) -> Bool {
     and @is_in_range()
 }
 
-spec fn has_as_good(stacks: [Stack], stages: [Cut], record_width: Int) -> Bool {
+spec fn has_as_good(stacks: [CutStack], stages: [Cut], record_width: Int) -> Bool {
   any stack in stacks {
     stack.ends_like(stages, record_width) and stack.bits <= bits_of(stages, record_width)
   }
 }
 
-spec fn are_best(stacks: [Stack], cuts: [Cut], record_width: Int, depth: Int) -> Bool {
+spec fn are_best(stacks: [CutStack], cuts: [Cut], record_width: Int, depth: Int) -> Bool {
   (every stack in stacks { stack.cuts.size == depth and stack.is_of(cuts, record_width) })
     and every other: List<Cut> {
       if is_made_of(other, cuts) and other.size == depth {
@@ -67,7 +67,7 @@ spec fn Layout.beats_all(
   }
 }
 
-spec fn Stack.is_added_to(self, below: Stack, cuts: [Cut]) -> Bool {
+spec fn CutStack.is_added_to(self, below: CutStack, cuts: [Cut]) -> Bool {
   @cuts.last() is some(index)
     and 0 <= index < cuts.size
     and below.can_carry(cuts[index])
@@ -77,13 +77,13 @@ spec fn Stack.is_added_to(self, below: Stack, cuts: [Cut]) -> Bool {
     and @width == width_over([cuts[index]], 0)
 }
 
-spec fn are_all_added(taller: [Stack], stacks: [Stack], cuts: [Cut]) -> Bool {
+spec fn are_all_added(taller: [CutStack], stacks: [CutStack], cuts: [Cut]) -> Bool {
   every stack in taller {
     any below in stacks { stack.is_added_to(below, cuts) }
   }
 }
 
-spec fn has_best_for(taller: [Stack], stacks: [Stack], cuts: [Cut], count: Int) -> Bool {
+spec fn has_best_for(taller: [CutStack], stacks: [CutStack], cuts: [Cut], count: Int) -> Bool {
   every index, cut in cuts {
     every below in stacks {
       if index < count and below.can_carry(cut) {
@@ -95,7 +95,7 @@ spec fn has_best_for(taller: [Stack], stacks: [Stack], cuts: [Cut], count: Int) 
   }
 }
 
-proof fn stage_is_in_range(stack: Stack, cut: Cut) {
+proof fn stage_is_in_range(stack: CutStack, cut: Cut) {
   require stack.shift <= cut.grain
 
   spec entries = cut.packing.size << (cut.grain - stack.shift)
@@ -105,7 +105,7 @@ proof fn stage_is_in_range(stack: Stack, cut: Cut) {
   claim width_over([cut], 0) <= max_code_bits
 }
 
-proof fn added_stack_is_right(stack: Stack, below: Stack, cuts: [Cut], record_width: Int) {
+proof fn added_stack_is_right(stack: CutStack, below: CutStack, cuts: [Cut], record_width: Int) {
   require below.is_of(cuts, record_width), stack.is_added_to(below, cuts)
   claim stack.is_of(cuts, record_width)
 
@@ -122,8 +122,8 @@ pub proof fn lower_stages_are_layout(stages: [Cut], cuts: [Cut], from: Int) {
 }
 
 proof fn best_stacks_grow(
-  stacks: [Stack],
-  taller: [Stack],
+  stacks: [CutStack],
+  taller: [CutStack],
   cuts: [Cut],
   record_width: Int,
   depth: Int,
@@ -150,8 +150,8 @@ proof fn best_stacks_grow(
 }
 
 proof fn one_is_as_good(
-  stacks: [Stack],
-  taller: [Stack],
+  stacks: [CutStack],
+  taller: [CutStack],
   cuts: [Cut],
   record_width: Int,
   other: [Cut],
@@ -182,7 +182,7 @@ proof fn none_is_taller(cuts: [Cut], record_width: Int, depth: Int) {
 }
 
 proof fn best_stacks_are_enough(
-  stacks: [Stack],
+  stacks: [CutStack],
   cuts: [Cut],
   code_limit: Int,
   record_width: Int,

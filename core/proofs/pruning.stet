@@ -19,11 +19,11 @@ spec fn is_at(stages: [Cut], level: Int, grain: Int) -> Bool {
   stages.first() is some(top) and top.level == level and top.grain == grain
 }
 
-spec fn has_as_good(stacks: [Stack], top: Summary) -> Bool {
+spec fn has_as_good(stacks: [ShapeStack], top: Summary) -> Bool {
   any stack in stacks { stack.summary().is_as_good_as(top) }
 }
 
-spec fn Goal.has_stacks(self, stacks: [Stack], ceiling: Int, level: Int, grain: Int) -> Bool {
+spec fn Goal.has_stacks(self, stacks: [ShapeStack], ceiling: Int, level: Int, grain: Int) -> Bool {
   opaque
   every stages: List<Cut> {
     if @is_hopeful(stages, ceiling) and is_before(stages, level, grain) {
@@ -68,14 +68,14 @@ proof fn floor_holds_for_coarser(codes: Int, blocks: Blocks, level: Int, grain: 
   claim every coarser in grain..blocks.top_level() { is_floor(codes, blocks, level, coarser) }
 }
 
-proof fn search_starts(goal: Goal, stacks: [Stack], ceiling: Int) {
+proof fn search_starts(goal: Goal, stacks: [ShapeStack], ceiling: Int) {
   require has_as_good(stacks, goal.summary([]))
   claim goal.has_stacks(stacks, ceiling, 0, 0) and goal.has_cuts([], ceiling, 0, 0)
   claim is_floor(0, goal.blocks, 0, 0)
 }
 
 // No cut is tried between one level's last grain and the next level's first.
-proof fn level_ends(goal: Goal, stacks: [Stack], cuts: [Cut], ceiling: Int, level: Int) {
+proof fn level_ends(goal: Goal, stacks: [ShapeStack], cuts: [Cut], ceiling: Int, level: Int) {
   require goal.has_stacks(stacks, ceiling, level, level + 1),
     goal.has_cuts(cuts, ceiling, level, level + 1)
 
@@ -93,13 +93,14 @@ proof fn lower_stages_are_hopeful(goal: Goal, stages: [Cut], ceiling: Int) {
   spec below = goal.summary(stages[1..])
 
   claim goal.is_hopeful(stages[1..], ceiling) and cut.is_tried(goal.blocks)
-  claim below.can_carry(cut.level, cut.grain) and goal.summary(stages) == below.carry(shape_of(cut))
+  claim below.has_room_for(cut.level, cut.grain)
+    and goal.summary(stages) == below.carry(shape_of(cut))
   claim goal.could_win(goal.summary(stages), ceiling)
 
   unfold goal.is_hopeful(stages, ceiling)
   prove goal.allows(stages[1..])
     and cut.is_tried(goal.blocks)
-    and below.can_carry(cut.level, cut.grain)
+    and below.has_room_for(cut.level, cut.grain)
   stage_has_every_block(cut, goal.blocks, below.shift)
   prove goal.blocks.count_at(below.shift) * below.width
     <= (cut.packing.size << (cut.grain - below.shift)) * below.width
@@ -133,17 +134,23 @@ proof fn better_stack_could_win(
 }
 
 // Whether each stack that could win with this shape on it has one in `added` that's as good.
-spec fn Goal.has_added(self, added: [Stack], stacks: [Stack], shape: Shape, ceiling: Int) -> Bool {
+spec fn Goal.has_added(
+  self,
+  added: [ShapeStack],
+  stacks: [ShapeStack],
+  shape: Shape,
+  ceiling: Int,
+) -> Bool {
   every stack in stacks {
     taller = stack.summary().carry(shape)
-    if stack.summary().can_carry(shape.level, shape.grain) and @could_win(taller, ceiling) {
+    if stack.summary().has_room_for(shape.level, shape.grain) and @could_win(taller, ceiling) {
       has_as_good(added, taller)
     }
   }
 }
 
 // Returns a stack that's as good as the stages under some hopeful ones.
-spec fn Goal.stack_under(self, stacks: [Stack], stages: [Cut], ceiling: Int) -> Int {
+spec fn Goal.stack_under(self, stacks: [ShapeStack], stages: [Cut], ceiling: Int) -> Int {
   opaque
 
   require 0 < stages.size <= max_code_bits, @is_hopeful(stages, ceiling)
@@ -160,7 +167,7 @@ spec fn Goal.stack_under(self, stacks: [Stack], stages: [Cut], ceiling: Int) -> 
 
 proof fn least_shape_rules_out(
   goal: Goal,
-  stacks: [Stack],
+  stacks: [ShapeStack],
   least: Shape,
   floor: Int,
   ceiling: Int,
@@ -203,8 +210,8 @@ proof fn cut_is_above_floor(cut: Cut, blocks: Blocks, floor: Int) {
 
 proof fn stacks_are_added(
   goal: Goal,
-  stacks: [Stack],
-  added: [Stack],
+  stacks: [ShapeStack],
+  added: [ShapeStack],
   cut: Cut,
   ceiling: Int,
   lower: Int,

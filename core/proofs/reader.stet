@@ -27,7 +27,7 @@ spec fn are_stages_of(first: Stage, steps: [Step], header: Header) -> Bool {
     }
 }
 
-spec fn Column.is_column_of(self, header: Header, at: Int) -> Bool {
+spec fn FieldReader.is_reader_of(self, header: Header, at: Int) -> Bool {
   header.fields.get(at) is some(field)
     and @offset == format.offset(header.fields, at)
     and @mask + 1 == 1 << field.width
@@ -35,9 +35,9 @@ spec fn Column.is_column_of(self, header: Header, at: Int) -> Bool {
     and @offset + field.width <= record_width(header.fields)
 }
 
-spec fn are_columns_of(columns: [Column], header: Header) -> Bool {
-  columns.size == header.fields.size
-    and every at, column in columns { column.is_column_of(header, at) }
+spec fn are_readers_of(field_readers: [FieldReader], header: Header) -> Bool {
+  field_readers.size == header.fields.size
+    and every at, field_reader in field_readers { field_reader.is_reader_of(header, at) }
 }
 
 // A step from an entry of one stage lands on an entry of the next.
@@ -81,13 +81,14 @@ proof fn entry_is_block_start(table: Table, depth: Int, index: Int) {
   reads_number(table.bits, table.image.body, at, table.stage(depth).width, step.entry_mask)
 }
 
-proof fn column_is_field(table: Table, start: Int, property: Int) {
-  require table.has_record_at(start), 0 <= property < table.columns.size
-  claim table.columns[property].read(table.bits, start) == table.image.field_at(start, property)
+proof fn reader_gives_field(table: Table, start: Int, property: Int) {
+  require table.has_record_at(start), 0 <= property < table.field_readers.size
+  claim table.field_readers[property].read(table.bits, start)
+    == table.image.field_at(start, property)
 
-  column = table.columns[property]
+  field_reader = table.field_readers[property]
   width = table.image.header.fields[property].width
-  reads_number(table.bits, table.image.body, start + column.offset, width, column.mask)
+  reads_number(table.bits, table.image.body, start + field_reader.offset, width, field_reader.mask)
 }
 
 // A code's slot in one stage is its slot in the stage before, and then a place in a block.

@@ -5,7 +5,7 @@ part of search
 const max_directory_bits = 1 << 28
 
 // Only the records' stage can be very large, and each stage above it uses up a cut.
-spec fn Stack.has_few_bits(self) -> Bool {
+spec fn ShapeStack.has_few_bits(self) -> Bool {
   if @is_bottom {
     @bits == @width and @shift == 0
   } else {
@@ -14,11 +14,11 @@ spec fn Stack.has_few_bits(self) -> Bool {
   }
 }
 
-spec fn Stack.is_in_range(self, blocks: Blocks) -> Bool {
+spec fn ShapeStack.is_in_range(self, blocks: Blocks) -> Bool {
   @has_few_bits() and @shift <= blocks.top_level()
 }
 
-proof fn stage_is_in_range(stack: Stack, shape: Shape) {
+proof fn stage_is_in_range(stack: ShapeStack, shape: Shape) {
   require stack.shift <= shape.grain
 
   spec entries = shape.size << (shape.grain - stack.shift)

@@ -49,12 +49,12 @@ spec fn SeenBlock.is_true_of(self, image: Image) -> Bool {
     and @start == image.block_start(@depth - 1, image.index(@depth - 1, Int(@code) >> shift))
 }
 
-proof fn columns_are_record(table: Table, start: Int) {
+proof fn readers_give_record(table: Table, start: Int) {
   require table.has_record_at(start)
-  claim every property, column in table.columns {
-    column.read(table.bits, start) == table.image.field_at(start, property)
+  claim every property, field_reader in table.field_readers {
+    field_reader.read(table.bits, start) == table.image.field_at(start, property)
   } by {
-    column_is_field(table, start, property)
+    reader_gives_field(table, start, property)
   }
 }
 
@@ -173,10 +173,10 @@ proof fn piece_has_bits(bits: [u8], at: Int, width: Int) {
 
 proof fn same_bits_are_same_record(table: Table, a: Int, b: Int) {
   require 0 <= a, 0 <= b, same_bits(table.bits, a, b, table.record_width())
-  claim every property in 0..table.columns.size {
+  claim every property in 0..table.field_readers.size {
     table.image.field_at(a, property) == table.image.field_at(b, property)
   } by {
-    offset = table.columns[property].offset
+    offset = table.field_readers[property].offset
     width = table.image.header.fields[property].width
     prove every at: Int { bit_at(table.bits, at) == bit_at(table.image.body, at) }
     stream.same_bits_give_same_number(
