@@ -57,9 +57,9 @@ pub fn Cut.pointer_width(self) -> Int { u64(@packing.size - (1 << (@level - @gra
 // Returns how many entries the blocks take, if each entry stands for 2^shift codes.
 pub fn Cut.entry_count(self, shift: Int) -> Int { @packing.size << (@grain - shift) }
 
-// `cuts` has the position of each stage's Cut, starting with the records. The first stage that a
-// lookup reads isn't cut, so it isn't listed. `size` is in bytes, and leaves out the parts of the
-// header that every layout has.
+// `cuts` has the position of each stage's Cut, in the order that a lookup reads them. The first
+// stage isn't cut, so it isn't listed. `size` is in bytes, and leaves out the parts of the header
+// that every layout has.
 pub data Layout { cuts: List<Int>, size: Int }
 
 pub spec fn Layout.is_of(self, cuts: [Cut], code_limit: Int, record_width: Int) -> Bool {
@@ -127,18 +127,18 @@ pub spec fn is_smallest(
   }
 }
 
-// Returns the cuts at some positions, which are listed starting with the records'.
+// Returns the cuts at some positions.
 pub spec fn picked(cuts: [Cut], positions: [Int]) -> [Cut] {
   require every position in positions { 0 <= position < cuts.size }
   claim result.size == positions.size
-  claim every at, cut in result { identical(cut, cuts[positions[positions.size - 1 - at]]) }
+  claim every at, cut in result { identical(cut, cuts[positions[at]]) }
 
-  last = positions.last() else return []
-  [cuts[last]] + picked(cuts, positions[..positions.size - 1])
+  first = positions.first() else return []
+  [cuts[first]] + picked(cuts, positions[1..])
 }
 
-// The lower stages of a layout, as the positions of their packed cuts. They take `bits` in all. A
-// stage on top of them would have an entry of `width` bits for each 2^shift codes.
+// The lower stages of a layout, as the positions of their packed cuts from the top down. They take
+// `bits` in all. A stage on top of them would have an entry of `width` bits for each 2^shift codes.
 type CutStack { cuts: List<Int>, bits: Int, shift: Shift, width: RecordWidth }
 
 // Returns the smallest layout that takes at most max_reads. Of equal ones, it has the fewest reads.
@@ -213,7 +213,7 @@ fn add_stage(stacks: [CutStack], cuts: [Cut]) -> List<CutStack> {
 
     (at, bits) = best else continue
     taller.push(CutStack {
-      cuts: stacks[at].cuts + [index],
+      cuts: [index] + stacks[at].cuts,
       bits,
       shift: cut.level,
       width: cut.pointer_width(),

@@ -68,10 +68,10 @@ spec fn Layout.beats_all(
 }
 
 spec fn CutStack.is_added_to(self, below: CutStack, cuts: [Cut]) -> Bool {
-  @cuts.last() is some(index)
+  @cuts.first() is some(index)
     and 0 <= index < cuts.size
     and below.can_carry(cuts[index])
-    and @cuts == below.cuts + [index]
+    and @cuts == [index] + below.cuts
     and @bits == below.bits_with(cuts[index])
     and @shift == cuts[index].level
     and @width == width_over([cuts[index]], 0)
@@ -88,7 +88,7 @@ spec fn has_best_for(taller: [CutStack], stacks: [CutStack], cuts: [Cut], count:
     every below in stacks {
       if index < count and below.can_carry(cut) {
         any stack in taller {
-          stack.cuts.last() == index and stack.bits <= below.bits_with(cut)
+          stack.cuts.first() == index and stack.bits <= below.bits_with(cut)
         }
       }
     }
@@ -109,9 +109,9 @@ proof fn added_stack_is_right(stack: CutStack, below: CutStack, cuts: [Cut], rec
   require below.is_of(cuts, record_width), stack.is_added_to(below, cuts)
   claim stack.is_of(cuts, record_width)
 
-  cut = cuts[stack.cuts[below.cuts.size]]
+  cut = cuts[stack.cuts[0]]
   stage_is_in_range(below, cut)
-  prove stack.cuts[..below.cuts.size] == below.cuts
+  prove stack.cuts[1..] == below.cuts
   prove identical(picked(cuts, stack.cuts), [cut] + picked(cuts, below.cuts))
   prove identical(picked(cuts, stack.cuts)[1..], picked(cuts, below.cuts))
 }
