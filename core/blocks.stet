@@ -11,7 +11,8 @@ part proofs/blocks
 
 import ./format { max_code_bits }
 import ./overlap { item_of }
-import ./records { Records, Run, are_runs, id_at, start_of, use_all_ids }
+import ./records { Records }
+import ./runs { Run, are_runs, id_at, run_at, runs_rise, start_of, use_all_ids }
 
 // The ids of a block's two halves.
 type Pair = (u32, u32)
@@ -123,7 +124,7 @@ fn pair_up(runs: [Run], id_count: ProofOnly<Int>) -> List<PairRun> {
   claim are_pair_runs(result, result.size, (size + 1) / 2, id_count)
   claim every slot in 0..(size + 1) / 2 { pair_at(result, slot) == pair_in(runs, size, slot) }
 
-  proof records.runs_rise(runs, size, id_count)
+  proof runs_rise(runs, size, id_count)
   last = runs[runs.size - 1]
   var paired = List.filled(min(2 * runs.size, last.end / 2) + 2, PairRun { end: 0, pair: (0, 0) })
   var count = 0, previous = Run { end: 0, id: 0 }
@@ -188,7 +189,7 @@ fn number_pairs(paired: [PairRun], half_count: Int, edit runs: List<Run>) -> Lis
 
   runs.truncate(run_count)
   prove every slot in 0..size { pairs.get(id_at(runs, slot)) == pair_at(paired, slot) } by {
-    prove 0 <= records.run_at(runs, slot) < run_count
+    prove 0 <= run_at(runs, slot) < run_count
   }
 
   pairs

@@ -7,31 +7,8 @@ import masks
 import cursor/low_bits { low_mask }
 import ./format { CodeLimit, Field }
 import ./ranges { Property, checked_order, max_code }
+import ./runs { Run, are_runs, id_at, run_at, runs_rise, start_of, use_all_ids }
 import ./word_set { WordSet, key_in }
-
-// The positions from the end of the previous run up to `end` all hold this id.
-pub data Run { end: u32, id: u32 }
-
-pub spec fn start_of(runs: [Run], at: Int) -> Int { runs.get(at - 1)?.end else 0 }
-
-pub spec fn id_at(runs: [Run], position: Int) -> Int {
-  opaque
-  runs.first_where(run => position < run.end)?.id else 0
-}
-
-// Whether the runs cover just the positions below `size`, none is empty, and their ids are in
-// range.
-pub spec fn are_runs(runs: [Run], size: Int, id_count: Int) -> Bool {
-  start_of(runs, runs.size) == size
-    and every at, run in runs { start_of(runs, at) < run.end and run.id < id_count }
-}
-
-// Whether each id below `id_count` is that of one of the first `count` runs.
-pub spec fn use_all_ids(runs: [Run], count: Int, id_count: Int) -> Bool {
-  every id in 0..id_count {
-    any at, run in runs { at < count and run.id == id }
-  }
-}
 
 // A record's bits are kept in words, which each hold some whole fields. This many bits can be
 // written with one store, wherever they start.

@@ -7,7 +7,8 @@ import ./blocks { Blocks }
 import ./format { CodeLimit, Directory, Header, Shift }
 import ./layout { Cut, bits_of, is_layout, shift_over, size_of, width_over }
 import ./meaning { Image }
-import ./records { Records, WordWidth, fits, id_at }
+import ./records { Records, WordWidth, fits }
+import ./runs { id_at }
 import ./word_set { key_in }
 
 // `cuts` has the cut of each stage after the first, in the order that a lookup reads them.

@@ -40,13 +40,13 @@ proof fn halves_are_used(lower: [Run], size: Int, id_count: Int, pairs: [Pair], 
   require are_runs(upper, (size + 1) / 2, pairs.size), are_halves(lower, size, pairs, upper)
   claim use_all_halves(pairs, id_count)
 
-  records.runs_rise(lower, size, id_count)
+  runs_rise(lower, size, id_count)
   prove every id in 0..id_count {
     any pair in pairs { pair.0 == id or pair.1 == id }
   } by {
     if lower.find_where(run => run.id == id) is some(at) {
       slot = start_of(lower, at)
-      prove id_at(lower, slot) == id and 0 <= records.run_at(upper, slot / 2) < upper.size
+      prove id_at(lower, slot) == id and 0 <= run_at(upper, slot / 2) < upper.size
     }
   }
 }

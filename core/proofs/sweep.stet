@@ -277,29 +277,6 @@ proof fn same_record_has_no_flip(plan: Plan, word: Int, code: Int) {
   }
 }
 
-pub proof fn runs_rise(runs: [Run], size: Int, id_count: Int) {
-  require are_runs(runs, size, id_count)
-  claim every at, run in runs { at < run.end }
-  claim every at in 0..runs.size {
-    every earlier in 0..at { runs[earlier].end <= start_of(runs, at) }
-  }
-
-  claim runs.size <= size and every run in runs { run.end <= size }
-}
-
-// Returns which run has a position.
-pub spec fn run_at(runs: [Run], position: Int) -> Int {
-  opaque
-
-  claim if 0 <= position < start_of(runs, runs.size) {
-    0 <= result < runs.size
-      and start_of(runs, result) <= position < runs[result].end
-      and id_at(runs, position) == runs[result].id
-  }
-
-  runs.find_where(run => position < run.end) else 0
-}
-
 // The rest is about single words. These are the bits of one field, in some columns' word.
 proof fn field_reads_back(plan: Plan, widths: [WordWidth], count: Int, at: Int, code: Int) {
   require plan.is_valid(), are_placed(plan.columns, widths), -1 <= code <= max_code
