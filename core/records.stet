@@ -1,7 +1,7 @@
 // Merges the properties into one record for each code. The codes are kept as runs, so the work
 // depends on the number of ranges, and not on the number of codes that they cover.
 
-part proofs/columns, proofs/sweep
+part proofs/tracks, proofs/sweep
 
 import masks
 import cursor/low_bits { low_mask }
@@ -96,40 +96,38 @@ pub fn merge(properties: [Property]) -> Records {
     word_set.are_distinct(result.words, result.count, result.word_widths.size)
   }
 
-  var columns = properties.map(Column.new)
-  word_widths = place_fields(edit columns)
-  spec plan = Plan { columns, word_count: word_widths.size }
-  prove every at, column in columns {
-    column.is_valid() and column.is_at(0) and identical(column.property, properties[at])
+  var tracks = properties.map(Track.new)
+  word_widths = place_fields(edit tracks)
+  spec plan = Plan { tracks, word_count: word_widths.size }
+  prove every at, track in tracks {
+    track.is_valid() and track.is_at(0) and identical(track.property, properties[at])
   }
 
   var default = List.filled(word_widths.size, u64(0)), code_limit = 0
-  for at, column in columns {
+  for at, track in tracks {
     invariant default.size == plan.word_count and 0 <= code_limit <= max_code + 1
     invariant every word, bits in default { bits == plan.word(at, word, -1) }
-    invariant (every done in 0..at { columns[done].end <= code_limit })
+    invariant (every done in 0..at { tracks[done].end <= code_limit })
       and (at > 0 or code_limit == 0)
 
-    default[column.word] ^= column.bits_of(column.value)
-    code_limit = max(code_limit, column.end)
+    default[track.word] ^= track.bits_of(track.value)
+    code_limit = max(code_limit, track.end)
   }
 
   var distinct = WordSet.new(default.size)
-  runs = sweep(edit columns, default, code_limit, edit distinct, proof_only(plan))
+  runs = sweep(edit tracks, default, code_limit, edit distinct, proof_only(plan))
   records = Records {
-    fields: columns.map(column => column.field),
+    fields: tracks.map(track => track.field),
     word_widths,
     default,
     code_limit,
     count: distinct.size,
     words: distinct.into_words(),
     runs,
-    places: proof_only(
-      plan.columns.map(column => Place { word: column.word, shift: column.shift })
-    ),
+    places: proof_only(plan.tracks.map(track => Place { word: track.word, shift: track.shift })),
   }
 
-  prove records.fields == fields_of(plan.columns)
+  prove records.fields == fields_of(plan.tracks)
   proof records_give_values(records, plan)
   records
 }
@@ -139,18 +137,16 @@ type Change { code: u32, value: i32 }
 
 const never_reached = Change { code: u32.max_value(), value: 0 }
 
-type Shift = Int where 0 <= it <= max_word_bits
-
-// One property. It has the default from `end` on. Its first change is at code 0, and its last is
-// `never_reached`.
-type Column {
+// One property, as the changes of its value along the codes. It has the default from `end` on. Its
+// first change is at code 0, and its last is `never_reached`.
+type Track {
   changes: List<Change>,
   end: Int,
   field: Field,
 
   // Where its field is in a record.
   word: Size = 0,
-  shift: Shift = 0,
+  shift: WordWidth = 0,
 
   // How many changes the sweep has passed, and the value that they led to.
   passed: Size = 0,
@@ -158,7 +154,7 @@ type Column {
   property: ProofOnly<Property>,
 }
 
-fn Column.new(property: Property) -> Column {
+fn Track.new(property: Property) -> Track {
   claim never panics
   claim if succeeds {
     identical(result.property, property) and result.is_valid() and result.is_at(0)
@@ -200,11 +196,11 @@ fn Column.new(property: Property) -> Column {
   // The field has just enough bits to span the values.
   field = Field { base: lowest, width: u64(Int(highest) - lowest).bit_width() }
   proof changes_bound_values(changes, property, lowest, highest)
-  Column { changes, end, field, value: default, property: proof_only(property) }
+  Track { changes, end, field, value: default, property: proof_only(property) }
 }
 
 // As in format.stet, a value is its distance from the base, modulo 2^32.
-inline fn Column.bits_of(self, value: i32) -> u64 {
+inline fn Track.bits_of(self, value: i32) -> u64 {
   proved require 0 <= value - @field.base < 1 << @field.width,
     @shift + @field.width <= max_word_bits
   claim never panics
@@ -213,59 +209,59 @@ inline fn Column.bits_of(self, value: i32) -> u64 {
   u64(u32.wrap(value -% @field.base)) << @shift
 }
 
-// Gives each column its place in a record, and returns how many bits each word has.
-fn place_fields(edit columns: [Column]) -> List<WordWidth> {
+// Gives each track its place in a record, and returns how many bits each word has.
+fn place_fields(edit tracks: [Track]) -> List<WordWidth> {
   claim never panics
-  claim columns.size == old columns.size and are_placed(columns, result)
-  claim 1 <= result.size <= columns.size + 1
-  claim result.sum() == format.offset(fields_of(columns), columns.size)
-  claim every at, column in columns {
-    identical(column, Column { ..(old columns)[at], word: column.word, shift: column.shift })
+  claim tracks.size == old tracks.size and are_placed(tracks, result)
+  claim 1 <= result.size <= tracks.size + 1
+  claim result.sum() == format.offset(fields_of(tracks), tracks.size)
+  claim every at, track in tracks {
+    identical(track, Track { ..(old tracks)[at], word: track.word, shift: track.shift })
   }
 
   var widths = List<WordWidth>(), used = 0
-  spec fields = fields_of(columns)
-  for at, edit column in columns {
+  spec fields = fields_of(tracks)
+  for at, edit track in tracks {
     invariant widths.sum() + used == format.offset(fields, at)
 
     invariant every k in 0..at {
-      done = columns[k]
+      done = tracks[k]
       done.word <= widths.size
         and done.shift + done.field.width <= (widths.get(done.word) else used)
         and widths[..done.word].sum() + done.shift == format.offset(fields, k)
-        and every earlier in 0..k { columns[earlier].is_clear_of(done) }
+        and every earlier in 0..k { tracks[earlier].is_clear_of(done) }
     }
 
-    if used + column.field.width > max_word_bits {
+    if used + track.field.width > max_word_bits {
       widths.push(used)
       used = 0
     }
 
-    (column.word, column.shift) = (widths.size, used)
-    used += column.field.width
+    (track.word, track.shift) = (widths.size, used)
+    used += track.field.width
   }
 
   widths.push(used)
-  prove fields_of(columns) == fields
+  prove fields_of(tracks) == fields
   widths
 }
 
 const window_size = 256
 
 // Returns the runs of codes that have the same record. It takes a window of codes at a time, notes
-// which bits each column flips at each of them, and then visits just the codes that have a change.
+// which bits each track flips at each of them, and then visits just the codes that have a change.
 simd fn sweep(
-  edit columns: [Column],
+  edit tracks: [Track],
   default: [u64],
   code_limit: CodeLimit,
   edit distinct: WordSet,
   plan: ProofOnly<Plan>,
 ) -> List<Run> {
-  proved require plan.is_valid(), plan.is_at(columns, 0), default == plan.record(-1)
+  proved require plan.is_valid(), plan.is_at(tracks, 0), default == plan.record(-1)
   proved require distinct.size == 0, distinct.key_size == plan.word_count
-  proved require code_limit == 0 or columns.size > 0
+  proved require code_limit == 0 or tracks.size > 0
   claim never panics
-  claim plan.has_columns(columns) and distinct.key_size == plan.word_count
+  claim plan.has_tracks(tracks) and distinct.key_size == plan.word_count
   claim plan.has_runs(result, distinct, code_limit, code_limit)
 
   var record = copy default, flips = List.filled(window_size * default.size, u64(0))
@@ -274,12 +270,12 @@ simd fn sweep(
   while start < code_limit {
     invariant 0 <= done <= start <= code_limit and plan.is_steady(done, start)
     invariant plan.has_runs(runs, distinct, code_limit, done) and record == plan.record(done - 1)
-    invariant plan.is_at(columns, start) and plan.has_flips(flips, start, start, start)
+    invariant plan.is_at(tracks, start) and plan.has_flips(flips, start, start, start)
     invariant done > 0 or start == 0
 
     var has_change = [false; window_size]
     end = min(start + window_size, code_limit)
-    next_change = note_window(edit columns, start, end, edit flips, edit has_change, plan)
+    next_change = note_window(edit tracks, start, end, edit flips, edit has_change, plan)
     for group in 0..window_size by 64 {
       invariant 0 <= done <= min(start + group, end)
         and plan.is_steady(done, min(start + group, end))
@@ -330,9 +326,9 @@ simd fn sweep(
   runs
 }
 
-// Notes every column's changes in start..end, and returns the code of the first one after those.
+// Notes every track's changes in start..end, and returns the code of the first one after those.
 inline fn note_window(
-  edit columns: [Column],
+  edit tracks: [Track],
   start: Int,
   end: Int,
   edit flips: [u64],
@@ -340,15 +336,15 @@ inline fn note_window(
   plan: ProofOnly<Plan>,
 ) -> Int {
   proved require plan.is_valid(),
-    plan.is_at(columns, start),
+    plan.is_at(tracks, start),
     plan.has_flips(flips, start, start, start)
   proved require 0 <= start < end <= min(start + window_size, max_code + 1)
   proved require every offset in 0..window_size { not has_change[offset] }
   claim never panics
   claim end <= result and plan.has_flips(flips, start, start, end)
-  claim plan.is_at(columns, end) and plan.is_steady(end, result)
-  claim every code in end..result + 1 { plan.is_at(columns, code) }
-  claim start > 0 or columns.is_empty() or has_change[0]
+  claim plan.is_at(tracks, end) and plan.is_steady(end, result)
+  claim every code in end..result + 1 { plan.is_at(tracks, code) }
+  claim start > 0 or tracks.is_empty() or has_change[0]
   claim every offset in 0..window_size {
     if has_change[offset] {
       start + offset < end
@@ -358,8 +354,8 @@ inline fn note_window(
   }
 
   var next_change = Int(never_reached.code)
-  for at, edit column in columns {
-    invariant plan.has_columns(columns) and end <= next_change < 1 << 32
+  for at, edit track in tracks {
+    invariant plan.has_tracks(tracks) and end <= next_change < 1 << 32
 
     invariant plan.has_flips_of(at, flips, start, start, end)
     invariant every offset in 0..window_size {
@@ -370,19 +366,19 @@ inline fn note_window(
       }
     }
 
-    prove column.is_valid() and identical(column.property, plan.columns[at].property)
+    prove track.is_valid() and identical(track.property, plan.tracks[at].property)
     spec before = flips
-    next = column.note_flips(
+    next = track.note_flips(
       start,
       end,
-      edit flips[column.word * window_size..][..window_size],
+      edit flips[track.word * window_size..][..window_size],
       edit has_change,
     )
-    proof column_adds_flips(plan, at, flips, before, start, end)
+    proof track_adds_flips(plan, at, flips, before, start, end)
     next_change = min(next_change, next)
   }
 
-  proof nothing_changes_before(plan, columns, end, next_change)
+  proof nothing_changes_before(plan, tracks, end, next_change)
   proof same_values_are_same_record(plan)
   next_change
 }
@@ -451,7 +447,7 @@ inline fn start_run(
 }
 
 // Passes the changes in start..end, and returns the code of the next one.
-inline fn Column.note_flips(
+inline fn Track.note_flips(
   edit self,
   start: Int,
   end: Int,
@@ -471,11 +467,11 @@ inline fn Column.note_flips(
   var passed = @passed, value = @value
   spec var done = start
   while @changes[passed].code < end {
-    invariant start <= done <= end and Column { ..self, passed, value }.is_at(done)
+    invariant start <= done <= end and Track { ..self, passed, value }.is_at(done)
     invariant @has_noted(flips, old flips, has_change, old has_change, start, done)
 
     change = @changes[passed]
-    proof value_lasts(Column { ..self, passed, value }, done)
+    proof value_lasts(Track { ..self, passed, value }, done)
     prove @given(change.code) == change.value and @given(change.code - 1) == value
     proof steady_codes_are_noted(
       self,

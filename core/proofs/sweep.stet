@@ -1,48 +1,48 @@
 // Why the sweep gives each code a record with its values.
 //
-// A record's word is the XOR of its columns' bits, so the XOR of their flips at a code turns the
+// A record's word is the XOR of its tracks' bits, so the XOR of their flips at a code turns the
 // record before into that code's. The fields don't overlap, so each can be read back.
 
 part of records
 
-// The columns as they were placed, before the sweep.
-spec data Plan { columns: List<Column>, word_count: Int }
+// The tracks as they were placed, before the sweep.
+spec data Plan { tracks: List<Track>, word_count: Int }
 
 spec fn Plan.is_valid(self) -> Bool {
   1 <= @word_count <= 1 << 32
-    and every column in @columns { column.is_valid() and column.word < @word_count }
+    and every track in @tracks { track.is_valid() and track.word < @word_count }
 }
 
-spec fn Column.is_same_as(self, other: Column) -> Bool {
-  identical(self, Column { ..other, passed: @passed, value: @value })
+spec fn Track.is_same_as(self, other: Track) -> Bool {
+  identical(self, Track { ..other, passed: @passed, value: @value })
 }
 
-spec fn Plan.has_columns(self, columns: [Column]) -> Bool {
-  columns.size == @columns.size and every at, column in columns { column.is_same_as(@columns[at]) }
+spec fn Plan.has_tracks(self, tracks: [Track]) -> Bool {
+  tracks.size == @tracks.size and every at, track in tracks { track.is_same_as(@tracks[at]) }
 }
 
-spec fn Plan.is_at(self, columns: [Column], code: Int) -> Bool {
-  @has_columns(columns) and every column in columns { column.is_at(code) }
+spec fn Plan.is_at(self, tracks: [Track], code: Int) -> Bool {
+  @has_tracks(tracks) and every track in tracks { track.is_at(code) }
 }
 
-spec fn Column.number(self, code: Int) -> u64 { u64(u32.wrap(@given(code) -% @field.base)) }
-spec fn Column.bits_at(self, code: Int) -> u64 { @number(code) <<% @shift }
+spec fn Track.number(self, code: Int) -> u64 { u64(u32.wrap(@given(code) -% @field.base)) }
+spec fn Track.bits_at(self, code: Int) -> u64 { @number(code) <<% @shift }
 
-// Returns the bits that the first `count` columns give one word of a code's record.
+// Returns the bits that the first `count` tracks give one word of a code's record.
 spec fn Plan.word(self, count: Int, word: Int, code: Int) -> u64 {
   decreases count
 
-  column = @columns.get(count - 1) else return 0
-  @word(count - 1, word, code) ^ if column.word == word { column.bits_at(code) } else { 0 }
+  track = @tracks.get(count - 1) else return 0
+  @word(count - 1, word, code) ^ if track.word == word { track.bits_at(code) } else { 0 }
 }
 
 spec fn Plan.record(self, code: Int) -> [u64] {
   opaque
 
   claim result.size == max(@word_count, 0)
-  claim every word, bits in result { bits == @word(@columns.size, word, code) }
+  claim every word, bits in result { bits == @word(@tracks.size, word, code) }
 
-  range_list(0, @word_count).map(word => @word(@columns.size, word, code))
+  range_list(0, @word_count).map(word => @word(@tracks.size, word, code))
 }
 
 // Whether each code in from..to has the same record as the one before it.
@@ -51,10 +51,10 @@ spec fn Plan.is_steady(self, from: Int, to: Int) -> Bool {
 }
 
 spec fn Plan.keeps_values(self, count: Int, code: Int) -> Bool {
-  every at, column in @columns { at >= count or column.given(code) == column.given(code - 1) }
+  every at, track in @tracks { at >= count or track.given(code) == track.given(code - 1) }
 }
 
-// Whether the window at `start` has the first `count` columns' flips in from..to, and no others.
+// Whether the window at `start` has the first `count` tracks' flips in from..to, and no others.
 spec fn Plan.has_flips_of(self, count: Int, flips: [u64], start: Int, from: Int, to: Int) -> Bool {
   flips.size == window_size * @word_count and every at, flip in flips {
     (word, code) = (at / window_size, start + at % window_size)
@@ -64,7 +64,7 @@ spec fn Plan.has_flips_of(self, count: Int, flips: [u64], start: Int, from: Int,
 }
 
 spec fn Plan.has_flips(self, flips: [u64], start: Int, from: Int, to: Int) -> Bool {
-  @has_flips_of(@columns.size, flips, start, from, to)
+  @has_flips_of(@tracks.size, flips, start, from, to)
 }
 
 // Whether the runs give the codes below `done` their records. The last run is still open.
@@ -87,8 +87,8 @@ spec fn Plan.has_runs(self, runs: [Run], distinct: WordSet, code_limit: Int, don
     }
 }
 
-// Whether the column's flips and changes in start..done have been added, and nothing else has.
-spec fn Column.has_noted(
+// Whether the track's flips and changes in start..done have been added, and nothing else has.
+spec fn Track.has_noted(
   self,
   flips: [u64],
   flips_before: [u64],
@@ -112,15 +112,15 @@ spec fn Column.has_noted(
     }
 }
 
-proof fn value_lasts(column: Column, code: Int) {
-  require column.is_valid(), column.is_at(code), code >= 0
-  claim every later in code - 1..column.changes[column.passed].code {
-    column.given(later) == column.value
+proof fn value_lasts(track: Track, code: Int) {
+  require track.is_valid(), track.is_at(code), code >= 0
+  claim every later in code - 1..track.changes[track.passed].code {
+    track.given(later) == track.value
   }
 }
 
 proof fn steady_codes_are_noted(
-  column: Column,
+  track: Track,
   flips: [u64],
   flips_before: [u64],
   has_change: [Bool],
@@ -129,14 +129,14 @@ proof fn steady_codes_are_noted(
   done: Int,
   later: Int,
 ) {
-  require column.has_noted(flips, flips_before, has_change, had_change, start, done), done <= later
-  require every code in done..later { column.given(code) == column.given(code - 1) }
-  claim column.has_noted(flips, flips_before, has_change, had_change, start, later)
+  require track.has_noted(flips, flips_before, has_change, had_change, start, done), done <= later
+  require every code in done..later { track.given(code) == track.given(code - 1) }
+  claim track.has_noted(flips, flips_before, has_change, had_change, start, later)
 
-  prove every code in done..later { column.bits_at(code - 1) ^ column.bits_at(code) == 0 }
+  prove every code in done..later { track.bits_at(code - 1) ^ track.bits_at(code) == 0 }
 }
 
-proof fn column_adds_flips(
+proof fn track_adds_flips(
   plan: Plan,
   count: Int,
   flips: [u64],
@@ -144,15 +144,15 @@ proof fn column_adds_flips(
   start: Int,
   end: Int,
 ) {
-  require 0 <= count < plan.columns.size, flips.size == before.size
+  require 0 <= count < plan.tracks.size, flips.size == before.size
   require plan.has_flips_of(count, before, start, start, end)
 
-  spec column = plan.columns[count]
+  spec track = plan.tracks[count]
 
   require every at, flip in flips {
     code = start + at % window_size
-    if at / window_size == column.word and code < end {
-      flip == before[at] ^ (column.bits_at(code - 1) ^ column.bits_at(code))
+    if at / window_size == track.word and code < end {
+      flip == before[at] ^ (track.bits_at(code - 1) ^ track.bits_at(code))
     } else {
       flip == before[at]
     }
@@ -164,15 +164,15 @@ proof fn column_adds_flips(
     (word, code) = (at / window_size, start + at % window_size)
     code >= end or flip == plan.word(count + 1, word, code - 1) ^ plan.word(count + 1, word, code)
   } by {
-    column_adds_flip(plan, count, at / window_size, start + at % window_size, flip, before[at])
+    track_adds_flip(plan, count, at / window_size, start + at % window_size, flip, before[at])
   }
 }
 
-proof fn column_adds_flip(plan: Plan, count: Int, word: Int, code: Int, flip: u64, before: u64) {
-  require 0 <= count < plan.columns.size
+proof fn track_adds_flip(plan: Plan, count: Int, word: Int, code: Int, flip: u64, before: u64) {
+  require 0 <= count < plan.tracks.size
 
-  spec column = plan.columns[count]
-  spec added = if word == column.word { column.bits_at(code - 1) ^ column.bits_at(code) } else { 0 }
+  spec track = plan.tracks[count]
+  spec added = if word == track.word { track.bits_at(code - 1) ^ track.bits_at(code) } else { 0 }
 
   claim if before == plan.word(count, word, code - 1) ^ plan.word(count, word, code)
       and flip == before ^ added {
@@ -182,8 +182,8 @@ proof fn column_adds_flip(plan: Plan, count: Int, word: Int, code: Int, flip: u6
   flips_combine(
     plan.word(count, word, code - 1),
     plan.word(count, word, code),
-    column.bits_at(code - 1),
-    column.bits_at(code),
+    track.bits_at(code - 1),
+    track.bits_at(code),
   )
 }
 
@@ -192,27 +192,27 @@ proof fn flips_combine(a: u64, b: u64, c: u64, d: u64) {
 }
 
 proof fn same_values_are_same_word(plan: Plan, count: Int, word: Int, a: Int, b: Int) {
-  require every column in plan.columns { column.given(a) == column.given(b) }
+  require every track in plan.tracks { track.given(a) == track.given(b) }
   claim plan.word(count, word, a) == plan.word(count, word, b)
 }
 
 proof fn same_values_are_same_record(plan: Plan) {
   claim every code in 0..1 << 32 {
-    if plan.keeps_values(plan.columns.size, code) { plan.record(code) == plan.record(code - 1) }
+    if plan.keeps_values(plan.tracks.size, code) { plan.record(code) == plan.record(code - 1) }
   } by {
     prove every word in 0..plan.word_count {
       plan.record(code)[word] == plan.record(code - 1)[word]
     } by {
-      same_values_are_same_word(plan, plan.columns.size, word, code, code - 1)
+      same_values_are_same_word(plan, plan.tracks.size, word, code, code - 1)
     }
   }
 }
 
-proof fn nothing_changes_before(plan: Plan, columns: [Column], end: Int, next: Int) {
-  require plan.is_valid(), plan.is_at(columns, end), end >= 0
-  require every column in columns { next <= column.changes[column.passed].code }
-  claim every code in end..next { plan.keeps_values(plan.columns.size, code) }
-  claim every code in end..next + 1 { plan.is_at(columns, code) }
+proof fn nothing_changes_before(plan: Plan, tracks: [Track], end: Int, next: Int) {
+  require plan.is_valid(), plan.is_at(tracks, end), end >= 0
+  require every track in tracks { next <= track.changes[track.passed].code }
+  claim every code in end..next { plan.keeps_values(plan.tracks.size, code) }
+  claim every code in end..next + 1 { plan.is_at(tracks, code) }
 }
 
 proof fn lowest_bit_goes(bits: u64) {
@@ -256,7 +256,7 @@ proof fn steady_codes_have_no_flips(
   require plan.has_flips(flips, start, done, end), plan.is_steady(done, later), done <= later
   claim plan.has_flips(flips, start, later, end)
 
-  spec count = plan.columns.size
+  spec count = plan.tracks.size
   prove every at, _ in flips {
     (word, code) = (at / window_size, start + at % window_size)
     if done <= code < later {
@@ -270,46 +270,46 @@ proof fn steady_codes_have_no_flips(
 proof fn same_record_has_no_flip(plan: Plan, word: Int, code: Int) {
   require 0 <= word < plan.word_count
 
-  spec count = plan.columns.size
+  spec count = plan.tracks.size
 
   claim if plan.record(code) == plan.record(code - 1) {
     plan.word(count, word, code - 1) ^ plan.word(count, word, code) == 0
   }
 }
 
-// The rest is about single words. These are the bits of one field, in some columns' word.
+// The rest is about single words. These are the bits of one field, in some tracks' word.
 proof fn field_reads_back(plan: Plan, widths: [WordWidth], count: Int, at: Int, code: Int) {
-  require plan.is_valid(), are_placed(plan.columns, widths), -1 <= code <= max_code
-  require 0 <= count <= plan.columns.size, 0 <= at < plan.columns.size
+  require plan.is_valid(), are_placed(plan.tracks, widths), -1 <= code <= max_code
+  require 0 <= count <= plan.tracks.size, 0 <= at < plan.tracks.size
   decreases count
 
-  spec column = plan.columns[at]
+  spec track = plan.tracks[at]
 
-  claim bits_in(plan.word(count, column.word, code), column.shift, column.field.width)
-    == if at < count { column.number(code) } else { 0 }
+  claim bits_in(plan.word(count, track.word, code), track.shift, track.field.width)
+    == if at < count { track.number(code) } else { 0 }
 
   if count > 0 {
-    other = plan.columns[count - 1]
+    other = plan.tracks[count - 1]
     field_reads_back(plan, widths, count - 1, at, code)
     number_fits(other, code)
-    if other.word == column.word {
+    if other.word == track.word {
       fields_are_apart(
-        plan.word(count - 1, column.word, code),
+        plan.word(count - 1, track.word, code),
         other.number(code),
         other.shift,
         other.field.width,
-        column.shift,
-        column.field.width,
+        track.shift,
+        track.field.width,
       )
     }
   }
 }
 
-proof fn number_fits(column: Column, code: Int) {
-  require column.is_valid(), -1 <= code <= max_code
-  claim column.number(code) == column.given(code) - column.field.base
-  claim column.number(code) >> column.field.width == 0
-  claim column.field.value_of(column.number(code)) == column.given(code)
+proof fn number_fits(track: Track, code: Int) {
+  require track.is_valid(), -1 <= code <= max_code
+  claim track.number(code) == track.given(code) - track.field.base
+  claim track.number(code) >> track.field.width == 0
+  claim track.field.value_of(track.number(code)) == track.given(code)
 }
 
 proof fn fields_are_apart(
@@ -342,20 +342,20 @@ proof fn fields_are_apart(
 }
 
 proof fn word_fits(plan: Plan, widths: [WordWidth], count: Int, word: Int, code: Int) {
-  require plan.is_valid(), are_placed(plan.columns, widths), -1 <= code <= max_code
-  require 0 <= count <= plan.columns.size, 0 <= word < widths.size
+  require plan.is_valid(), are_placed(plan.tracks, widths), -1 <= code <= max_code
+  require 0 <= count <= plan.tracks.size, 0 <= word < widths.size
   decreases count
   claim plan.word(count, word, code) >> widths[word] == 0
 
   if count > 0 {
-    column = plan.columns[count - 1]
+    track = plan.tracks[count - 1]
     word_fits(plan, widths, count - 1, word, code)
-    if column.word == word {
+    if track.word == word {
       field_stays_in_word(
         plan.word(count - 1, word, code),
-        column.number(code),
-        column.shift,
-        column.field.width,
+        track.number(code),
+        track.shift,
+        track.field.width,
         widths[word],
       )
     }
@@ -375,30 +375,30 @@ proof fn field_stays_in_word(
 
 spec fn Records.follows(self, plan: Plan) -> Bool {
   plan.is_valid()
-    and are_placed(plan.columns, @word_widths)
+    and are_placed(plan.tracks, @word_widths)
     and plan.word_count == @word_widths.size
-    and @fields == fields_of(plan.columns)
-    and @places == plan.columns.map(column => Place { word: column.word, shift: column.shift })
+    and @fields == fields_of(plan.tracks)
+    and @places == plan.tracks.map(track => Place { word: track.word, shift: track.shift })
 }
 
 proof fn record_has_values(records: Records, plan: Plan, code: Int) {
   require records.follows(plan), -1 <= code <= max_code
   claim fits(plan.record(code), records.word_widths) by {
     prove every word, bits in plan.record(code) { bits >> records.word_widths[word] == 0 } by {
-      word_fits(plan, records.word_widths, plan.columns.size, word, code)
+      word_fits(plan, records.word_widths, plan.tracks.size, word, code)
     }
   }
 
-  claim every at, column in plan.columns {
-    records.value(plan.record(code), at) == column.given(code)
+  claim every at, track in plan.tracks {
+    records.value(plan.record(code), at) == track.given(code)
   } by {
-    field_reads_back(plan, records.word_widths, plan.columns.size, at, code)
+    field_reads_back(plan, records.word_widths, plan.tracks.size, at, code)
   }
 }
 
 proof fn records_give_values(records: Records, plan: Plan) {
   require records.follows(plan), records.default == plan.record(-1)
-  require every column in plan.columns { column.end <= records.code_limit }
+  require every track in plan.tracks { track.end <= records.code_limit }
   require are_runs(records.runs, records.code_limit, records.count)
   require every at, run in records.runs {
     every code in start_of(records.runs, at)..min(run.end, records.code_limit) {
@@ -412,8 +412,8 @@ proof fn records_give_values(records: Records, plan: Plan) {
 
   claim fits(records.default, records.word_widths)
   claim every id in 0..records.count { fits(records.record(id), records.word_widths) }
-  claim every at, column in plan.columns {
-    every code: Int { records.value_of(code, at) == column.given(code) }
+  claim every at, track in plan.tracks {
+    every code: Int { records.value_of(code, at) == track.given(code) }
   } by {
     if 0 <= code < records.code_limit {
       prove records.record(records.runs[run_at(records.runs, code)].id) == plan.record(code)

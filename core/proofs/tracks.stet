@@ -1,8 +1,8 @@
-// Why a column's changes give each code the value that its property gave it.
+// Why a track's changes give each code the value that its property gave it.
 
 part of records
 
-spec fn Column.given(self, code: Int) -> i32 { @property.given(code) }
+spec fn Track.given(self, code: Int) -> i32 { @property.given(code) }
 
 // Whether the first `count` changes rise from code 0, and each has the value up to the next.
 spec fn are_changes_of(
@@ -21,7 +21,7 @@ spec fn are_changes_of(
   }
 }
 
-spec fn Column.is_valid(self) -> Bool {
+spec fn Track.is_valid(self) -> Bool {
   limit = @field.base + (1 << @field.width)
   @changes.last() == never_reached
     and are_changes_of(@changes, @changes.size, @property, @field.base, limit - 1)
@@ -34,7 +34,7 @@ spec fn Column.is_valid(self) -> Bool {
 }
 
 // Whether the sweep has passed just the changes before this code.
-spec fn Column.is_at(self, code: Int) -> Bool {
+spec fn Track.is_at(self, code: Int) -> Bool {
   @passed < @changes.size
     and code <= @changes[@passed].code
     and (@passed == 0 or @changes[@passed - 1].code < code)
@@ -73,20 +73,20 @@ proof fn changes_bound_values(changes: [Change], property: Property, lowest: Int
   }
 }
 
-spec fn fields_of(columns: [Column]) -> [Field] { columns.map(column => column.field) }
+spec fn fields_of(tracks: [Track]) -> [Field] { tracks.map(track => track.field) }
 
 // Whether its field comes before another's, in a record.
-spec fn Column.is_clear_of(self, later: Column) -> Bool {
+spec fn Track.is_clear_of(self, later: Track) -> Bool {
   @word != later.word or @shift + @field.width <= later.shift
 }
 
 // Whether each field is inside its word and apart from the others, and has the offset that an image
 // needs once the words are put end to end.
-spec fn are_placed(columns: [Column], widths: [WordWidth]) -> Bool {
-  every at, column in columns {
-    column.word < widths.size
-      and column.shift + column.field.width <= widths[column.word]
-      and widths[..column.word].sum() + column.shift == format.offset(fields_of(columns), at)
-      and every earlier in 0..at { columns[earlier].is_clear_of(column) }
+spec fn are_placed(tracks: [Track], widths: [WordWidth]) -> Bool {
+  every at, track in tracks {
+    track.word < widths.size
+      and track.shift + track.field.width <= widths[track.word]
+      and widths[..track.word].sum() + track.shift == format.offset(fields_of(tracks), at)
+      and every earlier in 0..at { tracks[earlier].is_clear_of(track) }
   }
 }
