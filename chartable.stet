@@ -91,8 +91,7 @@ pub fn build(properties: [Property], max_reads: Int) -> List<u8>
     is_smallest(result, records.merge(properties), Blocks.new(records.merge(properties)), max_reads)
   }
 
-  // With a `require` here, or on the way from here to a Map, Stet couldn't prove a program that
-  // makes its Table in a const. A `proved require` does no such harm.
+  // As a `require`, this would keep a Table in a const from being released. AGENTS.md says why.
   if properties.size >= 1 << 32 { too_many_properties() }
   if max_reads < 1 { fail TooFewReads { max_reads } }
 

@@ -148,6 +148,7 @@ pub fn choose(
   record_width: RecordWidth,
   max_reads: Int,
 ) -> Layout {
+  // A plain `require` would keep a Table in a const from being released. AGENTS.md says why.
   proved require max_reads >= 1
   claim never panics
   claim result.cuts.size < max_reads

@@ -84,6 +84,7 @@ pub spec fn Records.value_of(self, code: Int, property: Int) -> i32 {
 }
 
 pub fn merge(properties: [Property]) -> Records {
+  // A plain `require` would keep a Table in a const from being released. AGENTS.md says why.
   proved require properties.size < 1 << 32
   claim never panics
   claim if succeeds { result.is_valid() and result.fields.size == properties.size }

@@ -82,6 +82,7 @@ pub fn promising_cuts(
   record_width: RecordWidth,
   max_reads: Int,
 ) -> List<Cut> {
+  // A plain `require` would keep a Table in a const from being released. AGENTS.md says why.
   proved require max_reads >= 1
   claim never panics
   claim every cut in result { cut.is_tried(blocks) }

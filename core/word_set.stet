@@ -1,6 +1,8 @@
 // Numbers distinct keys in order of first use. Every key has the same number of words, and they're
 // kept end to end.
 
+// It keeps each key twice. `ids` finds a key's id, and has to own its keys. `words` has them by id,
+// which is how the claims speak of them, and is handed over as it is to become the records.
 pub type WordSet {
   pub readonly key_size: Size,
   pub readonly size: Size = 0,
@@ -31,11 +33,6 @@ pub spec fn are_distinct(words: [u64], count: Int, key_size: Int) -> Bool {
 
 pub spec fn WordSet.key(self, id: Int) -> [u64] { key_in(@words, id, @key_size) }
 
-pub proof fn key_is_inside(id: Int, count: Int, key_size: Int) {
-  require 0 <= id < count, key_size >= 0
-  claim 0 <= id * key_size and id * key_size + key_size <= count * key_size
-}
-
 pub fn WordSet.new(key_size: Size) -> WordSet {
   claim result.size == 0 and result.key_size == key_size
 
@@ -44,6 +41,7 @@ pub fn WordSet.new(key_size: Size) -> WordSet {
 
 // Returns a key's id, which is the next one if the key is new.
 pub inline fn WordSet.add(edit self, key: [u64]) -> u32 {
+  // A plain `require` would keep a Table in a const from being released. AGENTS.md says why.
   proved require key.size == @key_size, @size < 1 << 31
   claim never panics
   claim @key_size == old @key_size and old @size <= @size <= old @size + 1

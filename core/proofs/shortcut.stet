@@ -153,6 +153,8 @@ spec fn same_bits(bits: [u8], a: Int, b: Int, width: Int) -> Bool {
   every at in 0..width { bit_at(bits, a + at) == bit_at(bits, b + at) }
 }
 
+// This lemma and the next pass `bits` to ordinary code, so they have to limit its size. The prover
+// takes that limit for granted in this folder, but not in a program that adds the package.
 proof fn pieces_compare(bits: [u8], a: Int, b: Int, done: Int, width: Int) {
   require 0 <= a, 0 <= b, 0 <= done, 0 <= width <= piece_bits, bits.size <= Size.max_items()
   require fits(a + done + width, bits), fits(b + done + width, bits), same_bits(bits, a, b, done)

@@ -148,6 +148,7 @@ fn entries_of(name: Str, lines: [Line], reader: ValueReader, keep: [Str]) -> Lis
 
 // Returns the value that the statement at a line gives to its codes, if it gives one.
 fn range_at(lines: [Line], at: Int, reader: ValueReader, keep: [Str]) -> Range? fails Fault {
+  // A plain `require` would keep a Table in a const from being released. AGENTS.md says why.
   proved require 0 <= at < lines.size
   claim never panics
   claim terminates

@@ -14,7 +14,7 @@ test parse_code {
 
 test "a line with only blanks and a comment is ignored" {
   expect Line(each("", " \t", "#", "\t# 0041; 1")).role == :ignored
-  expect Line(each(";", "x # y", "\r", "\u{a0}")).role == :data
+  expect Line(each(";", "x # y", "\u{c}", "\u{a0}")).role == :data
 }
 
 test "fields lose their spaces and tabs, and end at a comment" {
