@@ -1,6 +1,7 @@
 // Spells a few names in generated ways, and compares what's read loosely with their plain meaning.
 
-import chartable { Kind, Matching, Reading, Table, build, read_property }
+import chartable { Kind, Matching, Reading, Table }
+import ./helpers { image_of, reading_of }
 
 // Each row is one name. Most rows come before or after each other by how they're spelled.
 const spellings: List<List<Text>> = [
@@ -29,9 +30,8 @@ fn Mention.written(self) -> Text {
   }
 }
 
-fn reading_of(mentions: [Mention], kind: Kind, matching: Matching = :loose) -> Reading {
-  text = mentions.map(mention => mention.written()).join("\n")
-  read_property(text, "generated", kind, [], matching)
+fn read_mentions(mentions: [Mention], kind: Kind, matching: Matching = :loose) -> Reading {
+  reading_of(mentions.map(mention => mention.written()).join("\n"), kind, [], matching)
 }
 
 fn unlisted(default: Word) -> Kind { :any_name(2, default.text()) }
@@ -77,11 +77,11 @@ test "each name is listed once, as it's first met, and its code gets it" (
   default: Word,
   mentions: Mentions,
 ) {
-  reading = reading_of(mentions, unlisted(default))
+  reading = read_mentions(mentions, unlisted(default))
   expected = plain_list(default, mentions)
   expect reading.names.sorted() == expected.map(word => word.text())
 
-  table = Table.load_packed(build([reading.property], 3))
+  table = Table.load_packed(image_of(reading))
   for word in expected { expect reading.names[table.get(word.name, 0)] == word.text() }
   expect reading.names[table.get(0x41, 0)] == default.text()
 }
@@ -91,17 +91,17 @@ test "no order of data lines changes the numbers, and only that puts a list out 
   mentions: Mentions,
 ) {
   set_time_limit(120s)
-  reading = reading_of(mentions, unlisted(default))
-  image = build([reading.property], 3)
+  reading = read_mentions(mentions, unlisted(default))
+  image = image_of(reading)
   orders = orders_of(mentions)
   for order in orders {
-    expect build([reading_of(order, unlisted(default)).property], 3) == image
+    expect image_of(read_mentions(order, unlisted(default))) == image
   }
 
   // Once a pair is split, its last half may be moved ahead of its first.
   lowest_first = mentions.filter(mention => mention.form is :comment)
     + split(mentions).filter(line => line.form is :single).sorted_by(line => line.word.text())
-  expect build([reading_of(lowest_first, unlisted(default)).property], 3) == image
+  expect image_of(read_mentions(lowest_first, unlisted(default))) == image
 
   plain_numberings =
     (orders + [lowest_first]).map(order => plain_list(default, order).map(word => word.name))
@@ -110,15 +110,15 @@ test "no order of data lines changes the numbers, and only that puts a list out 
 
 test "splitting pairs changes neither the list nor the bytes" (default: Word, mentions: Mentions) {
   (paired, apart) =
-    (reading_of(mentions, unlisted(default)), reading_of(split(mentions), unlisted(default)))
+    (read_mentions(mentions, unlisted(default)), read_mentions(split(mentions), unlisted(default)))
   expect paired.names == apart.names
-  expect build([paired.property], 3) == build([apart.property], 3)
+  expect image_of(paired) == image_of(apart)
 }
 
 test "any spelling gets its listed number" (default: Word, mentions: Mentions, ways: [Way; 4]) {
   list = List.filled_by(4, name => (spellings[name][ways[name]], i32(name)))
-  reading = reading_of(mentions, :listed_name(2, default.text(), list))
-  table = Table.load_packed(build([reading.property], 3))
+  reading = read_mentions(mentions, :listed_name(2, default.text(), list))
+  table = Table.load_packed(image_of(reading))
   for code in 0..=4 {
     is_given = mentions.any(mention => mention.word.name == code)
     expect table.get(code, 0) == if is_given { code } else { default.name }
@@ -138,5 +138,5 @@ test "names with one spelling each are read as they are exactly" (
 
   list = List.filled_by(4, name => (spellings[name][ways[name]], i32(name)))
   kind = each(Kind.any_name(2, list[default].0), Kind.listed_name(2, list[default].0, list))
-  expect reading_of(mentions, kind) == reading_of(mentions, kind, :exact)
+  expect read_mentions(mentions, kind) == read_mentions(mentions, kind, :exact)
 }

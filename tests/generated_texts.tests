@@ -1,9 +1,8 @@
 // Writes generated statements out as a text, and compares what's read with their plain meaning.
 
-import chartable {
-  BadLine, ContradictingLines, Kind, Property, Range, build, max_code, read_property,
-}
+import chartable { BadLine, ContradictingLines, Kind, Property, Range, build }
 import random
+import ./helpers { image_of, reading_of }
 
 // With only a few codes and values, statements often overlap, and often agree.
 type Small = Int where 0 <= it < 8
@@ -120,16 +119,12 @@ test "just the texts with a contradiction are refused" (statements: Statements, 
   expected = plain_contradiction(statements)
     .map(((code, earlier, later)) => { (code, line_numbers[earlier], line_numbers[later]) })
 
-  _ = read_property(text, "generated", each(number, listed)) catch ContradictingLines(found) {
+  _ = reading_of(text, each(number, listed)) catch ContradictingLines(found) {
     expect expected == (found.code, found.earlier, found.later)
     return
   }
 
   expect expected is none
-}
-
-fn image_of(statements: [Statement], kind: Kind, edit rng: random.Rng) -> List<u8> {
-  build([read_property(write_out(statements, edit rng).0, "generated", kind).property], 3)
 }
 
 test "any order or splitting of data lines gives the image made by hand" (
@@ -152,15 +147,15 @@ test "any order or splitting of data lines gives the image made by hand" (
   }
 
   expected = build([by_hand(statements)], 3)
-  expect image_of(statements, number, edit rng) == expected
-  expect image_of(reworded, listed, edit rng) == expected
+  expect image_of(reading_of(write_out(statements, edit rng).0, number)) == expected
+  expect image_of(reading_of(write_out(reworded, edit rng).0, listed)) == expected
 }
 
 test "a bad line is refused after any others" (statements: Statements, seed: u64) {
   var rng = random.new(seed)
   (text, _) = write_out(statements, edit rng)
   bad = one_of(edit rng, ["0041", "0041;", "41;;1", "0041;;x", "0041;<a, Last>;1", "# @missing:"])
-  _ = read_property("{text}{bad}\n{text}", "generated", each(number, listed)) catch BadLine(found) {
+  _ = reading_of("{text}{bad}\n{text}", each(number, listed)) catch BadLine(found) {
     expect found.line == text.count("\n") + 1
     return
   }

@@ -1,37 +1,31 @@
 // A line ends in LF, in CRLF, or in a CR that no LF follows.
 
-import chartable { BadLine, Kind, Reading, Table, build, read_property }
+import chartable { BadLine, Kind }
+import ./helpers { image_of, look_up, reading_of, refusal }
 
 const script = Kind.any_name(field: 1, default: "Unknown")
 const number = Kind.number(field: 1, default: 0)
 
-fn image_of(reading: Reading) -> List<u8> { build([reading.property], 3) }
-
-fn look_up(reading: Reading, codes: [Int]) -> List<i32> {
-  table = Table.load(image_of(reading))
-  codes.map(code => table.get(code, 0))
-}
-
 test "lines may end in CR, even a comment" {
   text = "# scripts\r0041; Latin\r0391; Greek\r"
-  reading = read_property(text, "sample", script)
+  reading = reading_of(text, script)
   expect reading.names == ["Greek", "Latin", "Unknown"]
   expect look_up(reading, [0x391, 0x41, 0x42]) == [0, 1, 2]
-  expect image_of(reading) == image_of(read_property(text.replace("\r", "\n"), "sample", script))
+  expect image_of(reading) == image_of(reading_of(text.replace("\r", "\n"), script))
 }
 
 test "a text that has lost its last LF has no CR in its last name" {
-  reading = read_property("0041; Latin\r\n0042; Latin\r", "sample", script)
+  reading = reading_of("0041; Latin\r\n0042; Latin\r", script)
   expect reading.names == ["Latin", "Unknown"] and look_up(reading, [0x41, 0x42]) == [0, 0]
 }
 
 test "each end counts once in line numbers" {
   text = "0041; 1\r\r\n0042; 2\n\r0043; x"
-  expect read_property(text, "sample", number) fails BadLine { line: 5, .. }
+  expect reading_of(text, number) fails BadLine { line: 5, .. }
 }
 
 test "a CR ends an @missing comment" {
-  reading = read_property("# @missing: 0590..05FF; 7\r05BE; 2", "sample", number)
+  reading = reading_of("# @missing: 0590..05FF; 7\r05BE; 2", number)
   expect look_up(reading, [0x590, 0x5BE, 0x600]) == [7, 2, 0]
 }
 
@@ -58,12 +52,6 @@ table End | bytes: Str {
   cr      | "\r"
 }
 
-// Returns what's read, or else the words of the refusal, which have its line numbers.
-fn answer(text: Str, kind: Kind) -> (Reading?, Text) {
-  reading = read_property(text, "generated", kind) catch e { return (none, "{e}") }
-  (reading, "")
-}
-
 test "any mix of ends gives the answer that LFs do" (drawn: Samples, ends: [End; 17]) {
   with_lfs = each("", "\u{feff}") + drawn.map(at => samples[at]).join("\n") + each("", "\n")
   var mixed = ""
@@ -77,5 +65,7 @@ test "any mix of ends gives the answer that LFs do" (drawn: Samples, ends: [End;
   }
 
   kind = each(Kind.flag, Kind.number(2, 0), Kind.any_name(2, "none"))
-  expect answer(mixed, kind) == answer(with_lfs, kind)
+  verdict = refusal(with_lfs, kind)  // A refusal's words have its line numbers.
+  expect refusal(mixed, kind) == verdict
+  if verdict == "accepted" { expect reading_of(mixed, kind) == reading_of(with_lfs, kind) }
 }

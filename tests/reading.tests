@@ -2,22 +2,8 @@
 
 import chartable {
   BadKind, BadLine, ContradictingLines, Kind, LineFault, NothingKept, Property, Range, Table, build,
-  read_property,
 }
-
-fn property_of(text: Str, kind: Kind, keep: [Str] = []) -> Property {
-  read_property(text, "sample", kind, keep).property
-}
-
-fn look_up(property: Property, codes: [Int]) -> List<i32> {
-  table = Table.load(build([property], 3))
-  codes.map(code => table.get(code, 0))
-}
-
-fn refusal(text: Str, kind: Kind, keep: [Str] = []) -> Text {
-  _ = property_of(text, kind, keep) catch e { return "{e}" }
-  "accepted"
-}
+import ./helpers { image_of, look_up, reading_of, refusal }
 
 const emoji = """
   # @missing: 0000..10FFFF; Emoji; No
@@ -27,13 +13,13 @@ const emoji = """
   """
 
 test "a flag is 1 for each kept line" {
-  expect look_up(property_of(emoji, :flag, ["Emoji"]), [0x23, 0x231A, 0x231B, 0x24, 0x1F3FB])
+  expect look_up(reading_of(emoji, :flag, ["Emoji"]), [0x23, 0x231A, 0x231B, 0x24, 0x1F3FB])
     == [1, 1, 1, 0, 0]
-  expect look_up(property_of(emoji, :flag), [0x23, 0x24, 0x1F3FB]) == [1, 0, 1]
+  expect look_up(reading_of(emoji, :flag), [0x23, 0x24, 0x1F3FB]) == [1, 0, 1]
 }
 
 test "words that keep no data line are refused" {
-  expect property_of(emoji, :flag, ["emoji"]) fails NothingKept { property: "sample", .. }
+  expect reading_of(emoji, :flag, ["emoji"]) fails NothingKept { property: "sample", .. }
   expect refusal("", :flag, ["C", "S"]) == `sample: no data line has "C" or "S" in field 1`
 }
 
@@ -45,22 +31,22 @@ test "a line that isn't kept still needs its codes and a field 1" {
 }
 
 test "a byte order mark is only ignored at the start" {
-  expect look_up(property_of("\u{feff}0041;", :flag), [0x41]) == [1]
-  expect property_of("\n\u{feff}0041;", :flag) fails BadLine { line: 2, .. }
+  expect look_up(reading_of("\u{feff}0041;", :flag), [0x41]) == [1]
+  expect reading_of("\n\u{feff}0041;", :flag) fails BadLine { line: 2, .. }
 }
 
 const number = Kind.number(field: 1, default: 0)
 
 test "a number may be any that fits 32 signed bits" {
   text = "0030; 1\n0041; -2147483648\n0042; 2147483647\n0043; +007"
-  expect look_up(property_of(text, number), [0x30, 0x41, 0x42, 0x43, 0x44])
+  expect look_up(reading_of(text, number), [0x30, 0x41, 0x42, 0x43, 0x44])
     == [1, -2147483648, 2147483647, 7, 0]
 }
 
 test "an empty field or text gives no value" {
-  expect look_up(property_of("0030; 1\n0030;", number), [0x30]) == [1]
-  expect look_up(property_of("0030; 1; \t", :number(2, -1)), [0x30]) == [-1]
-  expect look_up(property_of("", number), [-1, 0, 0x41, 0x10FFFF]) == [0, 0, 0, 0]
+  expect look_up(reading_of("0030; 1\n0030;", number), [0x30]) == [1]
+  expect look_up(reading_of("0030; 1; \t", :number(2, -1)), [0x30]) == [-1]
+  expect look_up(reading_of("", number), [-1, 0, 0x41, 0x10FFFF]) == [0, 0, 0, 0]
 }
 
 test "a bad line is refused, with its number and what's wrong" {
@@ -81,18 +67,18 @@ test "a bad line is refused, with its number and what's wrong" {
 
 test "a field below 1 is refused before any line" {
   expect refusal("bad", :code(0)) == "sample: values start at field 1, but field 0 was chosen"
-  expect property_of("", :number(Int.min_value(), 0)) fails BadKind { .. }
+  expect reading_of("", :number(Int.min_value(), 0)) fails BadKind { .. }
 }
 
 test "only a kept line needs the chosen field" {
   text = "0041; A; 1\n0042; B"
-  expect look_up(property_of(text, :number(2, 0), ["A"]), [0x41, 0x42]) == [1, 0]
+  expect look_up(reading_of(text, :number(2, 0), ["A"]), [0x41, 0x42]) == [1, 0]
   expect refusal(text, :number(2, 0)) == "sample: line 2: it has no field 2"
-  expect property_of(text, :code(Int.max_value())) fails BadLine { line: 1, .. }
+  expect reading_of(text, :code(Int.max_value())) fails BadLine { line: 1, .. }
 }
 
 test "a line counts as kept even if it gives no value" {
-  expect property_of("0041; A;", :number(2, 0), ["A"]).ranges == []
+  expect reading_of("0041; A;", :number(2, 0), ["A"]).property.ranges == []
 }
 
 const case_folding = """
@@ -104,11 +90,11 @@ const case_folding = """
   """
 
 test "a code is stored as its distance from the line's" {
-  expect look_up(property_of(case_folding, :code(2), ["C", "S"]), [0x41, 0xDF, 0x1E9E])
+  expect look_up(reading_of(case_folding, :code(2), ["C", "S"]), [0x41, 0xDF, 0x1E9E])
     == [32, 0, -7615]
   expect refusal(case_folding, :code(2))
     == `sample: line 3: "0073 0073" isn't a code from 0000 to 10FFFF`
-  expect look_up(property_of("0000; 10FFFF\n10FFFF; 0000", :code(1)), [0, 0x10FFFF])
+  expect look_up(reading_of("0000; 10FFFF\n10FFFF; 0000", :code(1)), [0, 0x10FFFF])
     == [0x10FFFF, -0x10FFFF]
 }
 
@@ -119,8 +105,8 @@ const foldings = """
   """
 
 test "each word must keep a data line, and the refusal names those that don't" {
-  expect look_up(property_of(foldings, :code(2), ["C", "S", "C"]), [0x41, 0x1E9E]) == [32, -7615]
-  expect property_of(foldings, :code(2), ["C", "s"]) fails NothingKept { words: ["s"], .. }
+  expect look_up(reading_of(foldings, :code(2), ["C", "S", "C"]), [0x41, 0x1E9E]) == [32, -7615]
+  expect reading_of(foldings, :code(2), ["C", "s"]) fails NothingKept { words: ["s"], .. }
   expect refusal(foldings, :code(2), ["s", "S", "c"])
     == `sample: no data line has "s" or "c" in field 1`
 }
@@ -129,22 +115,22 @@ test "a word that's given twice is named twice, and the empty word keeps an empt
   text = "0041;C;1\n0042;;2"
   expect refusal(text, :number(2, 0), ["s", "C", "s"])
     == `sample: no data line has "s" or "s" in field 1`
-  expect look_up(property_of(text, :number(2, 0), [""]), [0x41, 0x42]) == [0, 2]
+  expect look_up(reading_of(text, :number(2, 0), [""]), [0x41, 0x42]) == [0, 2]
 }
 
 test "a comment isn't enough for a word, but a line with an empty field is" {
-  expect property_of(foldings, :code(2), ["C", "T"]) fails NothingKept { words: ["T"], .. }
-  expect look_up(property_of("{foldings}\n0049; T;", :code(2), ["C", "T"]), [0x49]) == [0]
+  expect reading_of(foldings, :code(2), ["C", "T"]) fails NothingKept { words: ["T"], .. }
+  expect look_up(reading_of("{foldings}\n0049; T;", :code(2), ["C", "T"]), [0x49]) == [0]
 }
 
 test "a word that keeps nothing is refused after a bad line, and before a contradiction" {
-  expect property_of("{foldings}\n0042; C; x", :code(2), ["C", "T"]) fails BadLine { line: 4, .. }
-  expect property_of("{foldings}\n0041; C; 0062", :code(2), ["C", "T"]) fails NothingKept { .. }
+  expect reading_of("{foldings}\n0042; C; x", :code(2), ["C", "T"]) fails BadLine { line: 4, .. }
+  expect reading_of("{foldings}\n0041; C; 0062", :code(2), ["C", "T"]) fails NothingKept { .. }
 }
 
 test "a line that gives a code must cover just one" {
   expect refusal("0041..0042; 0061", :code(1)) == "sample: line 1: it must have just one code"
-  expect look_up(property_of("0041..0041; 0061\n0041..005A;", :code(1)), [0x41, 0x42]) == [32, 0]
+  expect look_up(reading_of("0041..0041; 0061\n0041..005A;", :code(1)), [0x41, 0x42]) == [32, 0]
 }
 
 const widths = """
@@ -163,11 +149,11 @@ test "lines that contradict each other are named, at the lowest code" {
 
 test "they're the first to give it a value and the first to disagree, wherever they start" {
   text = "0050;\n0050; 1\n0040..0060; 1\n0050; 3\n0050..0070; 2"
-  expect property_of(text, number) fails ContradictingLines { code: 0x50, earlier: 2, later: 4, .. }
+  expect reading_of(text, number) fails ContradictingLines { code: 0x50, earlier: 2, later: 4, .. }
 }
 
 test "a bad line is refused before a contradiction" {
-  expect property_of("{widths}\n0200; two", :number(1, 1)) fails BadLine { line: 8, .. }
+  expect reading_of("{widths}\n0200; two", :number(1, 1)) fails BadLine { line: 8, .. }
 }
 
 const bidi_classes: List<(Text, i32)> = [
@@ -182,7 +168,7 @@ const bidi_classes: List<(Text, i32)> = [
 const bidi_class = Kind.listed_name(field: 1, default: "ON", list: bidi_classes)
 
 test "listed names are matched exactly, and agree if they share a number" {
-  expect look_up(property_of("05BE;R\n05BE;Right_To_Left", bidi_class), [0x5BE, 0x41]) == [2, 0]
+  expect look_up(reading_of("05BE;R\n05BE;Right_To_Left", bidi_class), [0x5BE, 0x41]) == [2, 0]
   expect refusal("05BE;r", bidi_class) == `sample: line 1: "r" isn't a listed name`
 }
 
@@ -190,7 +176,7 @@ test "a list may repeat a name, but not with another number, and needs the defau
   expect refusal("", :listed_name(1, "A", [("A", 1), ("A", 1)])) == "accepted"
 
   clashing: List<(Text, i32)> = [("A", 1), ("B", 1), ("B", 2), ("A", 2)]
-  expect property_of("bad", :listed_name(0, "C", clashing)) fails BadKind {
+  expect reading_of("bad", :listed_name(0, "C", clashing)) fails BadKind {
     fault: :field_below_one(0),
     ..,
   }
@@ -202,18 +188,18 @@ test "a list may repeat a name, but not with another number, and needs the defau
 test "without a list, the default and the names that are read are numbered" {
   kind = Kind.any_name(field: 1, default: "Unknown")
   lines = ["0391..03A1; Greek", "0041..005A; Latin", "0030..0039; Common"]
-  script = read_property(lines.join("\n") + "\n", "script", kind)
+  script = reading_of(lines.join("\n") + "\n", kind)
   expect script.names == ["Common", "Greek", "Latin", "Unknown"]
-  expect look_up(script.property, [0x30, 0x391, 0x41, 0x3A2]) == [0, 1, 2, 3]
+  expect look_up(script, [0x30, 0x391, 0x41, 0x3A2]) == [0, 1, 2, 3]
 
-  reversed = read_property(lines.reversed().join("\r\n"), "script", kind)
+  reversed = reading_of(lines.reversed().join("\r\n"), kind)
   expect reversed.names == script.names
-  expect build([reversed.property], 3) == build([script.property], 3)
+  expect image_of(reversed) == image_of(script)
 }
 
 test "they're in byte order, once each, and only from kept lines" {
   text = "0041;x;é\n0042;x;b\n0043;x;Z\n0044;y;A\n0045;x;\n0046;x;b\n0047;x;<none>"
-  expect read_property(text, "sample", :any_name(2, "b"), ["x"]).names == ["<none>", "Z", "b", "é"]
+  expect reading_of(text, :any_name(2, "b"), ["x"]).names == ["<none>", "Z", "b", "é"]
 }
 
 const unicode_data = """
@@ -225,10 +211,12 @@ const unicode_data = """
 
 const three_kinds: List<Kind> = [:code(12), :number(3, -1), :any_name(2, "Cn")]
 
-fn three_properties() -> List<Property> { three_kinds.map(kind => property_of(unicode_data, kind)) }
+fn three_properties() -> List<Property> {
+  three_kinds.map(kind => reading_of(unicode_data, kind).property)
+}
 
 test "one text gives three properties, and a pair of lines covers its whole range" {
-  expect read_property(unicode_data, "category", three_kinds[2]).names == ["Cn", "Ll", "Lo", "Mn"]
+  expect reading_of(unicode_data, three_kinds[2]).names == ["Cn", "Ll", "Lo", "Mn"]
   table = Table.load(build(three_properties(), 3))
   (code, expected) = each(
     (0x61, "-32 0 1"),
@@ -282,7 +270,7 @@ test "a pair's values must match, once they're read" {
   expect refusal(pair(first, last), :number(2, 1)) == differs
   expect refusal(pair(first, last), :any_name(2, "A")) == differs
   expect refusal(pair(first, last) + "\n0030;A;1", :number(2, 1), ["A"]) == "accepted"
-  expect look_up(property_of(pair("7", "07"), :number(2, 0)), [0x50]) == [7]
+  expect look_up(reading_of(pair("7", "07"), :number(2, 0)), [0x50]) == [7]
   expect refusal(pair("R", "Right_To_Left"), :listed_name(2, "ON", bidi_classes)) == "accepted"
 }
 
@@ -304,15 +292,15 @@ test "any other fault in a last half's value is told under the first's number" {
 
 test "a pair that isn't kept may have any names" {
   text = "0041;<a, First>;R\n0045;<a, Last>;Q\n0046;k;R"
-  expect look_up(property_of(text, left_or_right, ["k"]), [0x41, 0x45, 0x46]) == [1, 1, 2]
+  expect look_up(reading_of(text, left_or_right, ["k"]), [0x41, 0x45, 0x46]) == [1, 1, 2]
 }
 
 test "a pair counts as one line, with the first's number and field 1" {
   expect refusal(pair("1", "1") + "\n005A;;2", :number(2, 0))
     == "sample: lines 1 and 5 contradict each other at U+005A"
   expect refusal(pair("0061", "0061"), :code(2)) == "sample: line 1: it must have just one code"
-  expect look_up(property_of(pair("", ""), :flag, ["<a, First>"]), [0x5A]) == [1]
-  expect property_of(pair("", ""), :flag, ["<b, Last>"]) fails NothingKept { .. }
+  expect look_up(reading_of(pair("", ""), :flag, ["<a, First>"]), [0x5A]) == [1]
+  expect reading_of(pair("", ""), :flag, ["<b, Last>"]) fails NothingKept { .. }
 }
 
 const bidi = """
@@ -325,9 +313,9 @@ const bidi = """
   """
 
 test "@missing comments reach the codes that no data line does" {
-  property = property_of(bidi, bidi_class)
-  expect look_up(property, [0x41, 0x600, 0x10FFFF, -1]) == [1, 1, 1, 1]
-  expect look_up(property, [0x590, 0x5BE, 0x5FF, 0x591, 0x5BD]) == [2, 2, 2, 3, 3]
+  reading = reading_of(bidi, bidi_class)
+  expect look_up(reading, [0x41, 0x600, 0x10FFFF, -1]) == [1, 1, 1, 1]
+  expect look_up(reading, [0x590, 0x5BE, 0x5FF, 0x591, 0x5BD]) == [2, 2, 2, 3, 3]
 
   ranges: List<Range> = [
     Range { first: 0x590, last: 0x590, value: 2 },
@@ -335,13 +323,13 @@ test "@missing comments reach the codes that no data line does" {
     Range { first: 0x5BE, last: 0x5FF, value: 2 },
   ]
 
-  expect build([property], 3) == build([Property { name: "by hand", default: 1, ranges }], 3)
+  expect image_of(reading) == build([Property { name: "by hand", default: 1, ranges }], 3)
 }
 
 test "the later of two comments wins, but not over a data line" {
   var lines = bidi.lines()
   lines.swap(0, each(1, 5))
-  expect look_up(property_of(lines.join("\n"), bidi_class), [0x590, 0x5FF, 0x5BE]) == [1, 1, 2]
+  expect look_up(reading_of(lines.join("\n"), bidi_class), [0x590, 0x5FF, 0x5BE]) == [1, 1, 2]
 }
 
 test "angle brackets mean the original default, and an empty field means nothing" {
@@ -353,12 +341,12 @@ test "angle brackets mean the original default, and an empty field means nothing
     0042;
     """
 
-  expect look_up(property_of(text, :number(1, 9)), [-1, 0x40, 0x41, 0x42]) == [5, 5, 9, 9]
+  expect look_up(reading_of(text, :number(1, 9)), [-1, 0x40, 0x41, 0x42]) == [5, 5, 9, 9]
 }
 
 test "it takes a single comment that covers every code to change the default" {
   text = each("0000..10FFFF; 5", "# @missing: 0000..10FFFE; 5\n# @missing: 0001..10FFFF; 5")
-  expect look_up(property_of(text, number), [-1, 0, 0x10FFFF]) == [0, 5, 5]
+  expect look_up(reading_of(text, number), [-1, 0, 0x10FFFF]) == [0, 5, 5]
 }
 
 test "an @missing comment has a line to itself, and may have a comment of its own" {
@@ -369,29 +357,29 @@ test "an @missing comment has a line to itself, and may have a comment of its ow
     # @missing lines give defaults.
     """
 
-  expect look_up(property_of(text, number), [0x41, 0x42, 0x43]) == [1, 0, 0]
+  expect look_up(reading_of(text, number), [0x41, 0x42, 0x43]) == [1, 0, 0]
 }
 
 test "a mistyped @missing is a plain comment" {
   text = "# @Missing: 0041; 7\n# @missing 0042; 7\n# @missing: 0043; 7"
-  expect look_up(property_of(text, number), [0x41, 0x42, 0x43]) == [0, 0, 7]
+  expect look_up(reading_of(text, number), [0x41, 0x42, 0x43]) == [0, 0, 7]
 }
 
 test "a comment's names are numbered too, unless they're in angle brackets" {
   text = "# @missing: 0041; Hidden\n# @missing: 0000..10FFFF; <script>\n0041; Latin"
-  expect read_property(text, "script", :any_name(1, "Zzzz")).names == ["Hidden", "Latin", "Zzzz"]
+  expect reading_of(text, :any_name(1, "Zzzz")).names == ["Hidden", "Latin", "Zzzz"]
 }
 
 test "a comment is kept like a data line, but isn't one" {
   text = "# @missing: 0041; A; 1\n# @missing: 0042; B; bad\n0043; C; 3"
-  kept = property_of("{text}\n0044; A; 4", :number(2, 0), ["A", "C"])
+  kept = reading_of("{text}\n0044; A; 4", :number(2, 0), ["A", "C"])
   expect look_up(kept, [0x41, 0x42, 0x43]) == [1, 0, 3]
-  expect property_of(text, :number(2, 0), ["A"]) fails NothingKept { .. }
+  expect reading_of(text, :number(2, 0), ["A"]) fails NothingKept { .. }
 }
 
 test "a comment may stand inside a pair, but can't be half of one" {
   text = "0041;<a, First>;1\n# @missing: 0040..0060;;2\n005A;<a, Last>;1"
-  expect look_up(property_of(text, :number(2, 0)), [0x40, 0x50]) == [2, 1]
+  expect look_up(reading_of(text, :number(2, 0)), [0x40, 0x50]) == [2, 1]
 
   unpaired = each(
     "0041;<a, First>;1\n# @missing: 005A;<a, Last>;1",
@@ -399,9 +387,9 @@ test "a comment may stand inside a pair, but can't be half of one" {
     "0041;<a, First>;1\n# @missing: bad",
   )
 
-  expect property_of(unpaired, :number(2, 0)) fails BadLine { line: 1, fault: :no_partner, .. }
+  expect reading_of(unpaired, :number(2, 0)) fails BadLine { line: 1, fault: :no_partner, .. }
 }
 
 test "a flag ignores even a bad comment" {
-  expect look_up(property_of("# @missing: 0000..\n0041; A", :flag), [0, 0x41]) == [0, 1]
+  expect look_up(reading_of("# @missing: 0000..\n0041; A", :flag), [0, 0x41]) == [0, 1]
 }
