@@ -18,3 +18,12 @@ pub fn look_up(reading: Reading, codes: [Int]) -> List<i32> {
   table = Table.load(image_of(reading))
   codes.map(code => table.get(code, 0))
 }
+
+// Some lines of CaseFolding.txt, whose field 1 says which kind of folding each is for.
+pub const case_folding = """
+  # @missing: 0000..10FFFF; C; <code point>
+  0041; C; 0061;
+  00DF; F; 0073 0073;
+  1E9E; F; 0073 0073;
+  1E9E; S; 00DF;
+  """
