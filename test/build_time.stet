@@ -2,7 +2,7 @@
 
 import chartable { Property, Range }
 import random
-import runtime
+import ./cpu_clock { cpu_time }
 
 const code_count = 100_000
 
@@ -34,14 +34,10 @@ fn build_micros(values: [Int]) -> Int {
   })
 
   properties = [Property { name: "timed", ranges }]
-  start = cpu_micros()
+  start = cpu_time()
   for _ in 0..10 { _ = chartable.build(properties, 3) }
 
-  cpu_micros() - start
-}
-
-fn cpu_micros() -> Int {
-  runtime.read(:cpu_micros) else panic("a native program counts its time")
+  (cpu_time() - start).micros()
 }
 
 // Whether multiplying by the golden ratio puts a key in the first 1/256 of a table.

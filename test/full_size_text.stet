@@ -1,7 +1,7 @@
 // Reads texts with a line for each of the 1,114,112 codes, and checks the time and every answer.
 
 import chartable { Kind, Matching, Table, max_code }
-import runtime
+import ./cpu_clock { cpu_time }
 
 // Each takes a fraction of this, and a quadratic reader would take many minutes.
 const max_cpu_time = 10s
@@ -78,10 +78,4 @@ fn check(
       fail Mistake { workload, what: "code {code} is wrong" }
     }
   }
-}
-
-fn cpu_time() -> Duration {
-  Duration.from_ms(
-    (runtime.read(:cpu_micros) else panic("a native program counts its time")) / 1000
-  )
 }
