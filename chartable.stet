@@ -100,9 +100,7 @@ pub fn build(properties: [Property], max_reads: Int) -> List<u8>
   record_width = format.record_width(merged.fields)
   cuts = search.promising_cuts(blocks, merged.code_limit, record_width, max_reads)
   chosen = layout.choose(cuts, merged.code_limit, record_width, max_reads)
-  stages = chosen.cuts.map(index => cuts[index])
-  prove identical(stages, layout.picked(cuts, chosen.cuts))
-  writer.write_image(merged, blocks, stages)
+  writer.write_image(merged, blocks, chosen.stages(cuts))
 }
 
 // An image has four bytes for their number.

@@ -62,6 +62,15 @@ pub fn Cut.entry_count(self, shift: Int) -> Int { @packing.size << (@grain - shi
 // that every layout has.
 pub data Layout { cuts: List<Int>, size: Int }
 
+// Returns the cuts themselves, from those that it was chosen among.
+pub fn Layout.stages(self, cuts: [Cut]) -> List<Cut> {
+  proved require every position in @cuts { 0 <= position < cuts.size }
+  claim never panics
+  claim identical(result, picked(cuts, @cuts))
+
+  @cuts.map(position => cuts[position])
+}
+
 pub spec fn Layout.is_of(self, cuts: [Cut], code_limit: Int, record_width: Int) -> Bool {
   (every position in @cuts { 0 <= position < cuts.size })
     and is_made_of(picked(cuts, @cuts), cuts)

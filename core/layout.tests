@@ -8,7 +8,7 @@ import ./samples { Sketch, property }
 fn chosen(merged: records.Records, record_width: Int, max_reads: Int) -> (List<(Int, Int)>, Int) {
   cuts = all_cuts(Blocks.new(merged))
   layout = choose(cuts, merged.code_limit, record_width, max_reads)
-  (layout.cuts.map(at => (cuts[at].level, cuts[at].grain)), layout.size)
+  (layout.stages(cuts).map(cut => (cut.level, cut.grain)), layout.size)
 }
 
 test "one odd code among 256, worked by hand" {

@@ -15,7 +15,7 @@ fn expect_same_layouts(properties: [Property], record_widths: [Int]) {
       some_cuts = promising_cuts(blocks, merged.code_limit, width, max_reads)
       chosen = layout.choose(some_cuts, merged.code_limit, width, max_reads)
       best = layout.choose(all, merged.code_limit, width, max_reads)
-      expect chosen.cuts.map(at => some_cuts[at]) == best.cuts.map(at => all[at])
+      expect chosen.stages(some_cuts) == best.stages(all)
     }
   }
 }

@@ -11,7 +11,7 @@ test "an image has the size that its layout was chosen for" (sketches: Sketches)
   cuts = all_cuts(blocks)
   for max_reads in 1..=5 {
     chosen = choose(cuts, merged.code_limit, record_width(fields), max_reads)
-    image = write_image(merged, blocks, chosen.cuts.map(at => cuts[at]))
+    image = write_image(merged, blocks, chosen.stages(cuts))
     expect image.size == header_size(u32(fields.size), 0) + chosen.size
   }
 }
