@@ -138,6 +138,11 @@ pub fn read_property(
     }
   }
 
+  // The names are the ones that the lines' values are positions in.
+  claim if succeeds {
+    data_file.parse(text, name, kind, keep, matching) returns said and result.names == said.names
+  }
+
   // Lines that could all be read are only refused if two disagree, and then for the lowest code.
   claim if data_file.parse(text, name, kind, keep, matching) returns said {
     succeeds
